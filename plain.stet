@@ -1,0 +1,46 @@
+// The plain version, which says what happens to one value. The vector code is checked against it,
+// so the two must not be merged.
+
+import ./transform
+import ./treatment { Treatment }
+
+pub fn is_filled(treatment: Treatment, x: F64) -> Bool {
+  x.is_nan() or treatment.codes.any(code => x == code)
+}
+
+pub fn is_clipped(treatment: Treatment, x: F64) -> Bool {
+  not is_filled(treatment, x) and (x < treatment.low or x > treatment.high)
+}
+
+// Returns x after it's filled or clipped, but before it's transformed.
+pub fn repaired(treatment: Treatment, x: F64) -> F64 {
+  claim treatment.low <= result <= treatment.high
+
+  // No change goes unmarked, and a value that's marked as clipped did change.
+  claim if result != x { is_filled(treatment, x) or is_clipped(treatment, x) }
+  claim if is_clipped(treatment, x) { result != x }
+
+  if is_filled(treatment, x) { return treatment.fill }
+  if x < treatment.low { return treatment.low }
+  if x > treatment.high { return treatment.high }
+  x
+}
+
+pub fn cleaned(treatment: Treatment, x: F64) -> F64 {
+  treatment.transform.apply(repaired(treatment, x), treatment.low, treatment.high)
+}
+
+pub proof fn valid_values_keep_order(treatment: Treatment, a: F64, b: F64) {
+  require not is_filled(treatment, a), not is_filled(treatment, b), a <= b
+
+  claim cleaned(treatment, a) <= cleaned(treatment, b)
+
+  (smaller, larger) = (repaired(treatment, a), repaired(treatment, b))
+  transform.keeps_order(treatment.transform, smaller, larger, treatment.low, treatment.high)
+}
+
+pub proof fn every_value_comes_out_finite(treatment: Treatment, x: F64) {
+  claim cleaned(treatment, x).is_finite()
+
+  transform.stays_finite(treatment.transform, repaired(treatment, x), treatment.low, treatment.high)
+}
