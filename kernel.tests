@@ -1,0 +1,74 @@
+import random
+
+fn matches_plain(treatment: Treatment, values: [F64]) -> Bool {
+  var out = List.filled(values.size, F64.nan()), filled = List<Int>(), clipped = List<Int>()
+  marks = clean(treatment, values, edit out)
+  for row, x in values {
+    if out[row].bits() != plain.cleaned(treatment, x).bits() { return false }
+    if plain.is_filled(treatment, x) { filled.push(row) }
+    if plain.is_clipped(treatment, x) { clipped.push(row) }
+  }
+
+  // The counts would also include any stray bit past the last row.
+  marks.filled.rows() == filled
+    and marks.filled.count() == filled.size
+    and marks.clipped.rows() == clipped
+    and marks.clipped.count() == clipped.size
+}
+
+const transforms: List<Transform> = [
+  :identity,
+  :root,
+  :log(0.5),
+  :mirrored_root,
+  :mirrored_log(3.0),
+]
+
+test "it matches the plain version at every length, with values on and beside each limit" {
+  (nan, infinity) = (F64.nan(), F64.infinity())
+  edges = [
+    nan,
+    infinity,
+    -infinity,
+    0.0,
+    -0.0,
+    -5e-324,
+    50.0,
+    50.0.nextafter(51.0),
+    999.0,
+    -1.0,
+    7.0,
+  ]
+  var rng = random.new(2)
+  for transform in transforms {
+    for size in 0..200 {
+      codes = [999.0, -1.0, 7.0].first_items(rng.below(4)).map(code => code)
+      values = List.filled_by(size, _ => if rng.chance(0.5) {
+        edges[rng.below(edges.size)]
+      } else {
+        rng.float() * 70.0 - 10.0
+      })
+
+      expect matches_plain(Treatment { codes, fill: 20.0, low: 0.0, high: 50.0, transform }, values)
+    }
+  }
+}
+
+test "it matches the plain version for any treatment" (treatment: Treatment, values: List<F64>) {
+  expect matches_plain(treatment, values + treatment.codes + [treatment.low, treatment.high])
+}
+
+test "a run of neighboring floats keeps its order" (seed: u32) {
+  var rng = random.new(seed)
+  start = (rng.float() * 50.0).bits()
+  values = List.filled_by(150, i => F64.from_bits(start + u64(i)))
+  var out = List.filled(values.size, 0.0)
+  for transform in transforms {
+    _ = clean(
+      Treatment { codes: [], fill: 20.0, low: 0.0, high: 50.0, transform },
+      values,
+      edit out,
+    )
+    expect out.is_sorted()
+  }
+}
