@@ -1,0 +1,35 @@
+// The data that callers pass in, and what can be wrong with it.
+
+// One feature's values, borrowed from the caller. A NaN stands for a missing value.
+pub data Column { name: Str, values: [F64] }
+
+// Each case holds the name of the feature.
+pub type Problem =
+  | repeated(Text)
+  | wrong_size(Text)
+  | unknown(Text)
+  | absent(Text)
+  | no_values(Text)
+
+pub Problem is Shown {
+  fn text(self) -> Text {
+    match self {
+      :repeated(name) => "two columns are named {name}"
+      :wrong_size(name) => "column {name} isn't the same length as the first column"
+      :unknown(name) => "the training data had no column named {name}"
+      :absent(name) => "the recipe needs a column named {name}"
+      :no_values(name) =>
+        "column {name} has no finite values to learn from, apart from its missing codes"
+    }
+  }
+}
+
+// Fails unless the columns make a table, with different names and equal lengths.
+pub fn check_table(columns: [Column]) fails Problem {
+  var names = Set<Text>()
+  for column in columns {
+    if names.has(column.name) { fail :repeated(column.name) }
+    if column.values.size != columns[0].values.size { fail :wrong_size(column.name) }
+    names.add(column.name)
+  }
+}

@@ -1,0 +1,77 @@
+// The training data, from when it's examined until a recipe is made from it.
+
+import sorted/numbers
+import ./column { Column, Problem, check_table }
+import ./learning { ClipShare }
+import ./recipe { Feature, Recipe, freeze }
+
+// `sorted` is the whole column, with its NaNs last.
+type Examined { sorted: List<F64>, approved: List<F64> }
+
+pub type Study { features: Map<Text, Examined> }
+
+// Examines training data. The study keeps a sorted copy of it.
+pub fn Study.new(training: [Column]) -> Study fails Problem {
+  claim if succeeds {
+    every name: Text {
+      every code: F64 { not result.is_approved(name, code) }
+    }
+  }
+
+  check_table(training)
+  var features = Map<Text, Examined>()
+  for column in training {
+    var sorted = copy column.values
+    numbers.sort_floats(edit sorted)
+    features[column.name] = Examined { sorted, approved: [] }
+  }
+
+  Study { features }
+}
+
+// Says that a code means "missing" in one feature. Recipes that were already made aren't affected.
+pub fn Study.approve(edit self, feature: Str, code: F64) fails Problem {
+  claim fails == not (old @features).has(feature)
+  claim every name: Text {
+    every other: F64 {
+      @is_approved(name, other)
+        == ((old self).is_approved(name, other) or (succeeds and name == feature and other == code))
+    }
+  }
+
+  edit examined = @features.get(feature) else fail :unknown(feature)
+
+  // A NaN is always missing, so it needs no code.
+  if not code.is_nan() and not examined.approved.has(code) { examined.approved.push(code) }
+}
+
+pub fn Study.is_approved(self, feature: Str, code: F64) -> Bool {
+  @features.get(feature) is some(examined) and examined.approved.has(code)
+}
+
+// Makes a recipe. At most `clip_share` of a feature's training values are past each of its limits.
+pub fn Study.fit(self, clip_share: ClipShare = 0.01) -> Recipe fails Problem {
+  // The recipe has the approved codes, and no others.
+  claim if succeeds {
+    every name, feature in result.features {
+      every code: F64 {
+        feature.treatment.codes.has(code) == @is_approved(name, code)
+      }
+    }
+  }
+
+  var features = Map<Text, Feature>()
+  for name, examined in @features {
+    features[name] = examined.fit(clip_share) else fail :no_values(name)
+  }
+
+  freeze(features)
+}
+
+fn Examined.fit(self, clip_share: ClipShare) -> Feature? {
+  claim if result is some(feature) { identical(feature.treatment.codes, @approved) }
+
+  usable = @sorted.filter(x => x.is_finite() and not @approved.has(x))
+  if usable.is_empty() { return none }
+  Feature { treatment: learning.choose_treatment(usable, @approved, clip_share) }
+}

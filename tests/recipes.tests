@@ -1,0 +1,81 @@
+import numprep { Column, Study }
+
+fn ages(values: [F64]) -> Column { Column { name: "age", values } }
+fn prices(values: [F64]) -> Column { Column { name: "price", values } }
+
+const training: List<F64> = [20.0, 999.0, 30.0, 40.0, 999.0, 50.0, 60.0, 999.0]
+
+test "new data is filled and clipped by what was learned" {
+  var study = Study.new([ages(training)])
+  study.approve("age", 999.0)
+  batch = study.fit().apply([ages([25.0, 999.0, F64.nan(), 3.0, 998.0, F64.infinity()])])
+  age = batch.columns.get("age") else panic("no age")
+  expect age.values == [25.0, 40.0, 40.0, 20.0, 60.0, 60.0]
+  expect age.filled.rows() == [1, 2] and age.clipped.rows() == [3, 4, 5]
+}
+
+test "an approval covers one feature, and only later recipes" {
+  var study = Study.new([ages(training), prices(training)]), out = [0.0]
+  before = study.fit()
+  study.approve("age", 999.0)
+  expect before.apply_into(ages([999.0]), edit out).filled.rows() == []
+  expect study.fit().apply_into(prices([999.0]), edit out).filled.rows() == []
+  expect study.fit().apply_into(ages([999.0]), edit out).filled.rows() == [0]
+}
+
+test "an infinity is filled once it's approved" {
+  var study = Study.new([ages([1.0, 2.0, 3.0, F64.infinity()])]), out = [0.0, 0.0]
+  study.approve("age", F64.infinity())
+  _ = study.fit().apply_into(ages([F64.infinity(), -F64.infinity()]), edit out)
+  expect out == [2.0, 1.0]
+}
+
+test "a row is cleaned the same way alone as in a batch" (seen: List<F64>, values: List<F64>) {
+  study = Study.new([ages(seen + [1.0])])
+  recipe = study.fit()
+  batch = recipe.apply([ages(values)])
+  age = batch.columns.get("age") else panic("no age")
+  for row, x in values {
+    var out = [0.0]
+    alone = recipe.apply_into(ages([x]), edit out)
+    expect out[0] == age.values[row] and out[0].is_finite()
+    expect alone.filled.has(0) == age.filled.has(row)
+      and alone.clipped.has(0) == age.clipped.has(row)
+  }
+
+  expect recipe == study.fit()
+}
+
+test "a learned recipe never reverses two values" (seen: List<F64>, values: List<F64>) {
+  rising = (seen + values).filter(x => not x.is_nan()).sorted()
+  var out = List.filled(rising.size, 0.0)
+  _ = Study.new([ages(seen + [1.0])]).fit().apply_into(ages(rising), edit out)
+  expect out.is_sorted()
+}
+
+test "columns are matched by name, and come back in training order" {
+  recipe = Study.new([ages([1.0, 3.0]), prices([10.0, 30.0])]).fit()
+  batch = recipe.apply([prices([20.0]), ages([2.0])])
+  expect batch.columns.keys() == ["age", "price"]
+  expect batch.columns.map((_, cleaned) => cleaned.values[0]) == [2.0, 20.0]
+}
+
+test "a table that doesn't fit the recipe is refused" {
+  recipe = Study.new([ages([1.0]), prices([1.0])]).fit()
+  extra = Column { name: "id", values: training[..1] }
+  expect recipe.apply([ages([1.0])]) fails :absent("price")
+  expect recipe.apply([ages([1.0]), prices([1.0]), extra]) fails :unknown("id")
+  expect recipe.apply([ages([1.0]), ages([1.0])]) fails :repeated("age")
+  expect recipe.apply([ages([1.0]), prices([])]) fails :wrong_size("price")
+}
+
+test "training data that can't be learned from is refused" {
+  expect Study.new([ages([1.0]), ages([1.0])]) fails :repeated("age")
+  expect Study.new([ages([1.0]), prices([])]) fails :wrong_size("price")
+  expect Study.new([ages([])]).fit() fails :no_values("age")
+
+  var study = Study.new([ages([F64.nan(), F64.infinity(), 999.0])])
+  expect study.approve("aeg", 999.0) fails :unknown("aeg")
+  study.approve("age", 999.0)
+  expect study.fit() fails :no_values("age")
+}
