@@ -2,6 +2,7 @@
 // same frozen recipe to new data.
 //
 //     var study = Study.new(training)
+//     for suspect in study.suspects() { Console.print("{suspect}") }
 //     study.approve("age", 999.0)
 //     recipe = study.fit()
 //     batch = recipe.apply(new_columns)
@@ -13,6 +14,7 @@ import ./learning
 import ./mask
 import ./recipe
 import ./study
+import ./suspects
 import ./transform
 import ./treatment
 
@@ -24,6 +26,8 @@ pub type Problem = column.Problem
 
 // Learning.
 pub type Study = study.Study
+pub type Suspect = suspects.Suspect
+pub type Reason = suspects.Reason
 pub type ClipShare = learning.ClipShare
 
 // What's learned.

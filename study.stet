@@ -4,6 +4,7 @@ import sorted/numbers
 import ./column { Column, Problem, check_table }
 import ./learning { ClipShare }
 import ./recipe { Feature, Recipe, freeze }
+import ./suspects { Suspect }
 
 // `sorted` is the whole column, with its NaNs last.
 type Examined { sorted: List<F64>, approved: List<F64> }
@@ -27,6 +28,13 @@ pub fn Study.new(training: [Column]) -> Study fails Problem {
   }
 
   Study { features }
+}
+
+// Lists the likely missing codes that haven't been approved. Until one is, it's an ordinary number.
+pub fn Study.suspects(self) -> List<Suspect> {
+  var found = List<Suspect>()
+  for name, examined in @features { found.append(suspects.find(name, examined.usable())) }
+  found
 }
 
 // Says that a code means "missing" in one feature. Recipes that were already made aren't affected.
@@ -71,7 +79,11 @@ pub fn Study.fit(self, clip_share: ClipShare = 0.01) -> Recipe fails Problem {
 fn Examined.fit(self, clip_share: ClipShare) -> Feature? {
   claim if result is some(feature) { identical(feature.treatment.codes, @approved) }
 
-  usable = @sorted.filter(x => x.is_finite() and not @approved.has(x))
+  usable = @usable()
   if usable.is_empty() { return none }
   Feature { treatment: learning.choose_treatment(usable, @approved, clip_share) }
+}
+
+fn Examined.usable(self) -> List<F64> {
+  @sorted.filter(x => x.is_finite() and not @approved.has(x))
 }

@@ -14,6 +14,17 @@ test "new data is filled and clipped by what was learned" {
   expect age.filled.rows() == [1, 2] and age.clipped.rows() == [3, 4, 5]
 }
 
+test "a suspect is an ordinary number until it's approved" {
+  var study = Study.new([ages(training)]), out = [0.0]
+  expect study.suspects().map(suspect => "{suspect}")
+    == ["age: 999, in 3 rows, is set apart from the other values"]
+  report = study.fit().apply_into(ages([999.0]), edit out)
+  expect report.filled.count() == 0 and report.clipped.count() == 0
+
+  study.approve("age", 999.0)
+  expect study.suspects() == []
+}
+
 test "an approval covers one feature, and only later recipes" {
   var study = Study.new([ages(training), prices(training)]), out = [0.0]
   before = study.fit()

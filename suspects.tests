@@ -1,0 +1,66 @@
+import random
+
+fn found(values: [F64]) -> List<(F64, Reason)> {
+  find("x", values.sorted()).map(suspect => (suspect.code, suspect.reason))
+}
+
+fn codes(values: [F64]) -> List<F64> { found(values).map(((code, _)) => code) }
+
+// Returns normal noise that has been bent by a function.
+fn shaped(bend: fn(F64) -> F64, seed: Int = 4) -> List<F64> {
+  var rng = random.new(seed)
+  List.filled_by(1000, _ => bend(rng.normal()))
+}
+
+fn pile(count: Size, value: F64) -> List<F64> { List.filled(count, value) }
+fn ages() -> List<F64> { shaped(z => (45.0 + 12.0 * z).round().clamp(0.0, 90.0)) }
+
+fn ratings(low: Int, high: Int) -> List<F64> {
+  List.filled_by(200, i => F64(low + i % (high - low + 1)))
+}
+
+test "a pile of a customary code is suspected, even if it's most of the column" {
+  code = each(999.0, 9999.0, 888.0, 999.9, 255.0, 65535.0, 1e20)
+  expect found(ages() + pile(each(3, 5000), code)) == [(code, :set_apart)]
+}
+
+test "two of a value aren't a pile" { expect found(ages() + pile(2, 999.0)) == [] }
+
+test "neighboring codes and stray values don't hide a code" {
+  expect codes(ratings(1, 5) + pile(9, 97.0) + pile(9, 98.0) + pile(9, 99.0)) == [97.0, 98.0, 99.0]
+  expect codes(ratings(1, 7) + pile(9, 9.0)) == [9.0]
+  expect codes(ages() + pile(9, 999.0) + [4500.0]) == [999.0]
+}
+
+test "a negative code is suspected right beside the real values" {
+  expect found(ratings(0, 20) + pile(5, -1.0)) == [(-1.0, :only_negative)]
+}
+
+test "a code is suspected in the midst of the real values" {
+  expect found(shaped(z => (1000.0 + 50.0 * z).round()) + pile(80, 999.0)) == [(999.0, :spike)]
+}
+
+test "zeros are suspected far from the other values, but not at the start of their range" {
+  expect found(shaped(z => (72.0 + 12.0 * z).round()) + pile(35, 0.0)) == [(0.0, :set_apart)]
+  expect found(shaped(z => z.exp()) + pile(700, 0.0)) == []
+}
+
+test "scales, flags and constants have no suspects" {
+  (low, high) =
+    each((0, 1), (-1, 1), (-3, 3), (1, 9), (0, 10), (-10, 10), (0, 99), (0, 255), (999, 999))
+  expect found(ratings(low, high) + ratings(low, high) + ratings(low, high)) == []
+  expect found([]) == []
+}
+
+test "ordinary measurements have no suspects" {
+  seed = each(0..10)
+  expect found(shaped(z => (100.0 + 15.0 * z).round(), seed)) == []
+  expect found(shaped(z => (3.0 + 3.0 * z).round(), seed)) == []
+  expect found(shaped(z => (10.0 * z).round(), seed)) == []
+  expect found(shaped(z => z.exp(), seed)) == []
+}
+
+test "each suspect is a real pile" (values: List<F64>) {
+  sorted = (values + values + values).filter(x => x.is_finite()).sorted()
+  expect find("x", sorted).all(suspect => suspect.count == sorted.count(x => x == suspect.code))
+}
