@@ -1,7 +1,9 @@
 // The vector code that applies a treatment. It makes one pass over a column, in blocks of 64
 // values, so that each block makes one word of each mask.
 
+import arrays
 import masks
+import ./drift { Cuts, Tally, cut_count }
 import ./mask { Mask }
 import ./plain
 import ./transform { Transform }
@@ -13,10 +15,17 @@ const blocks_ahead = 8
 
 type Block = [F64; 64]
 
-pub data Marks { filled: Mask, clipped: Mask }
+// For each cut, a count for each lane of a vector. They're added up only at the end.
+type LaneCounts = [[Int; 8]; cut_count]
 
-// Writes the cleaned values to out.
-pub simd fn clean(treatment: Treatment, values: [F64], edit out: [F64]) -> Marks {
+pub data Marks { filled: Mask, clipped: Mask, below: [Size; cut_count] }
+
+pub fn Marks.tally(self) -> Tally {
+  Tally { rows: @filled.size, filled: @filled.count(), clipped: @clipped.count(), below: @below }
+}
+
+// Writes the cleaned values to out, and counts the values that were below each cut.
+pub simd fn clean(treatment: Treatment, cuts: Cuts, values: [F64], edit out: [F64]) -> Marks {
   require out.size == values.size
 
   tested claim every row, x in values {
@@ -25,9 +34,14 @@ pub simd fn clean(treatment: Treatment, values: [F64], edit out: [F64]) -> Marks
       and result.clipped.has(row) == plain.is_clipped(treatment, x)
   }
 
+  tested claim every i, cut in cuts {
+    result.below[i] == values.count(x => x < cut and not plain.is_filled(treatment, x))
+  }
+
   size = values.size
   var filled = List.filled((size + 63) / 64, u64(0))
   var clipped = List.filled((size + 63) / 64, u64(0))
+  var counts: LaneCounts = [[0; 8]; cut_count]
   for word in 0..size / 64 {
     for line in 0..8 {
       values.prefetch((word + blocks_ahead) * 64 + line * 8)
@@ -36,7 +50,7 @@ pub simd fn clean(treatment: Treatment, values: [F64], edit out: [F64]) -> Marks
 
     var block = [0.0; 64]
     for k in 0..64 { block[k] = values[word * 64 + k] }
-    (filled[word], clipped[word]) = clean_block(treatment, edit block)
+    (filled[word], clipped[word]) = clean_block(treatment, cuts, edit block, edit counts)
     for k in 0..64 { out[word * 64 + k] = block[k] }
   }
 
@@ -44,16 +58,25 @@ pub simd fn clean(treatment: Treatment, values: [F64], edit out: [F64]) -> Marks
   if rest > 0 {
     var block = [F64.nan(); 64]
     block[..rest].copy_from(values[word * 64..])
-    (filled[word], clipped[word]) = clean_block(treatment, edit block)
+    (filled[word], clipped[word]) = clean_block(treatment, cuts, edit block, edit counts)
     filled[word] &= (u64(1) << rest) - 1  // The padding isn't marked.
     out[word * 64..].copy_from(block[..rest])
   }
 
-  Marks { filled: Mask { size, words: filled }, clipped: Mask { size, words: clipped } }
+  Marks {
+    filled: Mask { size, words: filled },
+    clipped: Mask { size, words: clipped },
+    below: arrays.map(counts, lanes => Size(lanes.sum())),
+  }
 }
 
 // Returns the bits of the values that were filled, and of those that were clipped.
-inline fn clean_block(treatment: Treatment, edit block: Block) -> (u64, u64) {
+inline fn clean_block(
+  treatment: Treatment,
+  cuts: Cuts,
+  edit block: Block,
+  edit counts: LaneCounts,
+) -> (u64, u64) {
   (fill, low, high) = (treatment.fill, treatment.low, treatment.high)
 
   // Once a code is a NaN, it fails every comparison, so it can't also count as clipped.
@@ -63,6 +86,7 @@ inline fn clean_block(treatment: Treatment, edit block: Block) -> (u64, u64) {
     }
   }
 
+  count_below(cuts, block, edit counts)
   filled = masks.bitmask_x64(k => block[k].is_nan())
   clipped = masks.bitmask_x64(k => (block[k] < low) | (block[k] > high))
   for k in 0..64 {
@@ -81,6 +105,17 @@ inline fn clean_block(treatment: Treatment, edit block: Block) -> (u64, u64) {
   }
 
   (filled, clipped)
+}
+
+// A count is at most the column's length, so `+%` never wraps. It only saves an overflow test.
+inline fn count_below(cuts: Cuts, block: Block, edit counts: LaneCounts) {
+  for i in 0..cut_count {
+    for group in 0..8 {
+      for k in 0..8 {
+        counts[i][k] = counts[i][k] +% Int(block[group * 8 + k] < cuts[i])
+      }
+    }
+  }
 }
 
 inline fn reshape(edit block: Block, transform: Transform, low: F64, high: F64) {

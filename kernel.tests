@@ -1,12 +1,20 @@
 import random
 
+const cuts: Cuts = [-0.5, 0.0, 7.0, 30.0, 1000.0]
+
 fn matches_plain(treatment: Treatment, values: [F64]) -> Bool {
   var out = List.filled(values.size, F64.nan()), filled = List<Int>(), clipped = List<Int>()
-  marks = clean(treatment, values, edit out)
+  marks = clean(treatment, cuts, values, edit out)
   for row, x in values {
     if out[row].bits() != plain.cleaned(treatment, x).bits() { return false }
     if plain.is_filled(treatment, x) { filled.push(row) }
     if plain.is_clipped(treatment, x) { clipped.push(row) }
+  }
+
+  for i, cut in cuts {
+    if marks.below[i] != values.count(x => x < cut and not plain.is_filled(treatment, x)) {
+      return false
+    }
   }
 
   // The counts would also include any stray bit past the last row.
@@ -66,6 +74,7 @@ test "a run of neighboring floats keeps its order" (seed: u32) {
   for transform in transforms {
     _ = clean(
       Treatment { codes: [], fill: 20.0, low: 0.0, high: 50.0, transform },
+      cuts,
       values,
       edit out,
     )

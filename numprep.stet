@@ -10,6 +10,7 @@
 pub module
 
 import ./column
+import ./drift
 import ./learning
 import ./mask
 import ./recipe
@@ -41,3 +42,11 @@ pub type Batch = recipe.Batch
 pub type Cleaned = recipe.Cleaned
 pub type Report = recipe.Report
 pub type Mask = mask.Mask
+
+// Drift.
+pub type Warning = drift.Warning
+pub type Measure = drift.Measure
+pub type Tolerance = drift.Tolerance
+pub type Baseline = drift.Baseline
+pub type Cuts = drift.Cuts
+pub type Tally = drift.Tally

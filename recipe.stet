@@ -1,25 +1,27 @@
 // The frozen recipe, and applying it to new data.
 
 import ./column { Column, Problem, check_table }
+import ./drift { Baseline, Tolerance, Warning, default_tolerance }
 import ./kernel
 import ./mask { Mask }
 import ./treatment { Treatment }
 
-pub data Feature { treatment: Treatment }
+pub data Feature { treatment: Treatment, baseline: Baseline }
 
 // Nothing edits a recipe once it's made. Its features are in the order of the training columns.
 pub type Recipe { pub readonly features: Map<Text, Feature> }
 
-pub data Report { filled: Mask, clipped: Mask }
+pub data Report { filled: Mask, clipped: Mask, warnings: List<Warning> }
 pub data Cleaned { values: List<F64>, filled: Mask, clipped: Mask }
 
 // The columns are in the order of the training columns.
-pub data Batch { columns: Map<Text, Cleaned> }
+pub data Batch { columns: Map<Text, Cleaned>, warnings: List<Warning> }
 
 pub fn freeze(take features: Map<Text, Feature>) -> Recipe { Recipe { features } }
 
 // Cleans a table that has the training data's columns, in any order.
-pub fn Recipe.apply(self, columns: [Column]) -> Batch fails Problem {
+pub fn Recipe.apply(self, columns: [Column], tolerance: Tolerance = default_tolerance) -> Batch
+    fails Problem {
   check_table(columns)
   var positions = Map<Text, Int>()
   for at, column in columns {
@@ -27,22 +29,29 @@ pub fn Recipe.apply(self, columns: [Column]) -> Batch fails Problem {
     positions[column.name] = at
   }
 
-  var batch = Batch { columns: Map() }
+  var batch = Batch { columns: Map(), warnings: [] }
   for name, _ in @features {
     at = positions.get(name) else fail :absent(name)
     var values = List.filled(columns[at].values.size, 0.0)
-    Report { filled, clipped } = @apply_into(columns[at], edit values)
+    Report { filled, clipped, warnings } = @apply_into(columns[at], edit values, tolerance)
     batch.columns[name] = Cleaned { values, filled, clipped }
+    batch.warnings.append(warnings)
   }
 
   batch
 }
 
 // Cleans one column into the caller's memory, such as a reused buffer or part of a matrix.
-pub fn Recipe.apply_into(self, column: Column, edit out: [F64]) -> Report fails Problem {
+pub fn Recipe.apply_into(
+  self,
+  column: Column,
+  edit out: [F64],
+  tolerance: Tolerance = default_tolerance,
+) -> Report fails Problem {
   require out.size == column.values.size
 
   feature = @features.get(column.name) else fail :unknown(column.name)
-  kernel.Marks { filled, clipped } = kernel.clean(feature.treatment, column.values, edit out)
-  Report { filled, clipped }
+  marks = kernel.clean(feature.treatment, feature.baseline.cuts, column.values, edit out)
+  warnings = feature.baseline.warnings(column.name, marks.tally(), tolerance)
+  Report { filled: marks.filled, clipped: marks.clipped, warnings }
 }

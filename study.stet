@@ -2,6 +2,8 @@
 
 import sorted/numbers
 import ./column { Column, Problem, check_table }
+import ./drift { Baseline, choose_cuts }
+import ./kernel
 import ./learning { ClipShare }
 import ./recipe { Feature, Recipe, freeze }
 import ./suspects { Suspect }
@@ -81,7 +83,13 @@ fn Examined.fit(self, clip_share: ClipShare) -> Feature? {
 
   usable = @usable()
   if usable.is_empty() { return none }
-  Feature { treatment: learning.choose_treatment(usable, @approved, clip_share) }
+  treatment = learning.choose_treatment(usable, @approved, clip_share)
+
+  // The training data is counted by the same code as new data, so the two are comparable.
+  cuts = choose_cuts(usable)
+  var scratch = List.filled(@sorted.size, 0.0)
+  tally = kernel.clean(treatment, cuts, @sorted, edit scratch).tally()
+  Feature { treatment, baseline: Baseline { cuts, tally } }
 }
 
 fn Examined.usable(self) -> List<F64> {

@@ -6,6 +6,8 @@ import ../plain
 import ../transform { Transform }
 import ../treatment { Treatment }
 
+const cuts = [0.3, 0.5, 1.0, 2.0, 3.6]
+
 // Returns skewed values, of which 5% are NaN and 5% are the code 999.
 fn sample(size: Size) -> List<F64> {
   var rng = random.new(1)
@@ -44,8 +46,8 @@ fn compare(values: [F64], transform: Transform) {
   })
 
   var out = List.filled(size, 0.0)
-  var marks = kernel.clean(treatment, values, edit out)
-  vector_time = best_time(size, () => { marks = kernel.clean(treatment, values, edit out) })
+  var marks = kernel.clean(treatment, cuts, values, edit out)
+  vector_time = best_time(size, () => { marks = kernel.clean(treatment, cuts, values, edit out) })
   for row in 0..size {
     if (out[row], marks.filled.has(row), marks.clipped.has(row))
         != (expected[row], filled[row], clipped[row]) {

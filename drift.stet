@@ -1,0 +1,131 @@
+// Notices when new data is unlike the training data, by comparing shares of their rows.
+
+import arrays
+
+// The quantiles of the training data at which the two are compared.
+const quantiles = [0.1, 0.25, 0.5, 0.75, 0.9]
+pub const cut_count = 5
+
+pub type Cuts = [F64; cut_count]
+
+// `below` counts, for each cut, the values under it that aren't missing.
+pub data Tally { rows: Size, filled: Size, clipped: Size, below: [Size; cut_count] }
+  where clipped <= rows - filled and below.all(count => count <= rows - filled),
+    "the counts can't exceed the rows"
+
+fn Tally.present(self) -> Int { @rows - @filled }
+
+// What the training data looked like.
+pub data Baseline { cuts: Cuts, tally: Tally }
+
+// `filled` is a share of all rows, and the others are shares of the values that aren't missing.
+pub type Measure = filled | clipped | below(F64)
+
+pub data Warning { feature: Text, measure: Measure, training_share: F64, new_share: F64 }
+
+pub Warning is Shown {
+  fn text(self) -> Text {
+    what = match @measure {
+      :filled => "missing"
+      :clipped => "clipped"
+      :below(cut) => "below {cut}"
+    }
+
+    "{@feature}: {percent(@new_share)} of values are {what}, against {percent(@training_share)} in training"
+  }
+}
+
+fn percent(share: F64) -> Text { "{(100.0 * share).to_fixed(1)}%" }
+
+// The least change in a share that's worth a warning, as Cohen's h. The default of 0.2 is about a
+// move from 50% to 60%, from 2% to 6%, or from 0% to 1%.
+pub type Tolerance = F64 where it >= 0.0
+pub const default_tolerance: Tolerance = 0.2
+
+// Chance alone takes the G statistic past this about once in 100,000 comparisons.
+const least_evidence = 20.0
+
+// Chooses cuts near the quantiles of sorted values.
+pub fn choose_cuts(sorted: [F64]) -> Cuts {
+  require sorted.size > 0
+
+  // Nothing is below the lowest value, so a cut there would miss a change in how common it is.
+  past_lowest = min(sorted.partition_point(x => x <= sorted[0]), sorted.size - 1)
+  arrays.map(quantiles, quantile => {
+    at = (quantile * F64(sorted.size)).floor().to_int() else panic("a share of a size fits an Int")
+    value = sorted[at]
+
+    // Equal values can't be parted, so the cut goes at the nearer end of their run.
+    start = sorted.partition_point(x => x < value)
+    end = sorted.partition_point(x => x <= value)
+    sorted[max(if end < sorted.size and end - at < at - start { end } else { start }, past_lowest)]
+  })
+}
+
+// Returns at most one warning for each kind of measure. Of the cuts, it names the one that moved
+// most.
+pub fn Baseline.warnings(self, feature: Str, new: Tally, tolerance: Tolerance) -> List<Warning> {
+  training = @tally
+  var changes: List<Change> = [
+    Change {
+      measure: :filled,
+      training: Share(training.filled, training.rows),
+      new: Share(new.filled, new.rows),
+    },
+    Change {
+      measure: :clipped,
+      training: Share(training.clipped, training.present()),
+      new: Share(new.clipped, new.present()),
+    },
+  ]
+
+  changes.retain(change => change.is_drift(tolerance))
+  shifts = List
+    .filled_by(cut_count, i => Change {
+      measure: :below(@cuts[i]),
+      training: Share(training.below[i], training.present()),
+      new: Share(new.below[i], new.present()),
+    })
+    .filter(change => change.is_drift(tolerance))
+
+  if shifts.max_by(change => change.effect_size()) is some(largest) { changes.push(largest) }
+  changes.map(change => Warning {
+    feature,
+    measure: change.measure,
+    training_share: change.training.fraction(),
+    new_share: change.new.fraction(),
+  })
+}
+
+type Share { part: F64, whole: F64 }
+type Change { measure: Measure, training: Share, new: Share }
+
+fn Share.new(part: Int, whole: Int) -> Share { Share { part: F64(part), whole: F64(whole) } }
+fn Share.fraction(self) -> F64 { @part / @whole }
+
+// A change has to be too large to ignore, which keeps large batches quiet, and too large for
+// chance, which keeps small ones quiet.
+fn Change.is_drift(self, tolerance: Tolerance) -> Bool {
+  @training.whole > 0.0
+    and @new.whole > 0.0
+    and @effect_size() > tolerance
+    and @evidence() > least_evidence
+}
+
+fn Change.effect_size(self) -> F64 {
+  2.0 * (@new.fraction().sqrt().asin() - @training.fraction().sqrt().asin()).abs()
+}
+
+// Returns the G statistic, which is larger the worse that one rate explains both shares.
+fn Change.evidence(self) -> F64 {
+  rate = (@training.part + @new.part) / (@training.whole + @new.whole)
+  2.0 * (@training.misfit(rate) + @new.misfit(rate))
+}
+
+fn Share.misfit(self, rate: F64) -> F64 {
+  surprise(@part, @whole * rate) + surprise(@whole - @part, @whole * (1.0 - rate))
+}
+
+fn surprise(seen: F64, expected: F64) -> F64 {
+  if seen == 0.0 { 0.0 } else { seen * (seen / expected).ln() }
+}

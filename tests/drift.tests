@@ -1,0 +1,68 @@
+import numprep { Column, Study, Warning }
+import random
+
+// Returns normal noise that has been bent by a function.
+fn shaped(seed: Int, size: Size, bend: fn(F64) -> F64) -> List<F64> {
+  var rng = random.new(seed)
+  List.filled_by(size, _ => bend(rng.normal()))
+}
+
+fn warnings(training: [F64], values: [F64], tolerance: F64 = 0.2) -> List<Warning> {
+  var study = Study.new([Column { name: "x", values: training }])
+  study.approve("x", 999.0)
+  study.fit().apply([Column { name: "x", values }], tolerance).warnings
+}
+
+fn usual() -> List<F64> { shaped(1, 2000, z => z) }
+fn pile(count: Size, value: F64) -> List<F64> { List.filled(count, value) }
+
+test "more of the same data gives no warning, in a batch of any size" {
+  for seed in 2..12 {
+    expect warnings(usual(), shaped(seed, [0, 1, 2, 10, 100, 2000][seed % 6], z => z)) == []
+  }
+}
+
+test "the training data itself gives no warning" (values: List<F64>) {
+  training = values + values + values + [1.0]
+  expect warnings(training, training, 0.0) == []
+}
+
+test "more missing values are reported, and nothing else" {
+  batch = shaped(2, 800, z => z) + pile(200, each(F64.nan(), 999.0))
+  expect warnings(usual(), batch).map(warning => "{warning}")
+    == ["x: 20.0% of values are missing, against 0.0% in training"]
+}
+
+test "a new code shows up as clipping" {
+  expect warnings(usual(), shaped(2, 1900, z => z) + pile(100, -99.0))
+      .map(warning => warning.measure)
+    == [:clipped]
+}
+
+test "a shift or a narrowing is reported, even if it stays within the limits" {
+  (center, spread) = each((0.5, 1.0), (-0.5, 1.0), (0.0, 0.5))
+  batch = shaped(2, 500, z => (center + spread * z).clamp(-2.0, 2.0))
+  expect warnings(usual(), batch).count(warning => warning.measure is :below(_)) == 1
+}
+
+test "a flag's rate is watched, however lopsided it was" {
+  zeros = each(20, 500, 980)
+  found = warnings(pile(zeros, 0.0) + pile(1000 - zeros, 1.0), pile(250, 0.0) + pile(750, 1.0))
+  expect found == [
+    Warning {
+      feature: "x",
+      measure: :below(1.0),
+      training_share: F64(zeros) / 1000.0,
+      new_share: 0.25,
+    },
+  ]
+}
+
+test "a slight change is reported only if the tolerance is lowered" {
+  (training, batch) = (pile(5000, 0.0) + pile(5000, 1.0), pile(5500, 0.0) + pile(4500, 1.0))
+  expect warnings(training, batch) == [] and warnings(training, batch, 0.05).size == 1
+}
+
+test "a column that has gone missing gives just that warning" {
+  expect warnings(usual(), pile(5000, F64.nan())).map(warning => warning.measure) == [:filled]
+}
