@@ -1,5 +1,6 @@
 // The frozen recipe, and applying it to new data.
 
+import json { Json }
 import ./column { Column, Problem, check_table }
 import ./drift { Baseline, Tolerance, Warning, default_tolerance }
 import ./kernel
@@ -10,6 +11,8 @@ pub data Feature { treatment: Treatment, baseline: Baseline }
 
 // Nothing edits a recipe once it's made. Its features are in the order of the training columns.
 pub type Recipe { pub readonly features: Map<Text, Feature> }
+
+pub Recipe is Json { is_saved = true }
 
 pub data Report { filled: Mask, clipped: Mask, warnings: List<Warning> }
 pub data Cleaned { values: List<F64>, filled: Mask, clipped: Mask }
@@ -54,4 +57,19 @@ pub fn Recipe.apply_into(
   marks = kernel.clean(feature.treatment, feature.baseline.cuts, column.values, edit out)
   warnings = feature.baseline.warnings(column.name, marks.tally(), tolerance)
   Report { filled: marks.filled, clipped: marks.clipped, warnings }
+}
+
+// Returns the recipe as text that can be saved, and read by a person.
+pub fn Recipe.to_json(self) -> Text { json.pretty(json.encode(self)) }
+
+// Reads a saved recipe. It refuses one that could reverse two values or give a NaN, such as one
+// whose limits were swapped by hand. The codes in it count as approved.
+pub fn Recipe.from_json(text: [u8]) -> Recipe fails json.Error { json.decode_saved<Recipe>(text) }
+
+// This is only here for its claim.
+pub fn survives_saving(recipe: Recipe) -> Recipe fails json.Error {
+  claim succeeds and identical(result, recipe)
+
+  proof maps_go_by_entries()
+  Recipe.from_json(recipe.to_json())
 }
