@@ -1,8 +1,11 @@
-// Times the vector code against the plain version, in nanoseconds for each value.
+// Times the vector code against the plain version, in nanoseconds for each value, and then each
+// step of the whole job.
 
 import random
+import ../column { Column }
 import ../kernel
 import ../plain
+import ../study { Study }
 import ../transform { Transform }
 import ../treatment { Treatment }
 
@@ -58,9 +61,40 @@ fn compare(values: [F64], transform: Transform) {
   Console.print("{size} values, {transform}: plain {plain_time} ns, vector {vector_time} ns")
 }
 
+fn time_whole_job(title: Str, columns: [Column]) {
+  start = Clock.monotonic()
+  var study = Study.new(columns)
+  examined = Clock.monotonic()
+  for suspect in study.suspects() { study.approve(suspect.feature, suspect.code) }
+  searched = Clock.monotonic()
+  recipe = study.fit()
+  fitted = Clock.monotonic()
+  batch = recipe.apply(columns)
+  applied = Clock.monotonic()
+  if not batch.warnings.is_empty() { panic("the training data drifted from itself") }
+
+  Console.print(title)
+  Console.print("  examine {(examined - start).ms()} ms, suspects {(searched - examined).ms()} ms")
+  Console.print("  fit {(fitted - searched).ms()} ms, apply {(applied - fitted).ms()} ms")
+}
+
 fn main() {
   for size in [10_000, 10_000_000] {
     values = sample(size)
     for transform in [Transform.identity, :root, :log(0.1)] { compare(values, transform) }
   }
+
+  long = sample(10_000_000)
+  time_whole_job("1 column of 10,000,000", [Column { name: "x", values: long }])
+
+  piles = List.filled_by(long.size, row => long[row / 3])
+  time_whole_job("The same, with every value in a pile", [Column { name: "x", values: piles }])
+
+  names = List.filled_by(10_000, i => "x{i}")
+  var wide = List<Column>()
+  for i, name in names {
+    wide.push(Column { name, values: long[i * 1000..(i + 1) * 1000] })
+  }
+
+  time_whole_job("10,000 columns of 1,000", wide)
 }
