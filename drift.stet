@@ -1,7 +1,5 @@
 // Notices when new data is unlike the training data, by comparing shares of their rows.
 
-import arrays
-
 // The quantiles of the training data at which the two are compared.
 const quantiles = [0.1, 0.25, 0.5, 0.75, 0.9]
 pub const cut_count = 5
@@ -51,15 +49,19 @@ pub fn choose_cuts(sorted: [F64]) -> Cuts {
 
   // Nothing is below the lowest value, so a cut there would miss a change in how common it is.
   past_lowest = min(sorted.partition_point(x => x <= sorted[0]), sorted.size - 1)
-  arrays.map(quantiles, quantile => {
+  var cuts = [0.0; cut_count]
+  for i, quantile in quantiles {
     at = (quantile * F64(sorted.size)).floor().to_int() else panic("a share of a size fits an Int")
     value = sorted[at]
 
     // Equal values can't be parted, so the cut goes at the nearer end of their run.
     start = sorted.partition_point(x => x < value)
     end = sorted.partition_point(x => x <= value)
-    sorted[max(if end < sorted.size and end - at < at - start { end } else { start }, past_lowest)]
-  })
+    nearer = if end < sorted.size and end - at < at - start { end } else { start }
+    cuts[i] = sorted[max(nearer, past_lowest)]
+  }
+
+  cuts
 }
 
 // Returns at most one warning for each kind of measure. Of the cuts, it names the one that moved

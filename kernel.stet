@@ -1,7 +1,6 @@
 // The vector code that applies a treatment. It makes one pass over a column, in blocks of 64
 // values, so that each block makes one word of each mask.
 
-import arrays
 import masks
 import ./drift { Cuts, Tally, cut_count }
 import ./mask { Mask }
@@ -63,11 +62,9 @@ pub simd fn clean(treatment: Treatment, cuts: Cuts, values: [F64], edit out: [F6
     out[word * 64..].copy_from(block[..rest])
   }
 
-  Marks {
-    filled: Mask { size, words: filled },
-    clipped: Mask { size, words: clipped },
-    below: arrays.map(counts, lanes => Size(lanes.sum())),
-  }
+  var below = [Size(0); cut_count]
+  for i in 0..cut_count { below[i] = counts[i].sum() }
+  Marks { filled: Mask { size, words: filled }, clipped: Mask { size, words: clipped }, below }
 }
 
 // Returns the bits of the values that were filled, and of those that were clipped.
