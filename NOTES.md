@@ -2,7 +2,7 @@
 
 ## Open questions
 - The spec speaks of notebook users, but asks for a package. This is a package for Stet programs, with no Python binding. Is one wanted?
-- The spec doesn't say what an infinity is. Here it's a value that's out of range, so it's clipped. Should it be filled, as a NaN is?
+- The spec doesn't say what an infinity is. Here it's a value that's out of range, so it's clipped, unless it's approved as a code. Should it always be filled, as a NaN is?
 
 ## Rules that always hold
 1. Applying my recipe never changes it, so a value is cleaned the same way in every batch.
@@ -11,3 +11,16 @@
 4. If one valid value is smaller than another, it never comes out larger.
 5. My model never gets a NaN or an infinity.
 6. A recipe that I save and load is the same recipe.
+
+## Other rules
+- A row is marked as filled or as clipped, and never both. A transform alone marks nothing.
+- NaNs, infinities and approved codes play no part in choosing a fill value, limits or a transform.
+- With an even number of values, the median is the lower of the middle two.
+- If both limits would be the same number, they're the training minimum and maximum instead, so a rare flag survives.
+- Skew is estimated from 4,096 evenly spaced quantiles of a longer column.
+- A suspect fills at least three rows. A customary code, such as 999, -1 or 65535, is suspected if it's set apart from the other values, is a spike among them, or is one of up to three negative values. Any other number has to be both a spike and far from the rest.
+- A scale of whole numbers that's centered on zero, from -1..1 up to -5..5, has no suspects. So -1 isn't suspected in a column of 0s and 1s.
+- The codes in a loaded recipe count as approved.
+- Cleaned columns come back in the training data's order.
+- Each batch is judged for drift by itself, so a batch of a few rows seldom gets a warning.
+- A feature gets at most one warning for each of the three kinds of share. A fall is reported as well as a rise.
