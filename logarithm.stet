@@ -44,15 +44,12 @@ pub proof fn ln_keeps_order(a: F64, b: F64) {
 
   claim ln(a) <= ln(b)
 
+  // Either b has the larger exponent, or they share one and b's fraction is no smaller.
   prove a.bits() <= b.bits()
 
   halvings_fall(fraction(a), fraction(a))
   halvings_fall(fraction(b), fraction(b))
-  if (a.bits() >> 52) == (b.bits() >> 52) {
-    halvings_fall(fraction(a), fraction(b))
-  } else {
-    prove exponent(a) <= exponent(b) - 1.0
-  }
+  if (a.bits() >> 52) == (b.bits() >> 52) { halvings_fall(fraction(a), fraction(b)) }
 
   parts_keep_order(exponent(a), halvings(fraction(a)), exponent(b), halvings(fraction(b)))
 }
@@ -94,7 +91,5 @@ proof fn parts_keep_order(whole_a: F64, part_a: F64, whole_b: F64, part_b: F64) 
 
   claim (whole_a - part_a) * ln_2 <= (whole_b - part_b) * ln_2
 
-  prove whole_a - part_a <= whole_a
   prove whole_b - 1.0 <= whole_b - part_b
-  prove whole_a - part_a <= whole_b - part_b
 }

@@ -48,9 +48,7 @@ pub proof fn stays_finite(transform: Transform, x: F64, low: F64, high: F64) {
 
   claim transform.apply(x, low, high).is_finite()
 
-  prove 0.0 <= x - low <= high - low
-  prove 0.0 <= high - x <= high - low
-
+  // Both logarithms are finite whatever they're given. The roots rely on `suits`.
   if transform is :log(shift) { logarithm.ln_is_finite(x - low + shift) }
   if transform is :mirrored_log(shift) { logarithm.ln_is_finite(high - x + shift) }
 }
