@@ -43,6 +43,10 @@ pub const default_tolerance: Tolerance = 0.2
 // Chance alone takes the G statistic past this about once in 100,000 comparisons.
 const least_evidence = 20.0
 
+// With up to this many rows, rounding moves the G statistic by far less than the allowance.
+const most_rows_to_screen = 1 << 40
+const rounding_allowance = 0.1
+
 // Chooses cuts near the quantiles of sorted values.
 pub fn choose_cuts(sorted: [F64]) -> Cuts {
   require sorted.size > 0
@@ -66,7 +70,47 @@ pub fn choose_cuts(sorted: [F64]) -> Cuts {
 
 // Returns at most one warning for each kind of measure. Of the cuts, it names the one that moved
 // most.
-pub fn Baseline.warnings(self, feature: Str, new: Tally, tolerance: Tolerance) -> List<Warning> {
+pub simd fn Baseline.warnings(
+  self,
+  feature: Str,
+  new: Tally,
+  tolerance: Tolerance,
+) -> List<Warning> {
+  tested claim same as Baseline.plain_warnings
+
+  if is_within_chance(@tally, new) { [] } else { @plain_warnings(feature, new, tolerance) }
+}
+
+// Most batches have no change with nearly enough evidence, and this shows it without a logarithm.
+inline fn is_within_chance(training: Tally, new: Tally) -> Bool {
+  if max(training.rows, new.rows) > most_rows_to_screen { return false }
+  (old_parts, old_wholes) = training.parts_and_wholes()
+  (new_parts, new_wholes) = new.parts_and_wholes()
+  var doubts: u8 = 0
+  for k in 0..8 {
+    (before, after) = (Share(old_parts[k], old_wholes[k]), Share(new_parts[k], new_wholes[k]))
+    doubts |= if is_slight(before, after) { 0 } else { u8(1) << k }
+  }
+
+  doubts == 0
+}
+
+// Puts each share in a lane of two vectors. The last lane is spare.
+inline fn Tally.parts_and_wholes(self) -> ([Int; 8], [Int; 8]) {
+  var wholes = [@present(); 8]
+  wholes[0] = @rows
+  ([@filled, @clipped, @below[0], @below[1], @below[2], @below[3], @below[4], 0], wholes)
+}
+
+// Since ln(x) <= x - 1, the G statistic is at most twice Pearson's chi-squared, which is the first
+// product here over the second.
+inline fn is_slight(a: Share, b: Share) -> Bool {
+  (part, whole) = (a.part + b.part, a.whole + b.whole)
+  (a.part * b.whole - b.part * a.whole).powi(2) * whole
+    <= (least_evidence - rounding_allowance) / 2.0 * (a.whole * b.whole * part * (whole - part))
+}
+
+fn Baseline.plain_warnings(self, feature: Str, new: Tally, tolerance: Tolerance) -> List<Warning> {
   training = @tally
   var changes: List<Change> = [
     Change {

@@ -1,7 +1,8 @@
 // The vector code that applies a treatment. It makes one pass over a column, in blocks of 64
-// values, so that each block makes one word of each mask.
+// values, so that each block makes one word of each mask. A *line* is 8 values, which fill a vector
+// and a cache line.
 
-import masks
+import cpu/simd512
 import ./drift { Cuts, Tally, cut_count }
 import ./mask { Mask }
 import ./plain
@@ -10,16 +11,19 @@ import ./treatment { Treatment }
 
 // How far ahead memory is fetched. Without this, a column that's larger than the cache stalls at
 // the start of each block.
-const blocks_ahead = 8
+const rows_ahead = 512
 
-type Block = [F64; 64]
+type Line = [F64; 8]
 
 // For each cut, a count for each lane of a vector. They're added up only at the end.
 type LaneCounts = [[Int; 8]; cut_count]
 
+// One word of each mask.
+type Bits { filled: u64 = 0, clipped: u64 = 0 }
+
 pub data Marks { filled: Mask, clipped: Mask, below: [Size; cut_count] }
 
-pub fn Marks.tally(self) -> Tally {
+pub inline fn Marks.tally(self) -> Tally {
   Tally { rows: @filled.size, filled: @filled.count(), clipped: @clipped.count(), below: @below }
 }
 
@@ -37,84 +41,189 @@ pub simd fn clean(treatment: Treatment, cuts: Cuts, values: [F64], edit out: [F6
     result.below[i] == values.count(x => x < cut and not plain.is_filled(treatment, x))
   }
 
-  size = values.size
-  var filled = List.filled((size + 63) / 64, u64(0))
-  var clipped = List.filled((size + 63) / 64, u64(0))
-  var counts: LaneCounts = [[0; 8]; cut_count]
-  for word in 0..size / 64 {
-    for line in 0..8 {
-      values.prefetch((word + blocks_ahead) * 64 + line * 8)
-      out.prefetch((word + blocks_ahead) * 64 + line * 8)
-    }
+  sweep(treatment, cuts, values, values, (row, cleaned) => {
+    out.prefetch(row + rows_ahead)
+    out[row..row + cleaned.size].copy_from(cleaned)
+  })
+}
 
-    var block = [0.0; 64]
-    for k in 0..64 { block[k] = values[word * 64 + k] }
-    (filled[word], clipped[word]) = clean_block(treatment, cuts, edit block, edit counts)
-    for k in 0..64 { out[word * 64 + k] = block[k] }
+// Does the same as `clean`, into a new list, which saves a pass to fill that list beforehand.
+// `next` is what the caller will clean soon, and is only prefetched.
+pub simd fn clean_to_list(
+  treatment: Treatment,
+  cuts: Cuts,
+  values: [F64],
+  next: [F64],
+) -> (List<F64>, Marks) {
+  tested claim identical(result, clean_to_zeros(treatment, cuts, values))
+
+  var out = List<F64>()
+  out.reserve_exact(values.size)
+  ahead = if values.size > rows_ahead { rows_ahead } else { 0 }
+  marks = sweep(treatment, cuts, values, next, (row, cleaned) => {
+    out.prefetch(row + ahead)
+    out.truncate(row)
+    out.extend(cleaned)
+  })
+
+  (out, marks)
+}
+
+spec fn clean_to_zeros(treatment: Treatment, cuts: Cuts, values: [F64]) -> (List<F64>, Marks) {
+  var out = List.filled(values.size, 0.0)
+  marks = clean(treatment, cuts, values, edit out)
+  (out, marks)
+}
+
+// Gives `store` each line of cleaned values in order, with its first row. The last line may start
+// inside the one before it.
+inline fn sweep(
+  treatment: Treatment,
+  cuts: Cuts,
+  values: [F64],
+  next: [F64],
+  store: fn(Size, [F64]),
+) -> Marks {
+  simd512.enable()
+  size = values.size
+
+  // A short column ends before a prefetch could help it, so it fetches a later column.
+  upcoming = if size > rows_ahead { values[rows_ahead..] } else { next }
+  var filled = List<u64>(), clipped = List<u64>(), counts: LaneCounts = [[0; 8]; cut_count]
+  filled.reserve_exact((size + 63) / 64)
+  clipped.reserve_exact((size + 63) / 64)
+  for word in 0..size / 64 {
+    bits = clean_lines<8>(treatment, cuts, values, word * 64, 0, upcoming, edit counts, store)
+    filled.push(bits.filled)
+    clipped.push(bits.clipped)
   }
 
-  (word, rest) = (size / 64, size % 64)
-  if rest > 0 {
-    var block = [F64.nan(); 64]
-    block[..rest].copy_from(values[word * 64..])
-    (filled[word], clipped[word]) = clean_block(treatment, cuts, edit block, edit counts)
-    filled[word] &= (u64(1) << rest) - 1  // The padding isn't marked.
-    out[word * 64..].copy_from(block[..rest])
+  if size % 64 > 0 {
+    var bits = Bits {}, row = size / 64 * 64
+    if size - row >= 32 {
+      bits = clean_lines<4>(treatment, cuts, values, row, 0, upcoming, edit counts, store)
+      row += 32
+    }
+
+    while size >= 8 and row < size {
+      start = min(row, size - 8)
+      more =
+        clean_lines<1>(treatment, cuts, values, start, row - start, upcoming, edit counts, store)
+      bits.filled |= more.filled << (row % 64)
+      bits.clipped |= more.clipped << (row % 64)
+      row += 8
+    }
+
+    if size < 8 {
+      var padded = [F64.nan(); 8]
+      padded[..size].copy_from(values)
+      bits = clean_lines<1>(
+        treatment,
+        cuts,
+        padded,
+        0,
+        0,
+        upcoming,
+        edit counts,
+        (_, cleaned) => store(0, cleaned[..size]),
+      )
+      bits.filled &= (u64(1) << size) - 1  // The padding isn't marked.
+    }
+
+    upcoming.prefetch(size - 1)  // It may not start on a cache line.
+    filled.push(bits.filled)
+    clipped.push(bits.clipped)
   }
 
   var below = [Size(0); cut_count]
-  for i in 0..cut_count { below[i] = counts[i].sum() }
+  for i in 0..cut_count { below[i] = total(counts[i]) }
   Marks { filled: Mask { size, words: filled }, clipped: Mask { size, words: clipped }, below }
 }
 
-// Returns the bits of the values that were filled, and of those that were clipped.
-inline fn clean_block(
+// Cleans n lines from the row `start`. The first `repeats` values have been cleaned before, so
+// they're stored again, but aren't counted or marked.
+inline fn clean_lines<n>(
   treatment: Treatment,
   cuts: Cuts,
-  edit block: Block,
+  values: [F64],
+  start: Size,
+  repeats: Int,
+  upcoming: [F64],
   edit counts: LaneCounts,
-) -> (u64, u64) {
+  store: fn(Size, [F64]),
+) -> Bits {
+  require start + n * 8 <= values.size, 0 <= repeats < 8
+
   (fill, low, high) = (treatment.fill, treatment.low, treatment.high)
+  var lines = [[0.0; 8]; n], filled: u64 = 0, clipped: u64 = 0
+  for i in 0..n {
+    for k in 0..8 { lines[i][k] = values[start + i * 8 + k] }
+  }
 
   // Once a code is a NaN, it fails every comparison, so it can't also count as clipped.
   for code in treatment.codes {
-    for k in 0..64 {
-      block[k] = if block[k] == code { F64.nan() } else { block[k] }
+    for i in 0..n {
+      for k in 0..8 {
+        lines[i][k] = if lines[i][k] == code { F64.nan() } else { lines[i][k] }
+      }
     }
   }
 
-  count_below(cuts, block, edit counts)
-  filled = masks.bitmask_x64(k => block[k].is_nan())
-  clipped = masks.bitmask_x64(k => (block[k] < low) | (block[k] > high))
-  for k in 0..64 {
-    present = if block[k].is_nan() { fill } else { block[k] }
-    raised = if present < low { low } else { present }
-    block[k] = if raised > high { high } else { raised }
+  for i in 0..n {
+    upcoming.prefetch(start + i * 8)
+    line = lines[i]
+    count_below(cuts, line, if i == 0 { repeats } else { 0 }, edit counts)
+    filled |= u64(lanes_where(k => line[k].is_nan())) << (i * 8)
+    var present = [0.0; 8]
+    for k in 0..8 {
+      present[k] = if line[k].is_nan() { fill } else { line[k] }
+      raised = if present[k] < low { low } else { present[k] }
+      lines[i][k] = if raised > high { high } else { raised }
+    }
+
+    clipped |= u64(lanes_where(k => lines[i][k] != present[k])) << (i * 8)
   }
 
   // Each arm names its case again, so that it's compiled to a loop with no branch.
   match treatment.transform {
     :identity => {}
-    :root => reshape(edit block, :root, low, high)
-    :log(shift) => reshape(edit block, :log(shift), low, high)
-    :mirrored_root => reshape(edit block, :mirrored_root, low, high)
-    :mirrored_log(shift) => reshape(edit block, :mirrored_log(shift), low, high)
+    :root => reshape(edit lines, :root, low, high)
+    :log(shift) => reshape(edit lines, :log(shift), low, high)
+    :mirrored_root => reshape(edit lines, :mirrored_root, low, high)
+    :mirrored_log(shift) => reshape(edit lines, :mirrored_log(shift), low, high)
   }
 
-  (filled, clipped)
+  for i in 0..n { store(start + i * 8, lines[i]) }
+  Bits { filled: filled >> repeats, clipped: clipped >> repeats }
+}
+
+inline fn lanes_where(is_set: fn(Int) -> Bool) -> u8 {
+  var bits: u8 = 0
+  for k in 0..8 {
+    bits |= if is_set(k) { u8(1) << k } else { 0 }
+  }
+
+  bits
 }
 
 // A count is at most the column's length, so `+%` never wraps. It only saves an overflow test.
-inline fn count_below(cuts: Cuts, block: Block, edit counts: LaneCounts) {
+inline fn count_below(cuts: Cuts, line: Line, repeats: Int, edit counts: LaneCounts) {
   for i in 0..cut_count {
-    for group in 0..8 {
-      for k in 0..8 {
-        counts[i][k] = counts[i][k] +% Int(block[group * 8 + k] < cuts[i])
-      }
+    for k in 0..8 {
+      counts[i][k] = counts[i][k] +% Int((line[k] < cuts[i]) & (k >= repeats))
     }
   }
 }
 
-inline fn reshape(edit block: Block, transform: Transform, low: F64, high: F64) {
-  for k in 0..64 { block[k] = transform.apply(block[k], low, high) }
+// One test of all the lanes saves an overflow test for each.
+inline fn total(counts: [Int; 8]) -> Int {
+  var sum = 0
+  for k in 0..8 { sum += Size(counts[k]) }
+  sum
+}
+
+inline fn reshape<n>(edit lines: [Line; n], transform: Transform, low: F64, high: F64) {
+  for i in 0..n {
+    for k in 0..8 { lines[i][k] = transform.apply(lines[i][k], low, high) }
+  }
 }

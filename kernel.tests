@@ -5,6 +5,8 @@ const cuts: Cuts = [-0.5, 0.0, 7.0, 30.0, 1000.0]
 fn matches_plain(treatment: Treatment, values: [F64]) -> Bool {
   var out = List.filled(values.size, F64.nan()), filled = List<Int>(), clipped = List<Int>()
   marks = clean(treatment, cuts, values, edit out)
+  (list, list_marks) = clean_to_list(treatment, cuts, values, [])
+  if list.map(x => x.bits()) != out.map(x => x.bits()) or list_marks != marks { return false }
   for row, x in values {
     if out[row].bits() != plain.cleaned(treatment, x).bits() { return false }
     if plain.is_filled(treatment, x) { filled.push(row) }
@@ -49,7 +51,7 @@ test "it matches the plain version at every length, with values on and beside ea
   ]
   var rng = random.new(2)
   for transform in transforms {
-    for size in 0..200 {
+    for size in List.filled_by(200, i => i) + [511, 512, 513, 1100] {
       codes = [999.0, -1.0, 7.0].first_items(rng.below(4)).map(code => code)
       values = List.filled_by(size, _ => if rng.chance(0.5) {
         edges[rng.below(edges.size)]

@@ -1,11 +1,15 @@
 // The frozen recipe, and applying it to new data.
 
 import json { Json }
+import parallel
 import ./column { Column, Problem, check_table }
 import ./drift { Baseline, Tolerance, Warning, default_tolerance }
 import ./kernel
 import ./mask { Mask }
 import ./treatment { Treatment }
+
+// How far ahead the columns of a short batch are prefetched.
+const columns_ahead = 2
 
 pub data Feature { treatment: Treatment, baseline: Baseline }
 
@@ -25,23 +29,71 @@ pub fn freeze(take features: Map<Text, Feature>) -> Recipe { Recipe { features }
 // Cleans a table that has the training data's columns, in any order.
 pub fn Recipe.apply(self, columns: [Column], tolerance: Tolerance = default_tolerance) -> Batch
     fails Problem {
-  check_table(columns)
-  var positions = Map<Text, Int>()
-  for at, column in columns {
-    if not @features.has(column.name) { fail :unknown(column.name) }
-    positions[column.name] = at
-  }
-
+  positions = @positions_in(columns)
   var batch = Batch { columns: Map(), warnings: [] }
-  for name, _ in @features {
-    at = positions.get(name) else fail :absent(name)
-    var values = List.filled(columns[at].values.size, 0.0)
-    Report { filled, clipped, warnings } = @apply_into(columns[at], edit values, tolerance)
-    batch.columns[name] = Cleaned { values, filled, clipped }
-    batch.warnings.append(warnings)
+  batch.columns.reserve(columns.size)
+  if is_worth_threads(columns) {
+    results =
+      parallel.filled_by(columns.size, i => @clean_feature(i, columns, positions, tolerance))
+    for i, result in take results { batch.add(@features.key_at(i), result) }
+  } else {
+    for i in 0..columns.size {
+      batch.add(@features.key_at(i), @clean_feature(i, columns, positions, tolerance))
+    }
   }
 
   batch
+}
+
+inline fn Recipe.clean_feature(
+  self,
+  i: Int,
+  columns: [Column],
+  positions: [Int],
+  tolerance: Tolerance,
+) -> (Cleaned, List<Warning>) {
+  (feature, column) = (@features.value_at(i), columns[positions[i]])
+  next = columns[positions[min(i + columns_ahead, positions.size - 1)]].values
+  (values, marks) =
+    kernel.clean_to_list(feature.treatment, feature.baseline.cuts, column.values, next)
+  warnings = feature.baseline.warnings(column.name, marks.tally(), tolerance)
+  (Cleaned { values, filled: marks.filled, clipped: marks.clipped }, warnings)
+}
+
+inline fn Batch.add(edit self, name: Str, take result: (Cleaned, List<Warning>)) {
+  (cleaned, warnings) = take result
+  @columns[name] = cleaned
+  @warnings.append(warnings)
+}
+
+// Below these sizes, moving the results between cores takes longer than the work.
+fn is_worth_threads(columns: [Column]) -> Bool {
+  columns.size > 1 and columns[0].values.size >= max(128, 30_000 / columns.size)
+}
+
+// Returns where each feature is among the columns.
+fn Recipe.positions_in(self, columns: [Column]) -> List<Int> fails Problem {
+  if @is_in_training_order(columns) { return List.filled_by(columns.size, i => i) }
+
+  check_table(columns)
+  var found = List<Int?>.filled(@features.size, none)
+  for at, column in columns {
+    found[@features.position(column.name) else fail :unknown(column.name)] = at
+  }
+
+  List.filled_by(found.size, i => found[i] else fail Problem.absent(@features.key_at(i)))
+}
+
+// The usual table needs no lookups, and can't have a repeated name.
+fn Recipe.is_in_training_order(self, columns: [Column]) -> Bool {
+  if columns.size != @features.size { return false }
+  for i, column in columns {
+    if column.name != @features.key_at(i) or column.values.size != columns[0].values.size {
+      return false
+    }
+  }
+
+  true
 }
 
 // Cleans one column into the caller's memory, such as a reused buffer or part of a matrix.

@@ -1,4 +1,4 @@
-import numprep { Column, Study }
+import numprep { Cleaned, Column, Study, Warning }
 
 fn ages(values: [F64]) -> Column { Column { name: "age", values } }
 fn prices(values: [F64]) -> Column { Column { name: "price", values } }
@@ -89,4 +89,27 @@ test "training data that can't be learned from is refused" {
   expect study.approve("aeg", 999.0) fails :unknown("aeg")
   study.approve("age", 999.0)
   expect study.fit() fails :no_values("age")
+}
+
+test "a table is cleaned as its columns are alone, whether or not it's long enough for threads" {
+  rows = each(0, 100, 11_000)
+  names = ["a", "b", "c"]
+  values = List.filled_by(11_003, row => if row % 9 == 0 { F64.nan() } else { F64(row).powi(3) })
+  var seen = List<Column>(), columns = List<Column>()
+  for i, name in names {
+    seen.push(Column { name, values: values[i * 50..i * 50 + 200] })
+    columns.push(Column { name, values: values[i..i + rows] })
+  }
+
+  recipe = Study.new(seen).fit()
+  batch = recipe.apply(each(columns, columns.reversed()))
+  var out = List.filled(rows, 0.0), warnings = List<Warning>()
+  for column in columns {
+    alone = recipe.apply_into(column, edit out)
+    expect batch.columns.get(column.name)
+      == Cleaned { values: out, filled: alone.filled, clipped: alone.clipped }
+    warnings.extend(alone.warnings)
+  }
+
+  expect batch.columns.keys() == ["a", "b", "c"] and batch.warnings == warnings
 }
