@@ -1,5 +1,6 @@
 // The training data, from when it's examined until a recipe is made from it.
 
+import parallel
 import sorted/numbers
 import ./column { Column, Problem, check_table }
 import ./drift { Baseline, choose_cuts }
@@ -11,7 +12,7 @@ import ./suspects { Suspect }
 // `sorted` is the whole column, with its NaNs last.
 type Examined { sorted: List<F64>, approved: List<F64> }
 
-pub type Study { features: Map<Text, Examined> }
+pub type Study { rows: Size, features: Map<Text, Examined> }
 
 // Examines training data. The study keeps a sorted copy of it.
 pub fn Study.new(training: [Column]) -> Study fails Problem {
@@ -22,20 +23,31 @@ pub fn Study.new(training: [Column]) -> Study fails Problem {
   }
 
   check_table(training)
-  var features = Map<Text, Examined>()
-  for column in training {
-    var sorted = copy column.values
+  rows = training.first()?.values.size else 0
+  columns = for_each_feature(training.size, rows, i => {
+    var sorted = copy training[i].values
     numbers.sort_floats(edit sorted)
-    features[column.name] = Examined { sorted, approved: [] }
+    sorted
+  })
+
+  var features = Map<Text, Examined>()
+  features.reserve(training.size)
+  for i, sorted in take columns {
+    features[training[i].name] = Examined { sorted, approved: [] }
   }
 
-  Study { features }
+  Study { rows, features }
 }
 
 // Lists the likely missing codes that haven't been approved. Until one is, it's an ordinary number.
 pub fn Study.suspects(self) -> List<Suspect> {
   var found = List<Suspect>()
-  for name, examined in @features { found.append(suspects.find(name, examined.usable())) }
+  lists = for_each_feature(
+    @features.size,
+    @rows,
+    i => suspects.find(@features.key_at(i), @features.value_at(i).usable()),
+  )
+  for list in take lists { found.append(list) }
   found
 }
 
@@ -62,7 +74,7 @@ pub fn Study.is_approved(self, feature: Str, code: F64) -> Bool {
 // Makes a recipe. At most `clip_share` of a feature's training values are past each of its limits.
 pub fn Study.fit(self, clip_share: ClipShare = 0.01) -> Recipe fails Problem {
   // The recipe has the approved codes, and no others.
-  claim if succeeds {
+  tested claim if succeeds {
     every name, feature in result.features {
       every code: F64 {
         feature.treatment.codes.has(code) == @is_approved(name, code)
@@ -70,9 +82,12 @@ pub fn Study.fit(self, clip_share: ClipShare = 0.01) -> Recipe fails Problem {
     }
   }
 
+  fitted = for_each_feature(@features.size, @rows, i => @features.value_at(i).fit(clip_share))
   var features = Map<Text, Feature>()
-  for name, examined in @features {
-    features[name] = examined.fit(clip_share) else fail :no_values(name)
+  features.reserve(fitted.size)
+  for i, feature in take fitted {
+    name = @features.key_at(i)
+    features[name] = feature else fail :no_values(name)
   }
 
   freeze(features)
@@ -94,4 +109,13 @@ fn Examined.fit(self, clip_share: ClipShare) -> Feature? {
 
 fn Examined.usable(self) -> List<F64> {
   @sorted.filter(x => x.is_finite() and not @approved.has(x))
+}
+
+// Returns `work(i)` for each feature, on several threads unless the table is too small to gain.
+inline fn for_each_feature<T>(count: Size, rows: Size, work: pure fn(Int) -> T) -> List<T> {
+  if count > 1 and rows >= 10_000 / count {
+    parallel.filled_by(count, work)
+  } else {
+    List.filled_by(count, work)
+  }
 }

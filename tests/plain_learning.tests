@@ -1,0 +1,213 @@
+// The plain version of learning, which sorts every value and tries every transform exactly. The
+// package has to give the same answers, bit for bit, so the two must not be merged.
+
+import math
+import numprep { Baseline, Cuts, Feature, Reason, Shift, Suspect, Tally, Transform, Treatment }
+import sorted/numbers
+
+// Returns the values that are learned from, in order.
+pub fn usable(column: [F64], codes: [F64]) -> List<F64> {
+  var sorted = copy column
+  numbers.sort_floats(edit sorted)
+  sorted.filter(x => x.is_finite() and not codes.has(x))
+}
+
+pub fn fit(column: [F64], codes: [F64], clip_share: F64) -> Feature? {
+  sorted = usable(column, codes)
+  if sorted.is_empty() { return none }
+  (treatment, cuts) = (choose_treatment(sorted, codes, clip_share), choose_cuts(sorted))
+  present = column.filter(x => not x.is_nan() and not codes.has(x))
+  var below = [Size(0); 5]
+  for i, cut in cuts { below[i] = present.count(x => x < cut) }
+  clipped = present.count(x => x < treatment.low or x > treatment.high)
+  tally = Tally { rows: column.size, filled: column.size - present.size, clipped, below }
+  Feature { treatment, baseline: Baseline { cuts, tally } }
+}
+
+const smallest_pile = 3
+
+const spike_factor = 4
+const neighbors_each_side = 3
+
+const fewest_values_for_a_range = 10
+
+const most_negative_codes = 3
+
+const customary_sizes: List<F64> = list_customary_sizes()
+
+fn list_customary_sizes() -> List<F64> {
+  var sizes: List<F64> = [8.0, 9.0, 9.99, 999.25, 1e20, 1e30, 9.96921e36, 9.969209968386869e36]
+  sizes.extend([F64(F32.max_value()), F64.max_value()])
+  for bits in [7, 8, 15, 16, 31, 32, 63] { sizes.extend([2.0.powi(bits) - 1.0, 2.0.powi(bits)]) }
+  for digits in 2..=15 {
+    nines = 10.pow(digits) - 1
+    for code in [nines, nines - 1, nines - 2, nines / 9 * 8, nines / 9 * 7] {
+      sizes.push(F64(code))
+    }
+
+    sizes.extend([F64.from_decimal(nines * 10 + 9, -1), F64.from_decimal(nines * 100 + 99, -2)])
+  }
+
+  sizes.sorted()
+}
+
+fn looks_like_code(x: F64) -> Bool {
+  if -9.0 <= x <= -1.0 { return x == x.floor() }
+  customary_sizes.get(customary_sizes.partition_point(size => size < x.abs())) == x.abs()
+}
+
+data Run { value: F64, count: Int, rank: Int }
+
+pub fn suspects(feature: Str, sorted: [F64]) -> List<Suspect> {
+  if is_centered_scale(sorted) { return [] }
+
+  var ordinary = List<Run>(), piles = List<Run>(), start = 0, rank = 0
+  for end in 1..=sorted.size {
+    if end < sorted.size and sorted[end] == sorted[start] { continue }
+    run = Run { value: sorted[start], count: end - start, rank }
+    if not looks_like_code(run.value) { ordinary.push(run) }
+    if run.count >= smallest_pile { piles.push(run) }
+    start = end
+    rank += 1
+  }
+
+  piles.filter_map(pile => {
+    reason_to_suspect(pile, ordinary)
+      .map(reason => Suspect { feature, code: pile.value, count: pile.count, reason })
+  })
+}
+
+fn is_centered_scale(sorted: [F64]) -> Bool {
+  sorted.last() is some(top)
+    and top <= 5.0
+    and sorted[0] == -top
+    and (top == 1.0 or sorted.has(1.0 - top))
+    and sorted.all(x => x == x.floor())
+}
+
+fn reason_to_suspect(pile: Run, ordinary: [Run]) -> Reason? {
+  below = ordinary[..ordinary.partition_point(run => run.value < pile.value)]
+  above = ordinary[ordinary.partition_point(run => run.value <= pile.value)..]
+  near = below.last_items(neighbors_each_side) + above.first_items(neighbors_each_side)
+  is_spike = near.all(run => pile.count >= spike_factor * run.count)
+
+  nearest = below.last_items(1) + above.first_items(1)
+  gap = try nearest.map(run => (run.value - pile.value) / F64(run.rank - pile.rank)).min()
+  (width, step) = width_and_step(ordinary)
+
+  if not looks_like_code(pile.value) {
+    is_apart = ordinary.size >= fewest_values_for_a_range and is_spike and gap > width / 4.0
+    return if is_apart { :set_apart } else { none }
+  }
+
+  lowest = ordinary[0]
+  if pile.value < 0.0 <= lowest.value and lowest.rank <= most_negative_codes {
+    return :only_negative
+  }
+
+  if gap > 1.5 * step { return :set_apart }
+  if is_spike { :spike } else { none }
+}
+
+fn width_and_step(runs: [Run]) -> (F64, F64) {
+  require runs.size > 0
+
+  if runs.size == 1 { return (0.0, 0.0) }
+  (first, last) = (runs.size / 10, runs.size - 1 - runs.size / 10)
+  width = runs[last].value - runs[first].value
+  (width, width / F64(last - first))
+}
+
+const acceptable_skew = 0.5
+
+const worthwhile_gain = 0.1
+
+const sample_size = 4096
+
+fn choose_treatment(sorted: [F64], codes: [F64], clip_share: F64) -> Treatment {
+  require sorted.size > 0
+
+  (low, high) = choose_limits(sorted, clip_share)
+  count = min(sorted.size, sample_size)
+  sample =
+    List.filled_by(count, i => sorted[(2 * i + 1) * sorted.size / (2 * count)].clamp(low, high))
+
+  fill = sorted[(sorted.size - 1) / 2]
+  Treatment { codes, fill, low, high, transform: choose_transform(sample, low, high) }
+}
+
+fn choose_limits(sorted: [F64], clip_share: F64) -> (F64, F64) {
+  require sorted.size > 0
+
+  last = sorted.size - 1
+  tail =
+    (clip_share * F64(sorted.size)).floor().to_int() else panic("a share of a size fits an Int")
+  (low, high) = (sorted[tail], sorted[last - tail])
+
+  if low < high { (low, high) } else { (sorted[0], sorted[last]) }
+}
+
+fn choose_transform(sample: [F64], low: F64, high: F64) -> Transform {
+  skew = skewness(sample)
+  if skew.abs() <= acceptable_skew { return :identity }
+
+  trials = candidates(sample, low, high, is_mirrored: skew < 0.0)
+    .filter(transform => transform.suits(low, high))
+    .map(transform => (transform, skewness(sample.map(x => transform.apply(x, low, high))).abs()))
+
+  var least = skew.abs()
+  for (_, left) in trials { least = min(least, left) }
+  for (transform, left) in trials {
+    if left <= least + worthwhile_gain { return transform }
+  }
+
+  panic("the transform that leaves the least skew is among the trials")
+}
+
+fn candidates(sample: [F64], low: F64, high: F64, is_mirrored: Bool) -> List<Transform> {
+  var found: List<Transform> = [:identity, if is_mirrored { :mirrored_root } else { :root }]
+
+  distances = sample.map(x => if is_mirrored { high - x } else { x - low })
+  first_step = distances.filter(distance => distance > 0.0).min() else return found
+  var next = high - low
+  while next >= first_step / 2.0 and Shift.of(next) is some(shift) {
+    found.push(if is_mirrored { :mirrored_log(shift) } else { :log(shift) })
+    next /= 2.0
+  }
+
+  found
+}
+
+fn skewness(sorted: [F64]) -> F64 {
+  require sorted.size > 0
+
+  (first, last) = (sorted[0], sorted[sorted.size - 1])
+  if first == last { return 0.0 }
+
+  scale = max(first.abs(), last.abs())
+  scaled = sorted.map(x => x / scale - first / scale)
+  count = F64(scaled.size)
+  mean = math.sum(scaled) / count
+  variance = math.sum_of(scaled, x => (x - mean).powi(2)) / count
+  math.sum_of(scaled, x => (x - mean).powi(3)) / count / (variance * variance.sqrt())
+}
+
+const quantiles = [0.1, 0.25, 0.5, 0.75, 0.9]
+
+fn choose_cuts(sorted: [F64]) -> Cuts {
+  require sorted.size > 0
+
+  past_lowest = min(sorted.partition_point(x => x <= sorted[0]), sorted.size - 1)
+  var cuts = [0.0; 5]
+  for i, quantile in quantiles {
+    at = (quantile * F64(sorted.size)).floor().to_int() else panic("a share of a size fits an Int")
+    value = sorted[at]
+
+    start = sorted.partition_point(x => x < value)
+    end = sorted.partition_point(x => x <= value)
+    nearer = if end < sorted.size and end - at < at - start { end } else { start }
+    cuts[i] = sorted[max(nearer, past_lowest)]
+  }
+
+  cuts
+}
