@@ -1,5 +1,7 @@
 // Notices when new data is unlike the training data, by comparing shares of their rows.
 
+import ./ranking { Ranking }
+
 // The quantiles of the training data at which the two are compared.
 const quantiles = [0.1, 0.25, 0.5, 0.75, 0.9]
 pub const cut_count = 5
@@ -47,22 +49,23 @@ const least_evidence = 20.0
 const most_rows_to_screen = 1 << 40
 const rounding_allowance = 0.1
 
-// Chooses cuts near the quantiles of sorted values.
-pub fn choose_cuts(sorted: [F64]) -> Cuts {
-  require sorted.size > 0
+// Chooses cuts near the quantiles of the training values.
+pub fn choose_cuts(ranking: Ranking) -> Cuts {
+  require ranking.size() > 0
 
   // Nothing is below the lowest value, so a cut there would miss a change in how common it is.
-  past_lowest = min(sorted.partition_point(x => x <= sorted[0]), sorted.size - 1)
+  past_lowest = min(ranking.rows_up_to(ranking.at(0)), ranking.size() - 1)
   var cuts = [0.0; cut_count]
   for i, quantile in quantiles {
-    at = (quantile * F64(sorted.size)).floor().to_int() else panic("a share of a size fits an Int")
-    value = sorted[at]
+    at = (quantile * F64(ranking.size())).floor().to_int()
+      else panic("a share of a size fits an Int")
+    value = ranking.at(at)
 
     // Equal values can't be parted, so the cut goes at the nearer end of their run.
-    start = sorted.partition_point(x => x < value)
-    end = sorted.partition_point(x => x <= value)
-    nearer = if end < sorted.size and end - at < at - start { end } else { start }
-    cuts[i] = sorted[max(nearer, past_lowest)]
+    start = ranking.rows_below(value)
+    end = ranking.rows_up_to(value)
+    nearer = if end < ranking.size() and end - at < at - start { end } else { start }
+    cuts[i] = ranking.at(max(nearer, past_lowest))
   }
 
   cuts

@@ -1,6 +1,7 @@
 // Chooses a feature's fill value, clipping limits and transform.
 
 import math
+import ./ranking { Ranking }
 import ./transform { Shift, Transform }
 import ./treatment { Treatment }
 
@@ -16,32 +17,34 @@ const worthwhile_gain = 0.1
 // Transforms are compared on this many evenly spaced quantiles, however long the column is.
 const sample_size = 4096
 
-// `sorted` has the training values that are finite and aren't among the codes.
-pub fn choose_treatment(sorted: [F64], codes: [F64], clip_share: ClipShare) -> Treatment {
-  require sorted.size > 0
+// `ranking` has the training values that aren't among the codes.
+pub fn choose_treatment(ranking: Ranking, codes: [F64], clip_share: ClipShare) -> Treatment {
+  require ranking.size() > 0
 
   claim identical(result.codes, codes)
 
-  (low, high) = choose_limits(sorted, clip_share)
-  count = min(sorted.size, sample_size)
-  sample =
-    List.filled_by(count, i => sorted[(2 * i + 1) * sorted.size / (2 * count)].clamp(low, high))
+  (low, high) = choose_limits(ranking, clip_share)
+  count = min(ranking.size(), sample_size)
+  sample = List.filled_by(
+    count,
+    i => ranking.at((2 * i + 1) * ranking.size() / (2 * count)).clamp(low, high),
+  )
 
   // The lower median is a value that really occurs, so a count stays whole and a flag stays 0 or 1.
-  fill = sorted[(sorted.size - 1) / 2]
+  fill = ranking.at((ranking.size() - 1) / 2)
   Treatment { codes, fill, low, high, transform: choose_transform(sample, low, high) }
 }
 
-fn choose_limits(sorted: [F64], clip_share: ClipShare) -> (F64, F64) {
-  require sorted.size > 0
+fn choose_limits(ranking: Ranking, clip_share: ClipShare) -> (F64, F64) {
+  require ranking.size() > 0
 
-  last = sorted.size - 1
+  last = ranking.size() - 1
   tail =
-    (clip_share * F64(sorted.size)).floor().to_int() else panic("a share of a size fits an Int")
-  (low, high) = (sorted[tail], sorted[last - tail])
+    (clip_share * F64(ranking.size())).floor().to_int() else panic("a share of a size fits an Int")
+  (low, high) = (ranking.at(tail), ranking.at(last - tail))
 
   // Equal limits would erase a feature that seldom varies, such as a flag for a rare event.
-  if low < high { (low, high) } else { (sorted[0], sorted[last]) }
+  if low < high { (low, high) } else { (ranking.at(0), ranking.at(last)) }
 }
 
 fn choose_transform(sample: [F64], low: F64, high: F64) -> Transform {

@@ -1,7 +1,7 @@
 import random
 
 fn learned(values: [F64], clip_share: ClipShare = 0.01) -> Treatment {
-  choose_treatment(values.sorted(), [], clip_share)
+  choose_treatment(Ranking.from_sorted(values.sorted()), [], clip_share)
 }
 
 // Returns normal noise that has been bent by a function.

@@ -3,18 +3,19 @@
 import parallel
 import sorted/numbers
 import ./column { Column, Problem, check_table }
-import ./drift { Baseline, choose_cuts }
-import ./kernel
+import ./drift { Baseline, Cuts, Tally, choose_cuts, cut_count }
 import ./learning { ClipShare }
+import ./ranking { Ranking }
 import ./recipe { Feature, Recipe, freeze }
 import ./suspects { Suspect }
+import ./treatment { Treatment }
 
-// `sorted` is the whole column, with its NaNs last.
-type Examined { sorted: List<F64>, approved: List<F64> }
+// The ranking has no NaNs, and no approved codes.
+type Examined { ranking: Ranking, approved: List<F64> }
 
 pub type Study { rows: Size, features: Map<Text, Examined> }
 
-// Examines training data. The study keeps a sorted copy of it.
+// Examines training data. The study keeps each column's different values, and how often they occur.
 pub fn Study.new(training: [Column]) -> Study fails Problem {
   claim if succeeds {
     every name: Text {
@@ -24,16 +25,16 @@ pub fn Study.new(training: [Column]) -> Study fails Problem {
 
   check_table(training)
   rows = training.first()?.values.size else 0
-  columns = for_each_feature(training.size, rows, i => {
+  rankings = for_each_feature(training.size, rows, i => {
     var sorted = copy training[i].values
     numbers.sort_floats(edit sorted)
-    sorted
+    Ranking.from_sorted(sorted)
   })
 
   var features = Map<Text, Examined>()
   features.reserve(training.size)
-  for i, sorted in take columns {
-    features[training[i].name] = Examined { sorted, approved: [] }
+  for i, ranking in take rankings {
+    features[training[i].name] = Examined { ranking, approved: [] }
   }
 
   Study { rows, features }
@@ -45,7 +46,7 @@ pub fn Study.suspects(self) -> List<Suspect> {
   lists = for_each_feature(
     @features.size,
     @rows,
-    i => suspects.find(@features.key_at(i), @features.value_at(i).usable()),
+    i => suspects.find(@features.key_at(i), @features.value_at(i).ranking),
   )
   for list in take lists { found.append(list) }
   found
@@ -64,7 +65,10 @@ pub fn Study.approve(edit self, feature: Str, code: F64) fails Problem {
   edit examined = @features.get(feature) else fail :unknown(feature)
 
   // A NaN is always missing, so it needs no code.
-  if not code.is_nan() and not examined.approved.has(code) { examined.approved.push(code) }
+  if not code.is_nan() and not examined.approved.has(code) {
+    examined.approved.push(code)
+    examined.ranking.remove(code)
+  }
 }
 
 pub fn Study.is_approved(self, feature: Str, code: F64) -> Bool {
@@ -82,7 +86,8 @@ pub fn Study.fit(self, clip_share: ClipShare = 0.01) -> Recipe fails Problem {
     }
   }
 
-  fitted = for_each_feature(@features.size, @rows, i => @features.value_at(i).fit(clip_share))
+  fitted =
+    for_each_feature(@features.size, @rows, i => @features.value_at(i).fit(@rows, clip_share))
   var features = Map<Text, Feature>()
   features.reserve(fitted.size)
   for i, feature in take fitted {
@@ -93,22 +98,23 @@ pub fn Study.fit(self, clip_share: ClipShare = 0.01) -> Recipe fails Problem {
   freeze(features)
 }
 
-fn Examined.fit(self, clip_share: ClipShare) -> Feature? {
+fn Examined.fit(self, rows: Size, clip_share: ClipShare) -> Feature? {
   claim if result is some(feature) { identical(feature.treatment.codes, @approved) }
 
-  usable = @usable()
-  if usable.is_empty() { return none }
-  treatment = learning.choose_treatment(usable, @approved, clip_share)
-
-  // The training data is counted by the same code as new data, so the two are comparable.
-  cuts = choose_cuts(usable)
-  var scratch = List.filled(@sorted.size, 0.0)
-  tally = kernel.clean(treatment, cuts, @sorted, edit scratch).tally()
-  Feature { treatment, baseline: Baseline { cuts, tally } }
+  if @ranking.size() == 0 { return none }
+  treatment = learning.choose_treatment(@ranking, @approved, clip_share)
+  cuts = choose_cuts(@ranking)
+  Feature { treatment, baseline: Baseline { cuts, tally: tally(@ranking, rows, treatment, cuts) } }
 }
 
-fn Examined.usable(self) -> List<F64> {
-  @sorted.filter(x => x.is_finite() and not @approved.has(x))
+// Counts the training data as the kernel counts new data, so that the two are comparable.
+fn tally(ranking: Ranking, rows: Size, treatment: Treatment, cuts: Cuts) -> Tally {
+  infinities = ranking.low_infinities + ranking.high_infinities
+  unclipped = ranking.rows_up_to(treatment.high) - ranking.rows_below(treatment.low)
+  var below = [Size(0); cut_count]
+  for i, cut in cuts { below[i] = ranking.low_infinities + ranking.rows_below(cut) }
+  present = ranking.size() + infinities
+  Tally { rows, filled: rows - present, clipped: present - unclipped, below }
 }
 
 // Returns `work(i)` for each feature, on several threads unless the table is too small to gain.

@@ -1,7 +1,7 @@
 import random
 
 fn found(values: [F64]) -> List<(F64, Reason)> {
-  find("x", values.sorted()).map(suspect => (suspect.code, suspect.reason))
+  find("x", Ranking.from_sorted(values.sorted())).map(suspect => (suspect.code, suspect.reason))
 }
 
 fn codes(values: [F64]) -> List<F64> { found(values).map(((code, _)) => code) }
@@ -62,5 +62,6 @@ test "ordinary measurements have no suspects" {
 
 test "each suspect is a real pile" (values: List<F64>) {
   sorted = (values + values + values).filter(x => x.is_finite()).sorted()
-  expect find("x", sorted).all(suspect => suspect.count == sorted.count(x => x == suspect.code))
+  expect find("x", Ranking.from_sorted(sorted))
+    .all(suspect => suspect.count == sorted.count(x => x == suspect.code))
 }
