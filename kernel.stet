@@ -1,19 +1,13 @@
 // The vector code that applies a treatment. It makes one pass over a column, in blocks of 64
-// values, so that each block makes one word of each mask. A *line* is 8 values, which fill a vector
-// and a cache line.
+// values, so that each block makes one word of each mask.
 
 import cpu/simd512
 import ./drift { Cuts, Tally, cut_count }
+import ./lines { Line, lanes_where, rows_ahead }
 import ./mask { Mask }
 import ./plain
 import ./transform { Transform }
 import ./treatment { Treatment }
-
-// How far ahead memory is fetched. Without this, a column that's larger than the cache stalls at
-// the start of each block.
-const rows_ahead = 512
-
-type Line = [F64; 8]
 
 // For each cut, a count for each lane of a vector. They're added up only at the end.
 type LaneCounts = [[Int; 8]; cut_count]
@@ -155,55 +149,46 @@ inline fn clean_lines<n>(
   require start + n * 8 <= values.size, 0 <= repeats < 8
 
   (fill, low, high) = (treatment.fill, treatment.low, treatment.high)
-  var lines = [[0.0; 8]; n], filled: u64 = 0, clipped: u64 = 0
+  var block = [[0.0; 8]; n], filled: u64 = 0, clipped: u64 = 0
   for i in 0..n {
-    for k in 0..8 { lines[i][k] = values[start + i * 8 + k] }
+    for k in 0..8 { block[i][k] = values[start + i * 8 + k] }
   }
 
   // Once a code is a NaN, it fails every comparison, so it can't also count as clipped.
   for code in treatment.codes {
     for i in 0..n {
       for k in 0..8 {
-        lines[i][k] = if lines[i][k] == code { F64.nan() } else { lines[i][k] }
+        block[i][k] = if block[i][k] == code { F64.nan() } else { block[i][k] }
       }
     }
   }
 
   for i in 0..n {
     upcoming.prefetch(start + i * 8)
-    line = lines[i]
+    line = block[i]
     count_below(cuts, line, if i == 0 { repeats } else { 0 }, edit counts)
-    filled |= u64(lanes_where(k => line[k].is_nan())) << (i * 8)
+    filled |= lanes_where(k => line[k].is_nan()) << (i * 8)
     var present = [0.0; 8]
     for k in 0..8 {
       present[k] = if line[k].is_nan() { fill } else { line[k] }
       raised = if present[k] < low { low } else { present[k] }
-      lines[i][k] = if raised > high { high } else { raised }
+      block[i][k] = if raised > high { high } else { raised }
     }
 
-    clipped |= u64(lanes_where(k => lines[i][k] != present[k])) << (i * 8)
+    clipped |= lanes_where(k => block[i][k] != present[k]) << (i * 8)
   }
 
   // Each arm names its case again, so that it's compiled to a loop with no branch.
   match treatment.transform {
     :identity => {}
-    :root => reshape(edit lines, :root, low, high)
-    :log(shift) => reshape(edit lines, :log(shift), low, high)
-    :mirrored_root => reshape(edit lines, :mirrored_root, low, high)
-    :mirrored_log(shift) => reshape(edit lines, :mirrored_log(shift), low, high)
+    :root => reshape(edit block, :root, low, high)
+    :log(shift) => reshape(edit block, :log(shift), low, high)
+    :mirrored_root => reshape(edit block, :mirrored_root, low, high)
+    :mirrored_log(shift) => reshape(edit block, :mirrored_log(shift), low, high)
   }
 
-  for i in 0..n { store(start + i * 8, lines[i]) }
+  for i in 0..n { store(start + i * 8, block[i]) }
   Bits { filled: filled >> repeats, clipped: clipped >> repeats }
-}
-
-inline fn lanes_where(is_set: fn(Int) -> Bool) -> u8 {
-  var bits: u8 = 0
-  for k in 0..8 {
-    bits |= if is_set(k) { u8(1) << k } else { 0 }
-  }
-
-  bits
 }
 
 // A count is at most the column's length, so `+%` never wraps. It only saves an overflow test.
@@ -222,8 +207,8 @@ inline fn total(counts: [Int; 8]) -> Int {
   sum
 }
 
-inline fn reshape<n>(edit lines: [Line; n], transform: Transform, low: F64, high: F64) {
+inline fn reshape<n>(edit block: [Line; n], transform: Transform, low: F64, high: F64) {
   for i in 0..n {
-    for k in 0..8 { lines[i][k] = transform.apply(lines[i][k], low, high) }
+    for k in 0..8 { block[i][k] = transform.apply(block[i][k], low, high) }
   }
 }

@@ -2,6 +2,8 @@
 // among the different finite values, and a *rank* is a place among all the rows that have those.
 
 import masks
+import sorted/numbers
+import ./census { Count }
 
 // A value that's in more than one row. `extra` counts the rows that repeat it or a lower value.
 pub data Repeat { index: Size, extra: Size }
@@ -18,6 +20,42 @@ pub type Ranking {
   zero_signs: List<Bool> = [],
   pub readonly low_infinities: Size,
   pub readonly high_infinities: Size,
+}
+
+pub fn Ranking.of(column: [F64]) -> Ranking {
+  if census.count_values(column) is some(counts) and from_counts(counts) is some(ranking) {
+    return ranking
+  }
+
+  var sorted = copy column
+  numbers.sort_floats(edit sorted)
+  Ranking.from_sorted(sorted)
+}
+
+// Returns none if there are zeros of both signs, since only sorting decides their order.
+fn from_counts(take counts: List<Count>) -> Ranking? {
+  counts.sort_by(count => count.value)
+  var ranking = Ranking { storage: [], repeats: [], low_infinities: 0, high_infinities: 0 }
+  var extra = 0
+  ranking.storage.reserve_exact(counts.size)
+  ranking.repeats.reserve_exact(counts.size)
+  for Count { value, rows } in counts {
+    if value == -F64.infinity() {
+      ranking.low_infinities = rows
+    } else if value == F64.infinity() {
+      ranking.high_infinities = rows
+    } else {
+      if ranking.storage.last() == value { return none }
+      extra += rows - 1
+      if rows > 1 {
+        ranking.repeats.push(Repeat { index: ranking.storage.size, extra })
+      }
+
+      ranking.storage.push(value)
+    }
+  }
+
+  ranking
 }
 
 // Ranks values that are in order, with any NaNs last.

@@ -1,7 +1,6 @@
 // The training data, from when it's examined until a recipe is made from it.
 
 import parallel
-import sorted/numbers
 import ./column { Column, Problem, check_table }
 import ./drift { Baseline, Cuts, Tally, choose_cuts, cut_count }
 import ./learning { ClipShare }
@@ -25,12 +24,7 @@ pub fn Study.new(training: [Column]) -> Study fails Problem {
 
   check_table(training)
   rows = training.first()?.values.size else 0
-  rankings = for_each_feature(training.size, rows, i => {
-    var sorted = copy training[i].values
-    numbers.sort_floats(edit sorted)
-    Ranking.from_sorted(sorted)
-  })
-
+  rankings = for_each_feature(training.size, rows, i => Ranking.of(training[i].values))
   var features = Map<Text, Examined>()
   features.reserve(training.size)
   for i, ranking in take rankings {
