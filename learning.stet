@@ -1,7 +1,9 @@
 // Chooses a feature's fill value, clipping limits and transform.
 
 import math
+import ./estimate { Distances, Estimate }
 import ./ranking { Ranking }
+import ./sample { Sample }
 import ./transform { Shift, Transform }
 import ./treatment { Treatment }
 
@@ -14,9 +16,6 @@ const acceptable_skew = 0.5
 // A gentler transform is preferred, unless a stronger one leaves this much less skew.
 const worthwhile_gain = 0.1
 
-// Transforms are compared on this many evenly spaced quantiles, however long the column is.
-const sample_size = 4096
-
 // `ranking` has the training values that aren't among the codes.
 pub fn choose_treatment(ranking: Ranking, codes: [F64], clip_share: ClipShare) -> Treatment {
   require ranking.size() > 0
@@ -24,15 +23,13 @@ pub fn choose_treatment(ranking: Ranking, codes: [F64], clip_share: ClipShare) -
   claim identical(result.codes, codes)
 
   (low, high) = choose_limits(ranking, clip_share)
-  count = min(ranking.size(), sample_size)
-  sample = List.filled_by(
-    count,
-    i => ranking.at((2 * i + 1) * ranking.size() / (2 * count)).clamp(low, high),
-  )
 
   // The lower median is a value that really occurs, so a count stays whole and a flag stays 0 or 1.
   fill = ranking.at((ranking.size() - 1) / 2)
-  Treatment { codes, fill, low, high, transform: choose_transform(sample, low, high) }
+  sample = Sample.of(ranking, low, high)
+  transform =
+    estimate_transform(sample, fill, low, high) else choose_transform(sample.quantiles(), low, high)
+  Treatment { codes, fill, low, high, transform }
 }
 
 fn choose_limits(ranking: Ranking, clip_share: ClipShare) -> (F64, F64) {
@@ -51,17 +48,49 @@ fn choose_transform(sample: [F64], low: F64, high: F64) -> Transform {
   skew = skewness(sample)
   if skew.abs() <= acceptable_skew { return :identity }
 
-  trials = candidates(sample, low, high, is_mirrored: skew < 0.0)
-    .filter(transform => transform.suits(low, high))
-    .map(transform => (transform, skewness(sample.map(x => transform.apply(x, low, high))).abs()))
+  transforms = candidates(sample, low, high, is_mirrored: skew < 0.0)
+  gentlest_good(transforms.filter(transform => transform.suits(low, high)), sample, low, high)
+}
 
-  var least = skew.abs()
-  for (_, left) in trials { least = min(least, left) }
-  for (transform, left) in trials {
-    if left <= least + worthwhile_gain { return transform }
+// Returns the first transform that does nearly as well as the best.
+fn gentlest_good(transforms: [Transform], sample: [F64], low: F64, high: F64) -> Transform {
+  skews =
+    transforms.map(transform => skewness(sample.map(x => transform.apply(x, low, high))).abs())
+  least = skews.min() else panic("the identity suits any limits")
+  transforms[
+    skews.find_where(left => left <= least + worthwhile_gain) else panic("the least is among them")
+  ]
+}
+
+// Returns what `choose_transform` would, in a small part of its time. It returns none if the skew
+// can't be estimated, or may be on either side of what's acceptable.
+fn estimate_transform(sample: Sample, median: F64, low: F64, high: F64) -> Transform? {
+  if sample.values.first() == sample.values.last() { return :identity }
+  var distances = try Distances.of(sample, median, low, high)
+  unchanged = try distances.skew()
+  if unchanged.most_size() < acceptable_skew { return :identity }
+  if unchanged.least_size() <= acceptable_skew { return none }
+
+  is_mirrored = unchanged.skew < 0.0
+  if is_mirrored { distances = try Distances.of(sample, median, high, low) }
+  var trials = List<(Transform, Estimate)>()
+  var least = F64.infinity(), most = F64.infinity()  // These bound the least skew that's left.
+  for transform in candidates(sample.values, low, high, is_mirrored) {
+    left = try match transform {
+      :identity => some(unchanged)
+      :root | :mirrored_root => distances.skew_of_roots()
+      :log(shift) | :mirrored_log(shift) => distances.skew_of_logs(shift)
+    }
+
+    (least, most) = (min(least, left.least_size()), min(most, left.most_size()))
+    trials.push((transform, left))
   }
 
-  panic("the transform that leaves the least skew is among the trials")
+  // The best transform and the chosen one are both among these. A close call is settled exactly.
+  trials.retain(((_, left)) => left.least_size() <= most + worthwhile_gain)
+  (first, left) = trials[0]
+  if left.most_size() < least + worthwhile_gain { return first }
+  gentlest_good(trials.map(((transform, _)) => transform), sample.quantiles(), low, high)
 }
 
 // Lists the transforms to try, with the simplest and gentlest first.
@@ -70,8 +99,12 @@ fn candidates(sample: [F64], low: F64, high: F64, is_mirrored: Bool) -> List<Tra
 
   // A shift far below the first step from the limit would only split the values that are on the
   // limit from the rest, and turn a feature with many zeros into a flag.
-  distances = sample.map(x => if is_mirrored { high - x } else { x - low })
-  first_step = distances.filter(distance => distance > 0.0).min() else return found
+  first_step = if is_mirrored {
+    high - (sample.last_where(x => x < high) else return found)
+  } else {
+    (sample.first_where(x => x > low) else return found) - low
+  }
+
   var next = high - low
   while next >= first_step / 2.0 and Shift.of(next) is some(shift) {
     found.push(if is_mirrored { :mirrored_log(shift) } else { :log(shift) })

@@ -77,3 +77,57 @@ test "no more than the share is clipped, and skew never grows" (
   clipped = sorted.map(x => x.clamp(low, high))
   expect skewness(clipped.map(x => transform.apply(x, low, high))).abs() <= skewness(clipped).abs()
 }
+
+test "each estimate of a skew is within its bound of the exact one" (seed: u32) {
+  var rng = random.new(seed)
+  (spread, step) = (8.0 * rng.float().powi(2), [1e-9, 0.1, 1.0][rng.below(3)])
+  (unit, offset) = (10.0.powi(rng.between(-150, 150)), 10.0.powi(rng.below(14)) - 1.0)
+  ranking = Ranking.of(List.filled_by(1 + rng.below(1 << rng.below(14)), _ => {
+    unit * (offset + ((spread * rng.normal()).exp() / step).round() * step)
+  }))
+
+  (low, high) = choose_limits(ranking, [0.0, 0.01][rng.below(2)])
+  sample = Sample.of(ranking, low, high)
+  is_mirrored = rng.chance(0.3)
+  (from, to) = if is_mirrored { (high, low) } else { (low, high) }
+  distances = Distances.of(sample, ranking.at((ranking.size() - 1) / 2), from, to) else return
+  for transform in candidates(sample.values, low, high, is_mirrored) {
+    estimate = match transform {
+      :identity => distances.skew()
+      :root | :mirrored_root => distances.skew_of_roots()
+      :log(shift) | :mirrored_log(shift) => distances.skew_of_logs(shift)
+    }
+
+    Estimate { skew, error } = estimate else continue
+    exact = skewness(sample.quantiles().map(x => transform.apply(x, low, high)))
+    expect (exact - if is_mirrored { -skew } else { skew }).abs() <= error
+  }
+}
+
+test "a close call is left to the exact skew, and a clear one isn't" {
+  // A flag's skew is 0.5 when 37.873% of it is set.
+  for (ones, is_clear) in [(1400, true), (1551, false), (1700, true)] {
+    sample = Sample { values: [0.0, 1.0], weights: [F32(4096 - ones), F32(ones)] }
+    expect (estimate_transform(sample, 0.0, 0.0, 1.0) is not none) == is_clear
+  }
+}
+
+test "the estimates choose as the exact skews do, on each side of a change of mind" {
+  var rng = random.new(7)
+  noise = List.filled_by(60, _ => rng.normal())
+  sign = each(1.0, -1.0)
+  var previous = Transform.identity, changes = 0
+  for step in 1..=1000 {
+    sorted = noise.map(z => sign * (z * F64(step) / 1500.0).exp()).sorted()
+    (low, high) = (sorted[0], sorted[59])
+    exact = choose_transform(sorted, low, high)
+    expect learned(sorted).transform == exact
+    changes += Int(
+      (exact is :identity) != (previous is :identity)
+        or (exact is :root | :mirrored_root) != (previous is :root | :mirrored_root)
+    )
+    previous = exact
+  }
+
+  expect changes > 0
+}
