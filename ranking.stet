@@ -2,6 +2,7 @@
 // among the different finite values, and a *rank* is a place among all the rows that have those.
 
 import masks
+import cpu/simd512
 import sorted/numbers
 import ./census { Count }
 
@@ -27,9 +28,27 @@ pub fn Ranking.of(column: [F64]) -> Ranking {
     return ranking
   }
 
-  var sorted = copy column
+  var (sorted, nans) = copy_for_sorting(column)
   numbers.sort_floats(edit sorted)
+  sorted.truncate(column.size - nans)
   Ranking.from_sorted(sorted)
+}
+
+// Copies a column and counts its NaNs, which will sort last. They become infinities, since NaNs
+// would slow the sort down. But that could change the order of 0.0 and -0.0, and with it the sign
+// of a fill value, so they're left alone in a column that has both.
+simd fn copy_for_sorting(column: [F64]) -> (List<F64>, Size) {
+  simd512.enable()
+  var values = List<F64>(), nans = 0, negative_zeros = 0
+  values.reserve_exact(column.size)
+  for x in column {
+    values.push(if x.is_nan() { F64.infinity() } else { x })
+    nans += Int(x.is_nan())
+    negative_zeros += Int(x.bits() == 1 << 63)
+  }
+
+  if negative_zeros > 0 and column.any(x => x.bits() == 0) { values.copy_from(column) }
+  (values, nans)
 }
 
 // Returns none if there are zeros of both signs, since only sorting decides their order.
