@@ -84,6 +84,11 @@ fn estimate_transform(sample: Sample, median: F64, low: F64, high: F64) -> Trans
 
     (least, most) = (min(least, left.least_size()), min(most, left.most_size()))
     trials.push((transform, left))
+
+    // Each logarithm is a concave function of the one before, so by van Zwet's theorem it leaves a
+    // lower skew. Once one has bent the values too far, the rest would too.
+    is_log = transform is :log(_) | :mirrored_log(_)
+    if is_log and left.skew < 0.0 and left.least_size() > most + worthwhile_gain { break }
   }
 
   // The best transform and the chosen one are both among these. A close call is settled exactly.
