@@ -15,11 +15,7 @@ type LaneCounts = [[Int; 8]; cut_count]
 // One word of each mask.
 type Bits { filled: u64 = 0, clipped: u64 = 0 }
 
-pub data Marks { filled: Mask, clipped: Mask, below: [Size; cut_count] }
-
-pub inline fn Marks.tally(self) -> Tally {
-  Tally { rows: @filled.size, filled: @filled.count(), clipped: @clipped.count(), below: @below }
-}
+pub data Marks { filled: Mask, clipped: Mask, tally: Tally }
 
 // Writes the cleaned values to out, and counts the values that were below each cut.
 pub simd fn clean(treatment: Treatment, cuts: Cuts, values: [F64], edit out: [F64]) -> Marks {
@@ -32,8 +28,11 @@ pub simd fn clean(treatment: Treatment, cuts: Cuts, values: [F64], edit out: [F6
   }
 
   tested claim every i, cut in cuts {
-    result.below[i] == values.count(x => x < cut and not plain.is_filled(treatment, x))
+    result.tally.below[i] == values.count(x => x < cut and not plain.is_filled(treatment, x))
   }
+
+  tested claim (result.tally.rows, result.tally.filled, result.tally.clipped)
+    == (values.size, result.filled.count(), result.clipped.count())
 
   sweep(treatment, cuts, values, values, (row, cleaned) => {
     out.prefetch(row + rows_ahead)
@@ -83,13 +82,11 @@ inline fn sweep(
 
   // A short column ends before a prefetch could help it, so it fetches a later column.
   upcoming = if size > rows_ahead { values[rows_ahead..] } else { next }
-  var filled = List<u64>(), clipped = List<u64>(), counts: LaneCounts = [[0; 8]; cut_count]
-  filled.reserve_exact((size + 63) / 64)
-  clipped.reserve_exact((size + 63) / 64)
+  var filled = Words.new(size), clipped = Words.new(size), counts: LaneCounts = [[0; 8]; cut_count]
   for word in 0..size / 64 {
     bits = clean_lines<8>(treatment, cuts, values, word * 64, 0, upcoming, edit counts, store)
-    filled.push(bits.filled)
-    clipped.push(bits.clipped)
+    filled.add(bits.filled)
+    clipped.add(bits.clipped)
   }
 
   if size % 64 > 0 {
@@ -125,13 +122,31 @@ inline fn sweep(
     }
 
     upcoming.prefetch(size - 1)  // It may not start on a cache line.
-    filled.push(bits.filled)
-    clipped.push(bits.clipped)
+    filled.add(bits.filled)
+    clipped.add(bits.clipped)
   }
 
   var below = [Size(0); cut_count]
   for i in 0..cut_count { below[i] = total(counts[i]) }
-  Marks { filled: Mask { size, words: filled }, clipped: Mask { size, words: clipped }, below }
+  Marks {
+    tally: Tally { rows: size, filled: filled.ones, clipped: clipped.ones, below },
+    filled: Mask { size, words: take filled.words },
+    clipped: Mask { size, words: take clipped.words },
+  }
+}
+
+// A mask that's being built, and how many rows it marks.
+type Words { words: List<u64>, ones: Int }
+
+inline fn Words.new(rows: Size) -> Words {
+  var words = List<u64>()
+  words.reserve_exact((rows + 63) / 64)
+  Words { words, ones: 0 }
+}
+
+inline fn Words.add(edit self, word: u64) {
+  @words.push(word)
+  @ones += word.count_ones()
 }
 
 // Cleans n lines from the row `start`. The first `repeats` values have been cleaned before, so

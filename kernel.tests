@@ -14,7 +14,7 @@ fn matches_plain(treatment: Treatment, values: [F64]) -> Bool {
   }
 
   for i, cut in cuts {
-    if marks.below[i] != values.count(x => x < cut and not plain.is_filled(treatment, x)) {
+    if marks.tally.below[i] != values.count(x => x < cut and not plain.is_filled(treatment, x)) {
       return false
     }
   }

@@ -12,7 +12,7 @@ pub fn Mask.has(self, row: Int) -> Bool {
 }
 
 // Returns how many rows are marked.
-pub fn Mask.count(self) -> Int { @words.sum(word => Int(word.count_ones())) }
+pub simd fn Mask.count(self) -> Int { @words.sum(word => Int(word.count_ones())) }
 
 // Returns the marked rows, in order.
 pub fn Mask.rows(self) -> List<Int> {

@@ -56,7 +56,7 @@ inline fn Recipe.clean_feature(
   next = columns[positions[min(i + columns_ahead, positions.size - 1)]].values
   (values, marks) =
     kernel.clean_to_list(feature.treatment, feature.baseline.cuts, column.values, next)
-  warnings = feature.baseline.warnings(column.name, marks.tally(), tolerance)
+  warnings = feature.baseline.warnings(column.name, marks.tally, tolerance)
   (Cleaned { values, filled: marks.filled, clipped: marks.clipped }, warnings)
 }
 
@@ -107,7 +107,7 @@ pub fn Recipe.apply_into(
 
   feature = @features.get(column.name) else fail :unknown(column.name)
   marks = kernel.clean(feature.treatment, feature.baseline.cuts, column.values, edit out)
-  warnings = feature.baseline.warnings(column.name, marks.tally(), tolerance)
+  warnings = feature.baseline.warnings(column.name, marks.tally, tolerance)
   Report { filled: marks.filled, clipped: marks.clipped, warnings }
 }
 
