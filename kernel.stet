@@ -1,6 +1,7 @@
 // The vector code that applies a treatment. It makes one pass over a column, in blocks of 64
 // values, so that each block makes one word of each mask.
 
+import parallel
 import cpu/simd512
 import ./drift { Cuts, Tally, cut_count }
 import ./lines { Line, lanes_where, rows_ahead }
@@ -38,6 +39,38 @@ pub simd fn clean(treatment: Treatment, cuts: Cuts, values: [F64], edit out: [F6
     out.prefetch(row + rows_ahead)
     out[row..row + cleaned.size].copy_from(cleaned)
   })
+}
+
+// Does the same as `clean`, on several threads if the column has more than one part. A part has
+// `part_words` words of each mask.
+pub fn clean_in_parts(
+  treatment: Treatment,
+  cuts: Cuts,
+  values: [F64],
+  edit out: [F64],
+  part_words: u16 = 512,
+) -> Marks {
+  require out.size == values.size, part_words > 0
+
+  tested claim identical((copy out, result), clean_to_zeros(treatment, cuts, values))
+
+  (size, part_size) = (values.size, Int(part_words) * 64)
+  if size <= part_size { return clean(treatment, cuts, values, edit out) }
+  bounds = List.filled_by(size.ceil_div(part_size) + 1, i => min(i * part_size, size))
+  parts = parallel.map_parts(
+    edit out,
+    bounds,
+    (i, edit part) => clean(treatment, cuts, values[bounds[i]..bounds[i + 1]], edit part),
+  )
+
+  var filled = Words.new(size), clipped = Words.new(size), below = [Size(0); cut_count]
+  for part in parts {
+    filled.add_all(part.filled.words, part.tally.filled)
+    clipped.add_all(part.clipped.words, part.tally.clipped)
+    for i in 0..cut_count { below[i] += part.tally.below[i] }
+  }
+
+  finish(size, filled, clipped, below)
 }
 
 // Does the same as `clean`, into a new list, which saves a pass to fill that list beforehand.
@@ -128,6 +161,15 @@ inline fn sweep(
 
   var below = [Size(0); cut_count]
   for i in 0..cut_count { below[i] = total(counts[i]) }
+  finish(size, filled, clipped, below)
+}
+
+inline fn finish(
+  size: Size,
+  take filled: Words,
+  take clipped: Words,
+  below: [Size; cut_count],
+) -> Marks {
   Marks {
     tally: Tally { rows: size, filled: filled.ones, clipped: clipped.ones, below },
     filled: Mask { size, words: take filled.words },
@@ -147,6 +189,11 @@ inline fn Words.new(rows: Size) -> Words {
 inline fn Words.add(edit self, word: u64) {
   @words.push(word)
   @ones += word.count_ones()
+}
+
+fn Words.add_all(edit self, words: [u64], ones: Size) {
+  @words.extend(words)
+  @ones += ones
 }
 
 // Cleans n lines from the row `start`. The first `repeats` values have been cleaned before, so

@@ -7,6 +7,9 @@ fn matches_plain(treatment: Treatment, values: [F64]) -> Bool {
   marks = clean(treatment, cuts, values, edit out)
   (list, list_marks) = clean_to_list(treatment, cuts, values, [])
   if list.map(x => x.bits()) != out.map(x => x.bits()) or list_marks != marks { return false }
+  var in_parts = List.filled(values.size, F64.nan())
+  if clean_in_parts(treatment, cuts, values, edit in_parts, 1) != marks { return false }
+  if in_parts.map(x => x.bits()) != out.map(x => x.bits()) { return false }
   for row, x in values {
     if out[row].bits() != plain.cleaned(treatment, x).bits() { return false }
     if plain.is_filled(treatment, x) { filled.push(row) }

@@ -68,7 +68,7 @@ inline fn Batch.add(edit self, name: Str, take result: (Cleaned, List<Warning>))
 
 // Below these sizes, moving the results between cores takes longer than the work.
 fn is_worth_threads(columns: [Column]) -> Bool {
-  columns.size > 1 and columns[0].values.size >= max(128, 30_000 / columns.size)
+  columns.size > 1 and columns[0].values.size >= max(128, 16_000 / columns.size)
 }
 
 // Returns where each feature is among the columns.
@@ -106,7 +106,7 @@ pub fn Recipe.apply_into(
   require out.size == column.values.size
 
   feature = @features.get(column.name) else fail :unknown(column.name)
-  marks = kernel.clean(feature.treatment, feature.baseline.cuts, column.values, edit out)
+  marks = kernel.clean_in_parts(feature.treatment, feature.baseline.cuts, column.values, edit out)
   warnings = feature.baseline.warnings(column.name, marks.tally, tolerance)
   Report { filled: marks.filled, clipped: marks.clipped, warnings }
 }
