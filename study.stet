@@ -72,7 +72,7 @@ pub fn Study.is_approved(self, feature: Str, code: F64) -> Bool {
 // Makes a recipe. At most `clip_share` of a feature's training values are past each of its limits.
 pub fn Study.fit(self, clip_share: ClipShare = 0.01) -> Recipe fails Problem {
   // The recipe has the approved codes, and no others.
-  tested claim if succeeds {
+  claim if succeeds {
     every name, feature in result.features {
       every code: F64 {
         feature.treatment.codes.has(code) == @is_approved(name, code)
