@@ -2,7 +2,7 @@
 
 import ./ranking { Ranking }
 
-// There are this many quantiles, however long the column is. A shorter one is taken whole.
+// There are 4,096 quantiles, however long the column is. A shorter one is taken whole.
 const sample_bits = 12
 const sample_size = 1 << sample_bits
 

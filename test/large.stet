@@ -1,7 +1,7 @@
 // Runs long columns through the built package, and compares every row with a model that shares no
 // code with it.
 
-import numprep { Column, Recipe, Study, Treatment }
+import numprep { Column, Feature, Recipe, Study, Treatment }
 import random
 
 const rows = 1_000_003
@@ -22,6 +22,26 @@ fn model(treatment: Treatment, x: F64) -> (F64, Bool, Bool) {
   (reshaped, is_missing, not is_missing and y != x)
 }
 
+fn check_learned(values: [F64], feature: Feature) {
+  Treatment { fill, low, high, .. } = feature.treatment
+  present = values.filter(x => not x.is_nan() and x != 9999.0)
+  sorted = present.filter(x => x.is_finite()).sorted()
+  (last, tail) = (sorted.size - 1, sorted.size / 100)
+  if (fill, low, high) != (sorted[last / 2], sorted[tail], sorted[last - tail]) {
+    panic("wrong fill value or limits")
+  }
+
+  tally = feature.baseline.tally
+  if tally.filled != rows - present.size
+      or tally.clipped != present.count(x => x < low or x > high) {
+    panic("wrong count of training rows")
+  }
+
+  for i, cut in feature.baseline.cuts {
+    if tally.below[i] != present.count(x => x < cut) { panic("wrong count below a cut") }
+  }
+}
+
 fn check_shape(name: Str, bend: fn(F64) -> F64) {
   var rng = random.new(1)
   values = List.filled_by(rows, _ => match rng.below(200) {
@@ -39,9 +59,17 @@ fn check_shape(name: Str, bend: fn(F64) -> F64) {
   treatment = recipe.features.get(name)?.treatment else panic("no treatment")
   if not "{treatment.transform}".starts_with(name) { panic("wrong transform") }
 
+  check_learned(values, recipe.features[name])
+
   batch = recipe.apply([Column { name, values }])
   if not batch.warnings.is_empty() { panic("the training data drifted from itself") }
   cleaned = batch.columns.get(name) else panic("no column")
+  var out = List.filled(rows, 0.0)
+  report = recipe.apply_into(Column { name, values }, edit out)
+  if out != cleaned.values or (report.filled, report.clipped) != (cleaned.filled, cleaned.clipped) {
+    panic("apply_into differs from apply")
+  }
+
   for row, x in values {
     (expected, is_filled, is_clipped) = model(treatment, x)
     if not cleaned.values[row].is_near(expected, 1e-14) { panic("wrong value") }
@@ -54,6 +82,9 @@ fn main() {
   check_shape("identity", z => z)
   check_shape("root", z => z.abs())
   check_shape("log", z => z.exp())
+
+  // These are counted, not sorted.
+  check_shape("log", z => (3.0 + z).exp().ceil().clamp(1.0, 400.0))
   check_shape("mirrored_root", z => -z.abs())
   check_shape("mirrored_log", z => -z.exp())
 }
