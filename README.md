@@ -35,7 +35,7 @@ demo/main.stet is a longer example, with skewed features and drift: `stet build 
 ## Calls
 | Call | What it does |
 |-|-|
-| `Study.new(columns)` | Examines training data, and keeps a sorted copy of it. |
+| `Study.new(columns)` | Examines training data, and keeps each column's different values, with how often they occur. |
 | `study.suspects()` | Lists the likely missing codes that you haven't approved, each with a count and a reason. |
 | `study.approve(feature, code)` | Treats a code as missing in that feature, whether or not it was suspected. |
 | `study.fit(clip_share = 0.01)` | Makes a recipe. You can read what it chose in `recipe.features`. |
@@ -58,15 +58,20 @@ A mask has `has(row)`, `count()` and `rows()`, and its packed bits are in `words
 It **warns of drift** in three shares: values that are missing, values that are clipped, and values below each of five training quantiles. A change has to be too large for chance, and larger than `tolerance`, which is Cohen's h. The default is about a move from 50% to 60%, or from 2% to 6%.
 
 ## Speed
-One pass of vector code does all of that. These times are for each of 10,000,000 values, on one core of a Xeon with AVX-512. To time your own: `stet build bench/main.stet -o tmp/bench && tmp/bench`.
+One pass of vector code does all of that. Large tables are studied and cleaned on all cores, and the answers are the same on any number of them. `STET_CORES` sets a limit.
 
-| Transform | Plain version | Vector code |
-|-|-|-|
-| None | 8 ns | 2.0 ns |
-| Root | 9 ns | 2.5 ns |
-| Log | 16 ns | 2.8 ns |
+These times are for a table of 100 mixed features, on four cores of a busy Xeon with AVX-512. To time your own: `stet build bench/load.stet -o tmp/load && tmp/load`.
 
-Learning from that many values takes one or two seconds.
+| Job | Time |
+|-|-|
+| Examine, list suspects, approve, fit, save and load, from 1,000,000 rows | 0.24 s |
+| The same from 5,000 rows | 1.7 ms |
+| Apply to 1,000,000 rows | 63 ms |
+| Apply to 100 rows | 40 µs |
+
+A Study takes about 8 bytes for each value that occurs once in its column, and 24 for one that repeats, however often. So flags, ages and counts take almost nothing, unless a column has both 0.0 and -0.0, which makes it slower to study too. `apply` returns a whole new table, so to save memory, use `apply_into` with one buffer.
+
+bench/main.stet times the vector code against the plain version. On one core it takes 1.4 to 2.2 ns a value, against 7 to 12 ns.
 
 ## What's proved, and what's tested
 These are proved of the plain version (plain.stet), for every recipe and every float, rounding included:
@@ -82,6 +87,8 @@ The compiler sees to it that applying a recipe can't change it. That a recipe's 
 
 These are only tested:
 - The vector code, which is what `apply` runs, gives the plain version's values and masks, bit for bit. It's also compared with an independent model on a million rows of each transform.
+- Learning gives the same suspects and recipes, bit for bit, as a plain version that sorts every value and works out every skew exactly (tests/plain_learning.tests).
+- The quick test that rules out drift hides no warning.
 - Columns are matched to features by name.
 - The package's own logarithm is accurate to about 1e-15.
 - The choices of suspects, fill values, limits and transforms, and the drift warnings, are sensible.
