@@ -1,7 +1,6 @@
 // Counts the rows that have each value, in a column that has few different ones. That's several
 // times faster than sorting it, and needs no copy.
 
-import hint
 import masks
 import cpu/simd512
 import ./lines { lanes_where, rows_ahead }
@@ -77,7 +76,6 @@ inline fn Table.add(edit self, key: u64, rows: Int) -> ()? {
 }
 
 inline fn Table.add_after_search(edit self, key: u64, home: Int, rows: Int) -> ()? {
-  hint.cold_path()
   for probe in 0..most_probes {
     at = (home + probe) & (@slots.size - 1)
     if @slots[at].key == no_key {
