@@ -33,6 +33,7 @@ test "a damaged or unsafe recipe is refused" {
     (`"fill": 5`, `"fill": 0`),
     (`"fill": 5`, `"fill": "NaN"`),
     (`"root"`, `{"log": [0]}`),
+    (`"root"`, `{"log": [1]}`),
     (`"root"`, `"square"`),
     (`"codes"`, `"cods"`),
     (`"rows": 100`, `"rows": 80`),
@@ -40,4 +41,29 @@ test "a damaged or unsafe recipe is refused" {
   )
 
   expect Recipe.from_json(saved.replace(good, bad)) fails json.Error { .. }
+}
+
+// Each refused recipe differs from one that loads by a number alone, so its shape isn't the reason.
+test "a recipe is refused just past each limit, and loads just inside it" {
+  (part, inside, outside) = each(
+    (`"root"`, `{"log": 1}`, `{"log": 0}`),
+    (`"root"`, `{"log": 1}`, `{"log": -1}`),
+    (`"root"`, `{"log": 2.3e-308}`, `{"log": 2.2e-308}`),
+    (`"root"`, `{"mirrored_log": 1}`, `{"mirrored_log": 0}`),
+    (
+      `17, "transform": "root"`,
+      `1e308, "transform": {"log": 1}`,
+      `1e308, "transform": {"log": 1e308}`,
+    ),
+    (`"low": 1, "high": 17`, `"low": -8e307, "high": 8e307`, `"low": -9e307, "high": 9e307`),
+    (`"fill": 5`, `"fill": 1`, `"fill": 0.999`),
+    (`"fill": 5`, `"fill": 17`, `"fill": 17.001`),
+    (`"rows": 100`, `"rows": 90`, `"rows": 89`),
+    (`"filled": 0`, `"filled": 10`, `"filled": 11`),
+    (`"clipped": 2`, `"clipped": 100`, `"clipped": 101`),
+  )
+
+  expect saved.contains(part)
+  expect Recipe.from_json(saved.replace(part, inside)) succeeds
+  expect Recipe.from_json(saved.replace(part, outside)) fails json.Error { .. }
 }
