@@ -5,10 +5,17 @@ import ./transform
 import ./treatment { Treatment }
 
 pub fn is_filled(treatment: Treatment, x: F64) -> Bool {
+  claim result == (x.is_nan() or treatment.codes.has(x))
+
   x.is_nan() or treatment.codes.any(code => x == code)
 }
 
 pub fn is_clipped(treatment: Treatment, x: F64) -> Bool {
+  claim result == not (is_filled(treatment, x) or treatment.low <= x <= treatment.high)
+
+  // No row is in both masks.
+  claim not (result and is_filled(treatment, x))
+
   not is_filled(treatment, x) and (x < treatment.low or x > treatment.high)
 }
 
@@ -19,6 +26,15 @@ pub fn repaired(treatment: Treatment, x: F64) -> F64 {
   // No change goes unmarked, and a value that's marked as clipped did change.
   claim if result != x { is_filled(treatment, x) or is_clipped(treatment, x) }
   claim if is_clipped(treatment, x) { result != x }
+
+  // A missing value gets the fill value, a clipped one gets the nearer limit, and the rest are
+  // kept.
+  claim if is_filled(treatment, x) { identical(result, treatment.fill) }
+  claim if is_clipped(treatment, x) {
+    identical(result, if x < treatment.low { treatment.low } else { treatment.high })
+  }
+
+  claim is_filled(treatment, x) or is_clipped(treatment, x) or identical(result, x)
 
   if is_filled(treatment, x) { return treatment.fill }
   if x < treatment.low { return treatment.low }
