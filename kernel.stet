@@ -3,18 +3,12 @@
 
 import parallel
 import cpu/simd512
+import ./block { Bits, LaneCounts }
 import ./drift { Cuts, Tally, cut_count }
-import ./lines { Line, lanes_where, rows_ahead }
+import ./lines { rows_ahead }
 import ./mask { Mask }
 import ./plain
-import ./transform { Transform }
 import ./treatment { Treatment }
-
-// For each cut, a count for each lane of a vector. They're added up only at the end.
-type LaneCounts = [[Int; 8]; cut_count]
-
-// One word of each mask.
-type Bits { filled: u64 = 0, clipped: u64 = 0 }
 
 pub data Marks { filled: Mask, clipped: Mask, tally: Tally }
 
@@ -196,8 +190,7 @@ fn Words.add_all(edit self, words: [u64], ones: Size) {
   @ones += ones
 }
 
-// Cleans n lines from the row `start`. The first `repeats` values have been cleaned before, so
-// they're stored again, but aren't counted or marked.
+// Cleans n lines from the row `start`, and stores them.
 inline fn clean_lines<n>(
   treatment: Treatment,
   cuts: Cuts,
@@ -210,56 +203,10 @@ inline fn clean_lines<n>(
 ) -> Bits {
   require start + n * 8 <= values.size, 0 <= repeats < 8
 
-  (fill, low, high) = (treatment.fill, treatment.low, treatment.high)
-  var block = [[0.0; 8]; n], filled: u64 = 0, clipped: u64 = 0
-  for i in 0..n {
-    for k in 0..8 { block[i][k] = values[start + i * 8 + k] }
-  }
-
-  // Once a code is a NaN, it fails every comparison, so it can't also count as clipped.
-  for code in treatment.codes {
-    for i in 0..n {
-      for k in 0..8 {
-        block[i][k] = if block[i][k] == code { F64.nan() } else { block[i][k] }
-      }
-    }
-  }
-
-  for i in 0..n {
-    upcoming.prefetch(start + i * 8)
-    line = block[i]
-    count_below(cuts, line, if i == 0 { repeats } else { 0 }, edit counts)
-    filled |= lanes_where(k => line[k].is_nan()) << (i * 8)
-    var present = [0.0; 8]
-    for k in 0..8 {
-      present[k] = if line[k].is_nan() { fill } else { line[k] }
-      raised = if present[k] < low { low } else { present[k] }
-      block[i][k] = if raised > high { high } else { raised }
-    }
-
-    clipped |= lanes_where(k => block[i][k] != present[k]) << (i * 8)
-  }
-
-  // Each arm names its case again, so that it's compiled to a loop with no branch.
-  match treatment.transform {
-    :identity => {}
-    :root => reshape(edit block, :root, low, high)
-    :log(shift) => reshape(edit block, :log(shift), low, high)
-    :mirrored_root => reshape(edit block, :mirrored_root, low, high)
-    :mirrored_log(shift) => reshape(edit block, :mirrored_log(shift), low, high)
-  }
-
-  for i in 0..n { store(start + i * 8, block[i]) }
-  Bits { filled: filled >> repeats, clipped: clipped >> repeats }
-}
-
-// A count is at most the column's length, so `+%` never wraps. It only saves an overflow test.
-inline fn count_below(cuts: Cuts, line: Line, repeats: Int, edit counts: LaneCounts) {
-  for i in 0..cut_count {
-    for k in 0..8 {
-      counts[i][k] = counts[i][k] +% Int((line[k] < cuts[i]) & (k >= repeats))
-    }
-  }
+  (lines, bits) =
+    block.clean_lines<n>(treatment, cuts, values, start, repeats, upcoming, edit counts)
+  for i in 0..n { store(start + i * 8, lines[i]) }
+  bits
 }
 
 // One test of all the lanes saves an overflow test for each.
@@ -267,10 +214,4 @@ inline fn total(counts: [Int; 8]) -> Int {
   var sum = 0
   for k in 0..8 { sum += Size(counts[k]) }
   sum
-}
-
-inline fn reshape<n>(edit block: [Line; n], transform: Transform, low: F64, high: F64) {
-  for i in 0..n {
-    for k in 0..8 { block[i][k] = transform.apply(block[i][k], low, high) }
-  }
 }

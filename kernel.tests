@@ -1,4 +1,5 @@
 import random
+import ./transform { Transform }
 
 const cuts: Cuts = [-0.5, 0.0, 7.0, 30.0, 1000.0]
 
