@@ -20,6 +20,15 @@ pub spec fn Bits.mark(self, treatment: Treatment, values: [F64], start: Int, cou
   }
 }
 
+// Whether these are the plain version's values for the rows from `start`.
+pub spec fn is_cleaned(lines: [Line], treatment: Treatment, values: [F64], start: Int) -> Bool {
+  0 <= start and start + lines.size * 8 <= values.size and every i in 0..lines.size {
+    every k in 0..8 {
+      identical(lines[i][k], plain.cleaned(treatment, values[start + i * 8 + k]))
+    }
+  }
+}
+
 // Cleans n lines from the row `start`. The first `repeats` values have been cleaned before, so
 // they're cleaned again, but aren't counted or marked.
 pub inline fn clean_lines<n>(
@@ -33,12 +42,7 @@ pub inline fn clean_lines<n>(
 ) -> ([Line; n], Bits) {
   require start + n * 8 <= values.size, 0 <= repeats < 8
 
-  claim every i in 0..n {
-    every k in 0..8 {
-      identical(result.0[i][k], plain.cleaned(treatment, values[start + i * 8 + k]))
-    }
-  }
-
+  claim is_cleaned(result.0, treatment, values, start)
   claim result.1.mark(treatment, values, start + repeats, n * 8 - repeats)
 
   var block = load<n>(treatment, values, start), bits = Bits {}

@@ -5,7 +5,7 @@ import parallel
 import cpu/simd512
 import ./block { Bits, LaneCounts }
 import ./drift { Cuts, Tally, cut_count }
-import ./lines { rows_ahead }
+import ./lines { Line, rows_ahead }
 import ./mask { Mask }
 import ./plain
 import ./treatment { Treatment }
@@ -16,11 +16,7 @@ pub data Marks { filled: Mask, clipped: Mask, tally: Tally }
 pub simd fn clean(treatment: Treatment, cuts: Cuts, values: [F64], edit out: [F64]) -> Marks {
   require out.size == values.size
 
-  tested claim every row, x in values {
-    identical(out[row], plain.cleaned(treatment, x))
-      and result.filled.has(row) == plain.is_filled(treatment, x)
-      and result.clipped.has(row) == plain.is_clipped(treatment, x)
-  }
+  claim plain.is_cleaning(treatment, values, out, result.filled, result.clipped)
 
   tested claim every i, cut in cuts {
     result.tally.below[i] == values.count(x => x < cut and not plain.is_filled(treatment, x))
@@ -29,10 +25,18 @@ pub simd fn clean(treatment: Treatment, cuts: Cuts, values: [F64], edit out: [F6
   tested claim (result.tally.rows, result.tally.filled, result.tally.clipped)
     == (values.size, result.filled.count(), result.clipped.count())
 
-  sweep(treatment, cuts, values, values, (row, cleaned) => {
-    out.prefetch(row + rows_ahead)
-    out[row..row + cleaned.size].copy_from(cleaned)
-  })
+  simd512.enable()
+  upcoming = to_prefetch(values, values)
+  var sweep = Sweep.new(values.size)
+  for word in 0..values.size / 64 {
+    invariant sweep.is_at(word, treatment, values)
+    invariant plain.has_cleaned(treatment, values, out, word * 64)
+
+    lines = sweep.clean_block(word, treatment, cuts, values, upcoming)
+    store(lines, word * 64, edit out)
+  }
+
+  sweep.finish(treatment, cuts, values, upcoming, edit out)
 }
 
 // Does the same as `clean`, on several threads if the column has more than one part. A part has
@@ -64,7 +68,7 @@ pub fn clean_in_parts(
     for i in 0..cut_count { below[i] += part.tally.below[i] }
   }
 
-  finish(size, filled, clipped, below)
+  Marks.of(size, filled, clipped, below)
 }
 
 // Does the same as `clean`, into a new list, which saves a pass to fill that list beforehand.
@@ -75,17 +79,23 @@ pub simd fn clean_to_list(
   values: [F64],
   next: [F64],
 ) -> (List<F64>, Marks) {
+  claim plain.is_cleaning(treatment, values, result.0, result.1.filled, result.1.clipped)
   tested claim identical(result, clean_to_zeros(treatment, cuts, values))
 
-  var out = List<F64>()
+  simd512.enable()
+  upcoming = to_prefetch(values, next)
+  var sweep = Sweep.new(values.size), out = List<F64>()
   out.reserve_exact(values.size)
-  ahead = if values.size > rows_ahead { rows_ahead } else { 0 }
-  marks = sweep(treatment, cuts, values, next, (row, cleaned) => {
-    out.prefetch(row + ahead)
-    out.truncate(row)
-    out.extend(cleaned)
-  })
+  for word in 0..values.size / 64 {
+    invariant sweep.is_at(word, treatment, values)
+    invariant out.size == word * 64 and plain.has_cleaned(treatment, values, out, word * 64)
 
+    lines = sweep.clean_block(word, treatment, cuts, values, upcoming)
+    append(lines, if values.size > rows_ahead { rows_ahead } else { 0 }, edit out)
+  }
+
+  out.grow_to(values.size, 0.0)
+  marks = sweep.finish(treatment, cuts, values, upcoming, edit out)
   (out, marks)
 }
 
@@ -95,57 +105,107 @@ spec fn clean_to_zeros(treatment: Treatment, cuts: Cuts, values: [F64]) -> (List
   (out, marks)
 }
 
-// Gives `store` each line of cleaned values in order, with its first row. The last line may start
-// inside the one before it.
-inline fn sweep(
+// A short column ends before a prefetch could help it, so it fetches a later column.
+inline fn to_prefetch(values: [F64], next: [F64]) -> [F64] {
+  if values.size > rows_ahead { values[rows_ahead..] } else { next }
+}
+
+inline fn store<n>(lines: [Line; n], start: Size, edit out: [F64]) {
+  require start + n * 8 <= out.size
+
+  claim every row in 0..start { identical(out[row], (old out)[row]) }
+  claim every row in start..start + n * 8 {
+    identical(out[row], lines[(row - start) / 8][(row - start) % 8])
+  }
+
+  for i in 0..n {
+    invariant every row in 0..start { identical(out[row], (old out)[row]) }
+    invariant every row in start..start + i * 8 {
+      identical(out[row], lines[(row - start) / 8][(row - start) % 8])
+    }
+
+    out.prefetch(start + i * 8 + rows_ahead)
+    out[start + i * 8..start + i * 8 + 8].copy_from(lines[i])
+  }
+}
+
+inline fn append(lines: [Line; 8], ahead: Size, edit out: List<F64>) {
+  spec start = old out.size
+
+  claim out.size == start + 64
+  claim every row in 0..start { identical(out[row], (old out)[row]) }
+  claim every row in start..start + 64 {
+    identical(out[row], lines[(row - start) / 8][(row - start) % 8])
+  }
+
+  for i in 0..8 {
+    invariant out.size == start + i * 8
+    invariant every row in 0..start { identical(out[row], (old out)[row]) }
+    invariant every row in start..start + i * 8 {
+      identical(out[row], lines[(row - start) / 8][(row - start) % 8])
+    }
+
+    out.prefetch(out.size + ahead)
+    out.extend(lines[i])
+  }
+}
+
+// The marks and counts of the blocks that have been cleaned so far.
+type Sweep { filled: Words, clipped: Words, counts: LaneCounts }
+
+// Whether it has just the first `word` blocks of a column.
+spec fn Sweep.is_at(self, word: Int, treatment: Treatment, values: [F64]) -> Bool {
+  @filled.words.size == word and plain.has_marked(treatment, values, @filled.words, @clipped.words)
+}
+
+inline fn Sweep.new(rows: Size) -> Sweep {
+  Sweep { filled: Words.new(rows), clipped: Words.new(rows), counts: [[0; 8]; cut_count] }
+}
+
+// Returns the next block's cleaned values.
+inline fn Sweep.clean_block(
+  edit self,
+  word: Size,
   treatment: Treatment,
   cuts: Cuts,
   values: [F64],
-  next: [F64],
-  store: fn(Size, [F64]),
+  upcoming: [F64],
+) -> [Line; 8] {
+  require word * 64 + 64 <= values.size
+  proved require @is_at(word, treatment, values)
+
+  claim @is_at(word + 1, treatment, values)
+  claim block.is_cleaned(result, treatment, values, word * 64)
+
+  (lines, bits) =
+    block.clean_lines<8>(treatment, cuts, values, word * 64, 0, upcoming, edit @counts)
+  @filled.add(bits.filled)
+  @clipped.add(bits.clipped)
+  lines
+}
+
+// Cleans the rows after the last whole block.
+inline fn Sweep.finish(
+  take self,
+  treatment: Treatment,
+  cuts: Cuts,
+  values: [F64],
+  upcoming: [F64],
+  edit out: [F64],
 ) -> Marks {
-  simd512.enable()
+  require out.size == values.size
+  proved require @is_at(values.size / 64, treatment, values)
+  proved require plain.has_cleaned(treatment, values, out, values.size / 64 * 64)
+
+  claim plain.is_cleaning(treatment, values, out, result.filled, result.clipped)
+
   size = values.size
-
-  // A short column ends before a prefetch could help it, so it fetches a later column.
-  upcoming = if size > rows_ahead { values[rows_ahead..] } else { next }
-  var filled = Words.new(size), clipped = Words.new(size), counts: LaneCounts = [[0; 8]; cut_count]
-  for word in 0..size / 64 {
-    bits = clean_lines<8>(treatment, cuts, values, word * 64, 0, upcoming, edit counts, store)
-    filled.add(bits.filled)
-    clipped.add(bits.clipped)
-  }
-
+  var Sweep { filled, clipped, counts } = take self
   if size % 64 > 0 {
-    var bits = Bits {}, row = size / 64 * 64
-    if size - row >= 32 {
-      bits = clean_lines<4>(treatment, cuts, values, row, 0, upcoming, edit counts, store)
-      row += 32
-    }
-
-    while size >= 8 and row < size {
-      start = min(row, size - 8)
-      more =
-        clean_lines<1>(treatment, cuts, values, start, row - start, upcoming, edit counts, store)
-      bits.filled |= more.filled << (row % 64)
-      bits.clipped |= more.clipped << (row % 64)
-      row += 8
-    }
-
-    if size < 8 {
-      var padded = [F64.nan(); 8]
-      padded[..size].copy_from(values)
-      bits = clean_lines<1>(
-        treatment,
-        cuts,
-        padded,
-        0,
-        0,
-        upcoming,
-        edit counts,
-        (_, cleaned) => store(0, cleaned[..size]),
-      )
-      bits.filled &= (u64(1) << size) - 1  // The padding isn't marked.
+    bits = if size < 8 {
+      clean_few(treatment, cuts, values, upcoming, edit counts, edit out)
+    } else {
+      clean_last_word(treatment, cuts, values, upcoming, edit counts, edit out)
     }
 
     upcoming.prefetch(size - 1)  // It may not start on a cache line.
@@ -155,10 +215,79 @@ inline fn sweep(
 
   var below = [Size(0); cut_count]
   for i in 0..cut_count { below[i] = total(counts[i]) }
-  finish(size, filled, clipped, below)
+  Marks.of(size, filled, clipped, below)
 }
 
-inline fn finish(
+// The last line may start inside the one before it.
+inline fn clean_last_word(
+  treatment: Treatment,
+  cuts: Cuts,
+  values: [F64],
+  upcoming: [F64],
+  edit counts: LaneCounts,
+  edit out: [F64],
+) -> Bits {
+  require out.size == values.size >= 8
+
+  spec first = values.size / 64 * 64
+  proved require plain.has_cleaned(treatment, values, out, first)
+
+  claim plain.has_cleaned(treatment, values, out, values.size)
+  claim result.mark(treatment, values, first, values.size - first)
+
+  size = values.size
+  var bits = Bits {}, row = size / 64 * 64
+  if size - row >= 32 {
+    (lines, first_bits) =
+      block.clean_lines<4>(treatment, cuts, values, row, 0, upcoming, edit counts)
+    store(lines, row, edit out)
+    bits = first_bits
+    row += 32
+  }
+
+  while row < size {
+    spec done = min(row, size)
+
+    invariant first <= row
+    invariant plain.has_cleaned(treatment, values, out, done)
+    invariant bits.mark(treatment, values, first, done - first)
+
+    start = min(row, size - 8)
+    (lines, more) =
+      block.clean_lines<1>(treatment, cuts, values, start, row - start, upcoming, edit counts)
+    store(lines, start, edit out)
+    bits = bits.followed_by(more, row % 64)
+    row += 8
+  }
+
+  bits
+}
+
+// Cleans a column that's shorter than a line.
+inline fn clean_few(
+  treatment: Treatment,
+  cuts: Cuts,
+  values: [F64],
+  upcoming: [F64],
+  edit counts: LaneCounts,
+  edit out: [F64],
+) -> Bits {
+  require out.size == values.size < 8
+
+  claim plain.has_cleaned(treatment, values, out, values.size)
+  claim result.mark(treatment, values, 0, values.size)
+
+  size = values.size
+  var padded = [F64.nan(); 8]
+  padded[..size].copy_from(values)
+  (lines, bits) = block.clean_lines<1>(treatment, cuts, padded, 0, 0, upcoming, edit counts)
+  out.copy_from(lines[0][..size])
+
+  // The padding isn't marked.
+  Bits { filled: bits.filled & ((u64(1) << size) - 1), clipped: bits.clipped }
+}
+
+inline fn Marks.of(
   size: Size,
   take filled: Words,
   take clipped: Words,
@@ -188,25 +317,6 @@ inline fn Words.add(edit self, word: u64) {
 fn Words.add_all(edit self, words: [u64], ones: Size) {
   @words.extend(words)
   @ones += ones
-}
-
-// Cleans n lines from the row `start`, and stores them.
-inline fn clean_lines<n>(
-  treatment: Treatment,
-  cuts: Cuts,
-  values: [F64],
-  start: Size,
-  repeats: Int,
-  upcoming: [F64],
-  edit counts: LaneCounts,
-  store: fn(Size, [F64]),
-) -> Bits {
-  require start + n * 8 <= values.size, 0 <= repeats < 8
-
-  (lines, bits) =
-    block.clean_lines<n>(treatment, cuts, values, start, repeats, upcoming, edit counts)
-  for i in 0..n { store(start + i * 8, lines[i]) }
-  bits
 }
 
 // One test of all the lanes saves an overflow test for each.

@@ -1,6 +1,7 @@
 // The plain version, which says what happens to one value. The vector code is checked against it,
 // so the two must not be merged.
 
+import ./mask { Mask }
 import ./transform
 import ./treatment { Treatment }
 
@@ -44,6 +45,40 @@ pub fn repaired(treatment: Treatment, x: F64) -> F64 {
 
 pub fn cleaned(treatment: Treatment, x: F64) -> F64 {
   treatment.transform.apply(repaired(treatment, x), treatment.low, treatment.high)
+}
+
+// Whether these are the plain version's values and masks for a whole column, bit for bit.
+pub spec fn is_cleaning(
+  treatment: Treatment,
+  values: [F64],
+  out: [F64],
+  filled: Mask,
+  clipped: Mask,
+) -> Bool {
+  out.size == values.size
+    and has_cleaned(treatment, values, out, values.size)
+    and filled.size == values.size
+    and clipped.size == values.size
+    and has_marked(treatment, values, filled.words, clipped.words)
+}
+
+// Whether `out` starts with the first `count` cleaned values.
+pub spec fn has_cleaned(treatment: Treatment, values: [F64], out: [F64], count: Int) -> Bool {
+  count <= values.size
+    and count <= out.size
+    and every row in 0..count { identical(out[row], cleaned(treatment, values[row])) }
+}
+
+// Whether each bit of these words is right. Those past the last row have to be 0.
+pub spec fn has_marked(treatment: Treatment, values: [F64], filled: [u64], clipped: [u64]) -> Bool {
+  filled.size == clipped.size and every word in 0..filled.size {
+    every k in 0..64 {
+      has_bit(filled[word], k)
+          == (word * 64 + k < values.size and is_filled(treatment, values[word * 64 + k]))
+        and has_bit(clipped[word], k)
+          == (word * 64 + k < values.size and is_clipped(treatment, values[word * 64 + k]))
+    }
+  }
 }
 
 pub proof fn valid_values_keep_order(treatment: Treatment, a: F64, b: F64) {
