@@ -2,6 +2,7 @@
 
 import ./drift { Cuts, cut_count }
 import ./lines { Line, lanes_where }
+import ./mask
 import ./plain
 import ./transform { Transform }
 import ./treatment { Treatment }
@@ -20,12 +21,56 @@ pub spec fn Bits.mark(self, treatment: Treatment, values: [F64], start: Int, cou
   }
 }
 
+pub proof fn marks_are_counted(
+  bits: Bits,
+  treatment: Treatment,
+  values: [F64],
+  start: Int,
+  count: Int,
+) {
+  require 0 <= count <= 64, bits.mark(treatment, values, start, count)
+
+  claim plain.count_filled(treatment, values[..start + count])
+    == plain.count_filled(treatment, values[..start]) + bits.filled.count_ones()
+  claim plain.count_clipped(treatment, values[..start + count])
+    == plain.count_clipped(treatment, values[..start]) + bits.clipped.count_ones()
+
+  mask.ones_are_counted(
+    bits.filled,
+    values[start..start + count],
+    x => plain.is_filled(treatment, x),
+  )
+  mask.ones_are_counted(
+    bits.clipped,
+    values[start..start + count],
+    x => plain.is_clipped(treatment, x),
+  )
+}
+
 // Whether these are the plain version's values for the rows from `start`.
 pub spec fn is_cleaned(lines: [Line], treatment: Treatment, values: [F64], start: Int) -> Bool {
   0 <= start and start + lines.size * 8 <= values.size and every i in 0..lines.size {
     every k in 0..8 {
       identical(lines[i][k], plain.cleaned(treatment, values[start + i * 8 + k]))
     }
+  }
+}
+
+pub spec fn lane_sum(lanes: [Int; 8]) -> Int {
+  lanes[0] + lanes[1] + lanes[2] + lanes[3] + lanes[4] + lanes[5] + lanes[6] + lanes[7]
+}
+
+// Whether the lanes of each cut add up to its count, for the first `end` rows.
+pub spec fn has_counted(
+  counts: LaneCounts,
+  treatment: Treatment,
+  cuts: Cuts,
+  values: [F64],
+  end: Int,
+) -> Bool {
+  0 <= end <= values.size and every i in 0..cut_count {
+    (every k in 0..8 { counts[i][k] >= 0 })
+      and lane_sum(counts[i]) == plain.count_below(treatment, cuts[i], values[..end])
   }
 }
 
@@ -41,7 +86,9 @@ pub inline fn clean_lines<n>(
   edit counts: LaneCounts,
 ) -> ([Line; n], Bits) {
   require start + n * 8 <= values.size, 0 <= repeats < 8
+  proved require has_counted(counts, treatment, cuts, values, start + repeats)
 
+  claim has_counted(counts, treatment, cuts, values, start + n * 8)
   claim is_cleaned(result.0, treatment, values, start)
   claim result.1.mark(treatment, values, start + repeats, n * 8 - repeats)
 
@@ -56,9 +103,12 @@ pub inline fn clean_lines<n>(
     }
 
     invariant bits.mark(treatment, values, start, i * 8)
+    invariant has_counted(counts, treatment, cuts, values, start + max(i * 8, repeats))
 
     upcoming.prefetch(start + i * 8)
-    count_below(cuts, block[i], if i == 0 { repeats } else { 0 }, edit counts)
+    skipped = if i == 0 { repeats } else { 0 }
+    proof every_cut_adds_up(treatment, cuts, values, start + i * 8, block[i], skipped)
+    count_below(cuts, block[i], skipped, edit counts)
     (line, more) = repair(treatment, block[i], proof_only(values), proof_only(start + i * 8))
     block[i] = line
     bits = bits.followed_by(more, i * 8)
@@ -176,11 +226,82 @@ inline fn repair(
   (repaired, Bits { filled, clipped: lanes_where(k => repaired[k] != present[k]) })
 }
 
-// A count is at most the column's length, so `+%` never wraps. It only saves an overflow test.
+// Returns how many lanes of a line are below a cut, leaving out the first `repeats`.
+spec fn lanes_below(line: Line, cut: F64, repeats: Int) -> Int {
+  Int(line[0] < cut and 0 >= repeats)
+    + Int(line[1] < cut and 1 >= repeats)
+    + Int(line[2] < cut and 2 >= repeats)
+    + Int(line[3] < cut and 3 >= repeats)
+    + Int(line[4] < cut and 4 >= repeats)
+    + Int(line[5] < cut and 5 >= repeats)
+    + Int(line[6] < cut and 6 >= repeats)
+    + Int(line[7] < cut and 7 >= repeats)
+}
+
 inline fn count_below(cuts: Cuts, line: Line, repeats: Int, edit counts: LaneCounts) {
+  // So `+%` never wraps. It only saves an overflow test.
+  proved require every i in 0..cut_count {
+    every k in 0..8 { 0 <= counts[i][k] <= 1 << 56 }
+  }
+
+  claim every i in 0..cut_count {
+    (every k in 0..8 { counts[i][k] >= 0 })
+      and lane_sum(counts[i]) == lane_sum((old counts)[i]) + lanes_below(line, cuts[i], repeats)
+  }
+
   for i in 0..cut_count {
     for k in 0..8 {
       counts[i][k] = counts[i][k] +% Int((line[k] < cuts[i]) & (k >= repeats))
+    }
+  }
+}
+
+proof fn every_cut_adds_up(
+  treatment: Treatment,
+  cuts: Cuts,
+  values: [F64],
+  start: Int,
+  line: Line,
+  repeats: Int,
+) {
+  require 0 <= start, start + 8 <= values.size, 0 <= repeats < 8
+  require every k in 0..8 {
+    identical(line[k], blanked(treatment.codes, values[start + k]))
+  }
+
+  claim every i in 0..cut_count {
+    plain.count_below(treatment, cuts[i], values[..start + 8])
+      == plain.count_below(treatment, cuts[i], values[..start + repeats])
+        + lanes_below(line, cuts[i], repeats)
+  } by {
+    cut_adds_up(treatment, cuts[i], values, start, line, repeats)
+  }
+}
+
+proof fn cut_adds_up(
+  treatment: Treatment,
+  cut: F64,
+  values: [F64],
+  start: Int,
+  line: Line,
+  repeats: Int,
+) {
+  require 0 <= start, start + 8 <= values.size, 0 <= repeats <= 8
+  require every k in 0..8 {
+    identical(line[k], blanked(treatment.codes, values[start + k]))
+  }
+
+  decreases 8 - repeats
+
+  claim plain.count_below(treatment, cut, values[..start + 8])
+    == plain.count_below(treatment, cut, values[..start + repeats])
+      + lanes_below(line, cut, repeats)
+
+  if repeats < 8 {
+    cut_adds_up(treatment, cut, values, start, line, repeats + 1)
+    prove lanes_below(line, cut, repeats)
+        == lanes_below(line, cut, repeats + 1) + Int(line[repeats] < cut) by {
+      cases repeats
     }
   }
 }

@@ -17,19 +17,13 @@ pub simd fn clean(treatment: Treatment, cuts: Cuts, values: [F64], edit out: [F6
   require out.size == values.size
 
   claim plain.is_cleaning(treatment, values, out, result.filled, result.clipped)
-
-  tested claim every i, cut in cuts {
-    result.tally.below[i] == values.count(x => x < cut and not plain.is_filled(treatment, x))
-  }
-
-  tested claim (result.tally.rows, result.tally.filled, result.tally.clipped)
-    == (values.size, result.filled.count(), result.clipped.count())
+  claim plain.is_tally(treatment, cuts, values, result.tally)
 
   simd512.enable()
   upcoming = to_prefetch(values, values)
   var sweep = Sweep.new(values.size)
   for word in 0..values.size / 64 {
-    invariant sweep.is_at(word, treatment, values)
+    invariant sweep.is_at(word, treatment, cuts, values)
     invariant plain.has_cleaned(treatment, values, out, word * 64)
 
     lines = sweep.clean_block(word, treatment, cuts, values, upcoming)
@@ -80,14 +74,14 @@ pub simd fn clean_to_list(
   next: [F64],
 ) -> (List<F64>, Marks) {
   claim plain.is_cleaning(treatment, values, result.0, result.1.filled, result.1.clipped)
-  tested claim identical(result, clean_to_zeros(treatment, cuts, values))
+  claim plain.is_tally(treatment, cuts, values, result.1.tally)
 
   simd512.enable()
   upcoming = to_prefetch(values, next)
   var sweep = Sweep.new(values.size), out = List<F64>()
   out.reserve_exact(values.size)
   for word in 0..values.size / 64 {
-    invariant sweep.is_at(word, treatment, values)
+    invariant sweep.is_at(word, treatment, cuts, values)
     invariant out.size == word * 64 and plain.has_cleaned(treatment, values, out, word * 64)
 
     lines = sweep.clean_block(word, treatment, cuts, values, upcoming)
@@ -154,8 +148,12 @@ inline fn append(lines: [Line; 8], ahead: Size, edit out: List<F64>) {
 type Sweep { filled: Words, clipped: Words, counts: LaneCounts }
 
 // Whether it has just the first `word` blocks of a column.
-spec fn Sweep.is_at(self, word: Int, treatment: Treatment, values: [F64]) -> Bool {
-  @filled.words.size == word and plain.has_marked(treatment, values, @filled.words, @clipped.words)
+spec fn Sweep.is_at(self, word: Int, treatment: Treatment, cuts: Cuts, values: [F64]) -> Bool {
+  @filled.words.size == word
+    and plain.has_marked(treatment, values, @filled.words, @clipped.words)
+    and block.has_counted(@counts, treatment, cuts, values, word * 64)
+    and @filled.ones == plain.count_filled(treatment, values[..word * 64])
+    and @clipped.ones == plain.count_clipped(treatment, values[..word * 64])
 }
 
 inline fn Sweep.new(rows: Size) -> Sweep {
@@ -172,13 +170,14 @@ inline fn Sweep.clean_block(
   upcoming: [F64],
 ) -> [Line; 8] {
   require word * 64 + 64 <= values.size
-  proved require @is_at(word, treatment, values)
+  proved require @is_at(word, treatment, cuts, values)
 
-  claim @is_at(word + 1, treatment, values)
+  claim @is_at(word + 1, treatment, cuts, values)
   claim block.is_cleaned(result, treatment, values, word * 64)
 
   (lines, bits) =
     block.clean_lines<8>(treatment, cuts, values, word * 64, 0, upcoming, edit @counts)
+  proof block.marks_are_counted(bits, treatment, values, word * 64, 64)
   @filled.add(bits.filled)
   @clipped.add(bits.clipped)
   lines
@@ -194,10 +193,11 @@ inline fn Sweep.finish(
   edit out: [F64],
 ) -> Marks {
   require out.size == values.size
-  proved require @is_at(values.size / 64, treatment, values)
+  proved require @is_at(values.size / 64, treatment, cuts, values)
   proved require plain.has_cleaned(treatment, values, out, values.size / 64 * 64)
 
   claim plain.is_cleaning(treatment, values, out, result.filled, result.clipped)
+  claim plain.is_tally(treatment, cuts, values, result.tally)
 
   size = values.size
   var Sweep { filled, clipped, counts } = take self
@@ -208,6 +208,7 @@ inline fn Sweep.finish(
       clean_last_word(treatment, cuts, values, upcoming, edit counts, edit out)
     }
 
+    proof block.marks_are_counted(bits, treatment, values, size / 64 * 64, size % 64)
     upcoming.prefetch(size - 1)  // It may not start on a cache line.
     filled.add(bits.filled)
     clipped.add(bits.clipped)
@@ -231,8 +232,10 @@ inline fn clean_last_word(
 
   spec first = values.size / 64 * 64
   proved require plain.has_cleaned(treatment, values, out, first)
+  proved require block.has_counted(counts, treatment, cuts, values, first)
 
   claim plain.has_cleaned(treatment, values, out, values.size)
+  claim block.has_counted(counts, treatment, cuts, values, values.size)
   claim result.mark(treatment, values, first, values.size - first)
 
   size = values.size
@@ -250,6 +253,7 @@ inline fn clean_last_word(
 
     invariant first <= row
     invariant plain.has_cleaned(treatment, values, out, done)
+    invariant block.has_counted(counts, treatment, cuts, values, done)
     invariant bits.mark(treatment, values, first, done - first)
 
     start = min(row, size - 8)
@@ -273,13 +277,22 @@ inline fn clean_few(
   edit out: [F64],
 ) -> Bits {
   require out.size == values.size < 8
+  proved require block.has_counted(counts, treatment, cuts, values, 0)
 
   claim plain.has_cleaned(treatment, values, out, values.size)
+  claim block.has_counted(counts, treatment, cuts, values, values.size)
   claim result.mark(treatment, values, 0, values.size)
 
   size = values.size
   var padded = [F64.nan(); 8]
   padded[..size].copy_from(values)
+  prove every i in 0..cut_count {
+    plain.count_below(treatment, cuts[i], padded) == plain.count_below(treatment, cuts[i], values)
+  } by {
+    prove identical(padded[..size], values)
+    prove plain.count_below(treatment, cuts[i], padded[size..]) == 0
+  }
+
   (lines, bits) = block.clean_lines<1>(treatment, cuts, padded, 0, 0, upcoming, edit counts)
   out.copy_from(lines[0][..size])
 
@@ -321,6 +334,8 @@ fn Words.add_all(edit self, words: [u64], ones: Size) {
 
 // One test of all the lanes saves an overflow test for each.
 inline fn total(counts: [Int; 8]) -> Int {
+  claim result == block.lane_sum(counts)
+
   var sum = 0
   for k in 0..8 { sum += Size(counts[k]) }
   sum

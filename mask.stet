@@ -24,6 +24,24 @@ pub fn Mask.rows(self) -> List<Int> {
   rows
 }
 
+// A word that has a bit for each of some items has as many ones as there are items that pass.
+pub proof fn ones_are_counted(word: u64, items: [F64], passes: fn(F64) -> Bool) {
+  require items.size <= 64
+  require every k in 0..64 { has_bit(word, k) == (k < items.size and passes(items[k])) }
+  decreases items.size
+
+  claim word.count_ones() == items.count(passes)
+
+  shifting_drops_a_bit(word)
+  if items.size > 0 { ones_are_counted(word >> 1, items[1..], passes) }
+}
+
+proof fn shifting_drops_a_bit(word: u64) {
+  claim word.count_ones() == (word >> 1).count_ones() + Int(has_bit(word, 0))
+  claim every k in 0..64 { has_bit(word >> 1, k) == has_bit(word, k + 1) }
+  claim if (every k in 0..64 { not has_bit(word, k) }) { word == 0 }
+}
+
 test "a mask lists and counts its rows" {
   mask = Mask { size: 66, words: [0x8000_0000_0000_0005, 2] }
   expect mask.rows() == [0, 2, 63, 65] and mask.count() == 4

@@ -1,6 +1,7 @@
 // The plain version, which says what happens to one value. The vector code is checked against it,
 // so the two must not be merged.
 
+import ./drift { Cuts, Tally, cut_count }
 import ./mask { Mask }
 import ./transform
 import ./treatment { Treatment }
@@ -79,6 +80,26 @@ pub spec fn has_marked(treatment: Treatment, values: [F64], filled: [u64], clipp
           == (word * 64 + k < values.size and is_clipped(treatment, values[word * 64 + k]))
     }
   }
+}
+
+// Whether these are the true counts of a column, on which its drift is judged.
+pub spec fn is_tally(treatment: Treatment, cuts: Cuts, values: [F64], tally: Tally) -> Bool {
+  tally.rows == values.size
+    and tally.filled == count_filled(treatment, values)
+    and tally.clipped == count_clipped(treatment, values)
+    and every i in 0..cut_count { tally.below[i] == count_below(treatment, cuts[i], values) }
+}
+
+pub spec fn count_filled(treatment: Treatment, values: [F64]) -> Int {
+  values.count(x => is_filled(treatment, x))
+}
+
+pub spec fn count_clipped(treatment: Treatment, values: [F64]) -> Int {
+  values.count(x => is_clipped(treatment, x))
+}
+
+pub spec fn count_below(treatment: Treatment, cut: F64, values: [F64]) -> Int {
+  values.count(x => x < cut and not is_filled(treatment, x))
 }
 
 pub proof fn valid_values_keep_order(treatment: Treatment, a: F64, b: F64) {
