@@ -44,25 +44,99 @@ pub fn clean_in_parts(
 ) -> Marks {
   require out.size == values.size, part_words > 0
 
-  tested claim identical((copy out, result), clean_to_zeros(treatment, cuts, values))
+  claim plain.is_cleaning(treatment, values, out, result.filled, result.clipped)
+  claim plain.is_tally(treatment, cuts, values, result.tally)
 
   (size, part_size) = (values.size, Int(part_words) * 64)
   if size <= part_size { return clean(treatment, cuts, values, edit out) }
   bounds = List.filled_by(size.ceil_div(part_size) + 1, i => min(i * part_size, size))
-  parts = parallel.map_parts(
-    edit out,
-    bounds,
-    (i, edit part) => clean(treatment, cuts, values[bounds[i]..bounds[i + 1]], edit part),
-  )
+  prove bounds[0] == 0 and bounds[bounds.size - 1] == size
+  prove every i in 0..bounds.size - 1 { bounds[i] % 64 == 0 and bounds[i] < bounds[i + 1] <= size }
+  parts = parallel.map_parts(edit out, bounds, (i, edit part) => {
+    invariant plain.has_cleaned(treatment, values, out, bounds[i])
+
+    clean(treatment, cuts, values[bounds[i]..bounds[i + 1]], edit part)
+  })
+
+  prove plain.has_cleaned(treatment, values, out, size)
+  prove every i, part in parts {
+    part.describe(treatment, cuts, values[bounds[i]..bounds[i + 1]])
+  }
+
+  join(parts, size, proof_only(treatment), proof_only(cuts), proof_only(values), proof_only(bounds))
+}
+
+spec fn Marks.describe(self, treatment: Treatment, cuts: Cuts, values: [F64]) -> Bool {
+  @filled.size == values.size
+    and @clipped.size == values.size
+    and plain.has_marked(treatment, values, @filled.words, @clipped.words)
+    and plain.is_tally(treatment, cuts, values, @tally)
+}
+
+// Joins the marks of a column's parts, each of which starts on a word.
+fn join(
+  parts: [Marks],
+  size: Size,
+  treatment: ProofOnly<Treatment>,
+  cuts: ProofOnly<Cuts>,
+  values: ProofOnly<[F64]>,
+  bounds: ProofOnly<[Int]>,
+) -> Marks {
+  proved require bounds.size == parts.size + 1,
+    bounds[0] == 0,
+    bounds[parts.size] == size == values.size
+  proved require every i, part in parts {
+    bounds[i] % 64 == 0
+      and 0 <= bounds[i] <= bounds[i + 1] <= size
+      and part.describe(treatment, cuts, values[bounds[i]..bounds[i + 1]])
+  }
+
+  claim result.describe(treatment, cuts, values)
 
   var filled = Words.new(size), clipped = Words.new(size), below = [Size(0); cut_count]
-  for part in parts {
+  for at, part in parts {
+    spec done = values[..bounds[at]]
+
+    invariant 0 <= bounds[at] <= size
+    invariant filled.words.size == (bounds[at] + 63) / 64
+    invariant plain.has_marked(treatment, done, filled.words, clipped.words)
+    invariant filled.ones == plain.count_filled(treatment, done)
+    invariant clipped.ones == plain.count_clipped(treatment, done)
+    invariant every i in 0..cut_count { below[i] == plain.count_below(treatment, cuts[i], done) }
+
+    proof marks_join(
+      treatment,
+      values,
+      bounds[at],
+      bounds[at + 1],
+      filled.words,
+      clipped.words,
+      part.filled.words,
+      part.clipped.words,
+    )
     filled.add_all(part.filled.words, part.tally.filled)
     clipped.add_all(part.clipped.words, part.tally.clipped)
     for i in 0..cut_count { below[i] += part.tally.below[i] }
   }
 
   Marks.of(size, filled, clipped, below)
+}
+
+proof fn marks_join(
+  treatment: Treatment,
+  values: [F64],
+  middle: Int,
+  end: Int,
+  filled: [u64],
+  clipped: [u64],
+  more_filled: [u64],
+  more_clipped: [u64],
+) {
+  require 0 <= middle <= end <= values.size, middle == filled.size * 64
+  require plain.has_marked(treatment, values[..middle], filled, clipped)
+  require plain.has_marked(treatment, values[middle..end], more_filled, more_clipped)
+
+  claim plain.has_marked(treatment, values[..end], filled + more_filled, clipped + more_clipped)
 }
 
 // Does the same as `clean`, into a new list, which saves a pass to fill that list beforehand.
@@ -90,12 +164,6 @@ pub simd fn clean_to_list(
 
   out.grow_to(values.size, 0.0)
   marks = sweep.finish(treatment, cuts, values, upcoming, edit out)
-  (out, marks)
-}
-
-spec fn clean_to_zeros(treatment: Treatment, cuts: Cuts, values: [F64]) -> (List<F64>, Marks) {
-  var out = List.filled(values.size, 0.0)
-  marks = clean(treatment, cuts, values, edit out)
   (out, marks)
 }
 
