@@ -24,10 +24,24 @@ pub Problem is Shown {
   }
 }
 
-// Fails unless the columns make a table, with different names and equal lengths.
+// Whether the columns have different names and equal lengths.
+pub spec fn is_table(columns: [Column]) -> Bool {
+  every j in 0..columns.size {
+    columns[j].values.size == columns[0].values.size
+      and every i in 0..j { columns[i].name != columns[j].name }
+  }
+}
+
 pub fn check_table(columns: [Column]) fails Problem {
+  claim succeeds == is_table(columns)
+
   var names = Set<Text>()
-  for column in columns {
+  for at, column in columns {
+    invariant is_table(columns[..at])
+    invariant every name: Text {
+      names.has(name) == any i in 0..at { columns[i].name == name }
+    }
+
     if names.has(column.name) { fail :repeated(column.name) }
     if column.values.size != columns[0].values.size { fail :wrong_size(column.name) }
     names.add(column.name)

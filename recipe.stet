@@ -2,10 +2,11 @@
 
 import json { Json }
 import parallel
-import ./column { Column, Problem, check_table }
+import ./column { Column, Problem, check_table, is_table }
 import ./drift { Baseline, Tolerance, Warning, default_tolerance }
 import ./kernel
 import ./mask { Mask }
+import ./plain
 import ./treatment { Treatment }
 
 // How far ahead the columns of a short batch are prefetched.
@@ -26,23 +27,81 @@ pub data Batch { columns: Map<Text, Cleaned>, warnings: List<Warning> }
 
 pub fn freeze(take features: Map<Text, Feature>) -> Recipe { Recipe { features } }
 
+// Whether the columns make a table that has each of the recipe's features, and no others.
+pub spec fn Recipe.fits(self, columns: [Column]) -> Bool {
+  is_table(columns)
+    and (every column in columns { @features.has(column.name) })
+    and every name, _ in @features {
+      any column in columns { column.name == name }
+    }
+}
+
+// Whether this is what the plain version makes of a column, by the treatment that has its name.
+pub spec fn Recipe.cleans(self, column: Column, out: [F64], filled: Mask, clipped: Mask) -> Bool {
+  @features.get(column.name) is some(feature)
+    and plain.is_cleaning(feature.treatment, column.values, out, filled, clipped)
+}
+
 // Cleans a table that has the training data's columns, in any order.
 pub fn Recipe.apply(self, columns: [Column], tolerance: Tolerance = default_tolerance) -> Batch
     fails Problem {
+  claim succeeds == @fits(columns)
+  claim if succeeds { result.columns.keys() == @features.keys() }
+  claim if succeeds {
+    every column in columns {
+      result.columns.get(column.name) is some(cleaned)
+        and @cleans(column, cleaned.values, cleaned.filled, cleaned.clipped)
+    }
+  }
+
   positions = @positions_in(columns)
   var batch = Batch { columns: Map(), warnings: [] }
   batch.columns.reserve(columns.size)
   if is_worth_threads(columns) {
     results =
       parallel.filled_by(columns.size, i => @clean_feature(i, columns, positions, tolerance))
-    for i, result in take results { batch.add(@features.key_at(i), result) }
+    for i, result in take results {
+      invariant @has_cleaned(i, columns, positions, batch)
+
+      batch.add(@features.key_at(i), result)
+    }
   } else {
     for i in 0..columns.size {
+      invariant @has_cleaned(i, columns, positions, batch)
+
       batch.add(@features.key_at(i), @clean_feature(i, columns, positions, tolerance))
     }
   }
 
   batch
+}
+
+// Whether each feature's column is at its position, and there are no other columns.
+spec fn Recipe.is_matched(self, columns: [Column], positions: [Int]) -> Bool {
+  positions.size == @features.size == columns.size and every i, at in positions {
+    0 <= at < columns.size and columns[at].name == @features.key_at(i)
+  }
+}
+
+// Whether a batch has just the first `count` features.
+spec fn Recipe.has_cleaned(
+  self,
+  count: Int,
+  columns: [Column],
+  positions: [Int],
+  batch: Batch,
+) -> Bool {
+  @is_matched(columns, positions)
+    and batch.columns.size == count <= positions.size
+    and every i in 0..count {
+      batch.columns.key_at(i) == @features.key_at(i)
+        and @cleans(
+          columns[positions[i]],
+          batch.columns.value_at(i).values,
+          batch.columns.value_at(i).filled,
+          batch.columns.value_at(i).clipped,
+        )
+    }
 }
 
 inline fn Recipe.clean_feature(
@@ -52,6 +111,10 @@ inline fn Recipe.clean_feature(
   positions: [Int],
   tolerance: Tolerance,
 ) -> (Cleaned, List<Warning>) {
+  claim if @is_matched(columns, positions) {
+    @cleans(columns[positions[i]], result.0.values, result.0.filled, result.0.clipped)
+  }
+
   (feature, column) = (@features.value_at(i), columns[positions[i]])
   next = columns[positions[min(i + columns_ahead, positions.size - 1)]].values
   (values, marks) =
@@ -73,19 +136,42 @@ fn is_worth_threads(columns: [Column]) -> Bool {
 
 // Returns where each feature is among the columns.
 fn Recipe.positions_in(self, columns: [Column]) -> List<Int> fails Problem {
+  claim succeeds == @fits(columns)
+  claim if succeeds { @is_matched(columns, result) }
+
   if @is_in_training_order(columns) { return List.filled_by(columns.size, i => i) }
 
   check_table(columns)
   var found = List<Int?>.filled(@features.size, none)
   for at, column in columns {
+    invariant found.size == @features.size
+    invariant every j in 0..at {
+      @features.position(columns[j].name) is some(i) and found[i] == j
+    }
+
+    invariant every i in 0..found.size {
+      if found[i] is some(j) { 0 <= j < at and columns[j].name == @features.key_at(i) }
+    }
+
     found[@features.position(column.name) else fail :unknown(column.name)] = at
   }
 
-  List.filled_by(found.size, i => found[i] else fail Problem.absent(@features.key_at(i)))
+  proof pigeonhole(columns, column => column.name, @features.keys())
+  positions =
+    List.filled_by(found.size, i => found[i] else fail Problem.absent(@features.key_at(i)))
+  prove every i, at in positions { found[i] == at }
+  proof pigeonhole_in_range(positions, at => at, 0, columns.size)
+  positions
 }
 
 // The usual table needs no lookups, and can't have a repeated name.
 fn Recipe.is_in_training_order(self, columns: [Column]) -> Bool {
+  claim if result {
+    columns.size == @features.size and every i, column in columns {
+      column.name == @features.key_at(i) and column.values.size == columns[0].values.size
+    }
+  }
+
   if columns.size != @features.size { return false }
   for i, column in columns {
     if column.name != @features.key_at(i) or column.values.size != columns[0].values.size {
@@ -104,6 +190,10 @@ pub fn Recipe.apply_into(
   tolerance: Tolerance = default_tolerance,
 ) -> Report fails Problem {
   require out.size == column.values.size
+
+  claim succeeds == @features.has(column.name)
+  claim if succeeds { @cleans(column, out, result.filled, result.clipped) }
+  claim if fails { identical(out, old out) }
 
   feature = @features.get(column.name) else fail :unknown(column.name)
   marks = kernel.clean_in_parts(feature.treatment, feature.baseline.cuts, column.values, edit out)
