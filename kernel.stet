@@ -16,6 +16,7 @@ pub data Marks { filled: Mask, clipped: Mask, tally: Tally }
 pub simd fn clean(treatment: Treatment, cuts: Cuts, values: [F64], edit out: [F64]) -> Marks {
   require out.size == values.size
 
+  claim never panics
   claim plain.is_cleaning(treatment, values, out, result.filled, result.clipped)
   claim plain.is_tally(treatment, cuts, values, result.tally)
 
@@ -44,14 +45,13 @@ pub fn clean_in_parts(
 ) -> Marks {
   require out.size == values.size, part_words > 0
 
+  claim never panics
   claim plain.is_cleaning(treatment, values, out, result.filled, result.clipped)
   claim plain.is_tally(treatment, cuts, values, result.tally)
 
   (size, part_size) = (values.size, Int(part_words) * 64)
   if size <= part_size { return clean(treatment, cuts, values, edit out) }
-  bounds = List.filled_by(size.ceil_div(part_size) + 1, i => min(i * part_size, size))
-  prove bounds[0] == 0 and bounds[bounds.size - 1] == size
-  prove every i in 0..bounds.size - 1 { bounds[i] % 64 == 0 and bounds[i] < bounds[i + 1] <= size }
+  bounds = part_bounds(size, part_size)
   parts = parallel.map_parts(edit out, bounds, (i, edit part) => {
     invariant plain.has_cleaned(treatment, values, out, bounds[i])
 
@@ -64,6 +64,24 @@ pub fn clean_in_parts(
   }
 
   join(parts, size, proof_only(treatment), proof_only(cuts), proof_only(values), proof_only(bounds))
+}
+
+// Returns where each part starts, and then where the last one ends.
+fn part_bounds(size: Size, part_size: Size) -> List<Int> {
+  proved require 0 < part_size < size <= 1 << 48, part_size % 64 == 0
+
+  claim never panics
+  claim result.size > 0 and result[0] == 0 and result[result.size - 1] == size
+  claim every i in 0..result.size - 1 {
+    result[i] % 64 == 0 and 0 <= result[i] < result[i + 1] <= size
+  }
+
+  count = size.ceil_div(part_size)
+  prove count * part_size < size + part_size
+  List.filled_by(count + 1, i => {
+    prove i * part_size <= count * part_size
+    min(i * part_size, size)
+  })
 }
 
 spec fn Marks.describe(self, treatment: Treatment, cuts: Cuts, values: [F64]) -> Bool {
@@ -91,6 +109,7 @@ fn join(
       and part.describe(treatment, cuts, values[bounds[i]..bounds[i + 1]])
   }
 
+  claim never panics
   claim result.describe(treatment, cuts, values)
 
   var filled = Words.new(size), clipped = Words.new(size), below = [Size(0); cut_count]
@@ -119,6 +138,7 @@ fn join(
     for i in 0..cut_count { below[i] += part.tally.below[i] }
   }
 
+  proof plain.counts_fit_a_tally(treatment, cuts, values)
   Marks.of(size, filled, clipped, below)
 }
 
@@ -147,6 +167,7 @@ pub simd fn clean_to_list(
   values: [F64],
   next: [F64],
 ) -> (List<F64>, Marks) {
+  claim never panics
   claim plain.is_cleaning(treatment, values, result.0, result.1.filled, result.1.clipped)
   claim plain.is_tally(treatment, cuts, values, result.1.tally)
 
@@ -264,6 +285,7 @@ inline fn Sweep.finish(
   proved require @is_at(values.size / 64, treatment, cuts, values)
   proved require plain.has_cleaned(treatment, values, out, values.size / 64 * 64)
 
+  claim never panics
   claim plain.is_cleaning(treatment, values, out, result.filled, result.clipped)
   claim plain.is_tally(treatment, cuts, values, result.tally)
 
@@ -284,6 +306,7 @@ inline fn Sweep.finish(
 
   var below = [Size(0); cut_count]
   for i in 0..cut_count { below[i] = total(counts[i]) }
+  proof plain.counts_fit_a_tally(treatment, cuts, values)
   Marks.of(size, filled, clipped, below)
 }
 
@@ -402,6 +425,9 @@ fn Words.add_all(edit self, words: [u64], ones: Size) {
 
 // One test of all the lanes saves an overflow test for each.
 inline fn total(counts: [Int; 8]) -> Int {
+  proved require (every k in 0..8 { counts[k] >= 0 }) and block.lane_sum(counts) <= 1 << 56
+
+  claim never panics
   claim result == block.lane_sum(counts)
 
   var sum = 0

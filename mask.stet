@@ -16,6 +16,9 @@ pub simd fn Mask.count(self) -> Int { @words.sum(word => Int(word.count_ones()))
 
 // Returns the marked rows, in order.
 pub fn Mask.rows(self) -> List<Int> {
+  claim every row: Int { result.has(row) == (0 <= row < @size and @has(row)) }
+  claim every i in 1..result.size { result[i - 1] < result[i] }
+
   var rows = List<Int>()
   for row in 0..@size {
     if @has(row) { rows.push(row) }

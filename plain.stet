@@ -102,6 +102,13 @@ pub spec fn count_below(treatment: Treatment, cut: F64, values: [F64]) -> Int {
   values.count(x => x < cut and not is_filled(treatment, x))
 }
 
+pub proof fn counts_fit_a_tally(treatment: Treatment, cuts: Cuts, values: [F64]) {
+  spec present = values.size - count_filled(treatment, values)
+
+  claim count_clipped(treatment, values) <= present
+  claim every i in 0..cut_count { count_below(treatment, cuts[i], values) <= present }
+}
+
 pub proof fn valid_values_keep_order(treatment: Treatment, a: F64, b: F64) {
   require not is_filled(treatment, a), not is_filled(treatment, b), a <= b
 

@@ -45,6 +45,7 @@ pub spec fn Recipe.cleans(self, column: Column, out: [F64], filled: Mask, clippe
 // Cleans a table that has the training data's columns, in any order.
 pub fn Recipe.apply(self, columns: [Column], tolerance: Tolerance = default_tolerance) -> Batch
     fails Problem {
+  claim never panics
   claim succeeds == @fits(columns)
   claim if succeeds { result.columns.keys() == @features.keys() }
   claim if succeeds {
@@ -191,6 +192,7 @@ pub fn Recipe.apply_into(
 ) -> Report fails Problem {
   require out.size == column.values.size
 
+  claim never panics
   claim succeeds == @features.has(column.name)
   claim if succeeds { @cleans(column, out, result.filled, result.clipped) }
   claim if fails { identical(out, old out) }
