@@ -1,0 +1,106 @@
+// The rules in NOTES.md, as a caller would put them. They make a caller's own calls and don't name
+// the plain version, so a slip that's in both versions would still break them. Nothing here is
+// built.
+
+import ./column { Column, Problem }
+import ./drift { Tolerance }
+import ./plain
+import ./recipe { Recipe }
+
+// One value in a table, and how the table is cleaned. With a buffer, that's by `apply_into`.
+pub data Request { table: [Column], at: Size, row: Size, tolerance: Tolerance, buffer: List<F64>? }
+  where at < table.size and row < table[at].values.size
+
+spec fn Request.name(self) -> Str { @table[@at].name }
+spec fn Request.given(self) -> F64 { @table[@at].values[@row] }
+
+data Outcome { value: F64, is_filled: Bool, is_clipped: Bool }
+
+fn outcome(recipe: Recipe, request: Request) -> Outcome fails Problem {
+  claim if succeeds {
+    recipe.features.get(request.name()) is some(feature)
+      and identical(result.value, plain.cleaned(feature.treatment, request.given()))
+      and result.is_filled == plain.is_filled(feature.treatment, request.given())
+      and result.is_clipped == plain.is_clipped(feature.treatment, request.given())
+  }
+
+  (column, row) = (request.table[request.at], request.row)
+  if request.buffer is some(buffer) {
+    var out = copy buffer
+    report = recipe.apply_into(column, edit out, request.tolerance)
+    return Outcome {
+      value: out[row],
+      is_filled: report.filled.has(row),
+      is_clipped: report.clipped.has(row),
+    }
+  }
+
+  batch = recipe.apply(request.table, request.tolerance)
+  cleaned = batch.columns[column.name]
+  Outcome {
+    value: cleaned.values[row],
+    is_filled: cleaned.filled.has(row),
+    is_clipped: cleaned.clipped.has(row),
+  }
+}
+
+pub proof fn a_value_is_cleaned_the_same_in_every_batch(recipe: Recipe, a: Request, b: Request) {
+  require a.name() == b.name(), identical(a.given(), b.given())
+
+  claim if outcome(recipe, a) returns first and outcome(recipe, b) returns second {
+    identical(first, second)
+  }
+}
+
+pub proof fn valid_values_keep_order(recipe: Recipe, a: Request, b: Request) {
+  require a.name() == b.name(), a.given() <= b.given()
+
+  claim if outcome(recipe, a) returns first and outcome(recipe, b) returns second {
+    first.is_filled or second.is_filled or first.value <= second.value
+  }
+
+  if recipe.features.get(a.name()) is some(feature)
+      and not plain.is_filled(feature.treatment, a.given())
+      and not plain.is_filled(feature.treatment, b.given()) {
+    plain.valid_values_keep_order(feature.treatment, a.given(), b.given())
+  }
+}
+
+pub proof fn every_value_comes_out_finite(recipe: Recipe, request: Request) {
+  claim if outcome(recipe, request) returns cleaned { cleaned.value.is_finite() }
+
+  if recipe.features.get(request.name()) is some(feature) {
+    plain.every_value_comes_out_finite(feature.treatment, request.given())
+  }
+}
+
+pub proof fn the_masks_say_what_was_done(recipe: Recipe, request: Request) {
+  require recipe.features.has(request.name())
+
+  spec x = request.given()
+  spec plan = recipe.features[request.name()].treatment
+
+  claim if outcome(recipe, request) returns cleaned {
+    cleaned.is_filled == (x.is_nan() or plan.codes.has(x))
+      and cleaned.is_clipped == (not cleaned.is_filled and not (plan.low <= x <= plan.high))
+  }
+
+  claim if outcome(recipe, request) returns cleaned {
+    identical(
+      cleaned.value,
+      plan.transform.apply(
+        if cleaned.is_filled {
+          plan.fill
+        } else if not cleaned.is_clipped {
+          x
+        } else if x < plan.low {
+          plan.low
+        } else {
+          plan.high
+        },
+        plan.low,
+        plan.high,
+      ),
+    )
+  }
+}
