@@ -33,8 +33,27 @@ pub spec fn Ranking.rows_with(self, x: F64) -> Int {
   finite_rows_with(@storage[@first..], @repeats, x)
 }
 
+pub spec fn Ranking.holds(self, column: [F64]) -> Bool {
+  every x: F64 { @rows_with(x) == rows_with(column, x) }
+}
+
+// Whether x would be at this place, if a column's finite rows were sorted.
+pub spec fn has_rank(column: [F64], x: F64, rank: Int) -> Bool {
+  finite_below(column, x) <= rank < finite_up_to(column, x)
+}
+
+pub spec fn finite_rows(column: [F64]) -> Int { column.count(y => y.is_finite()) }
+
+pub spec fn finite_below(column: [F64], x: F64) -> Int {
+  column.count(y => y.is_finite() and y < x)
+}
+
+pub spec fn finite_up_to(column: [F64], x: F64) -> Int {
+  column.count(y => y.is_finite() and y <= x)
+}
+
 pub fn Ranking.of(column: [F64]) -> Ranking {
-  claim every x: F64 { result.rows_with(x) == rows_with(column, x) }
+  claim result.holds(column)
 
   if census.count_values(column) is some(counts) and from_counts(counts) is some(ranking) {
     return ranking
@@ -115,7 +134,7 @@ fn from_counts(take counts: List<Count>) -> Ranking? {
 pub fn Ranking.from_sorted(take sorted: List<F64>) -> Ranking {
   proved require has_nans_last(sorted)
 
-  claim every x: F64 { result.rows_with(x) == rows_with(old sorted, x) }
+  claim result.holds(old sorted)
 
   proof every_pair_is_in_order(sorted)
   low_infinities = sorted.partition_point(x => x == -F64.infinity())
@@ -250,12 +269,51 @@ pub fn Ranking.rows_up_to(self, x: F64) -> Int {
 pub fn Ranking.at(self, rank: Int) -> F64 {
   require 0 <= rank < @size()
 
+  claim result.is_finite() and @rows_below(result) <= rank < @rows_up_to(result)
+
   passed = @repeats.partition_point(repeat => repeat.end() <= rank)
   index = rank - @extra_before(passed)
-  value =
-    @values()[if @repeats.get(passed) is some(repeat) { min(index, repeat.index) } else { index }]
+  found = if @repeats.get(passed) is some(repeat) { min(index, repeat.index) } else { index }
+  value = @values()[found]
+  prove rank_of(@repeats, found) <= rank < rank_of(@repeats, found + 1)
+  prove every x: F64 {
+    if x == value {
+      @rows_below(x) == rank_of(@repeats, found) and @rows_up_to(x) == rank_of(@repeats, found + 1)
+    }
+  }
+
   if value != 0.0 or @zero_signs.is_empty() { return value }
   if @zero_signs[rank - @rows_below(0.0)] { -0.0 } else { 0.0 }
+}
+
+// What a ranking says of its rows is true of the column.
+pub proof fn ranks_are_counts(ranking: Ranking, column: [F64]) {
+  require ranking.holds(column)
+
+  claim ranking.size() == finite_rows(column)
+  claim ranking.low_infinities == rows_with(column, -F64.infinity())
+  claim ranking.high_infinities == rows_with(column, F64.infinity())
+  claim every x: F64 { ranking.rows_below(x) == finite_below(column, x) } by {
+    count = ranking.values().partition_point(y => y < x)
+    counting_values(ranking.values(), ranking.repeats, column, count)
+    prove every y in column {
+      (y.is_finite() and y < x) == ranking.values()[..count].has(y)
+    }
+  }
+
+  claim every x: F64 { ranking.rows_up_to(x) == finite_up_to(column, x) } by {
+    count = ranking.values().partition_point(y => y <= x)
+    counting_values(ranking.values(), ranking.repeats, column, count)
+    prove every y in column {
+      (y.is_finite() and y <= x) == ranking.values()[..count].has(y)
+    }
+  }
+
+  prove every y in column { y.is_finite() == ranking.values().has(y) } by {
+    prove y.is_nan() or rows_with(column, y) > 0
+  }
+
+  counting_values(ranking.values(), ranking.repeats, column, ranking.values().size)
 }
 
 // Removes every row that equals a code.

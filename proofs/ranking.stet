@@ -367,3 +367,22 @@ proof fn the_last_ones_pass(values: [F64], count: Int, passes: fn(F64) -> Bool) 
     prove values[i + 1..].count(passes) < count
   }
 }
+
+proof fn counting_values(values: [F64], repeats: [Repeat], column: [F64], count: Int) {
+  require is_in_order(values, repeats), 0 <= count <= values.size
+  require every x: F64 {
+    if x.is_finite() { finite_rows_with(values, repeats, x) == rows_with(column, x) }
+  }
+
+  decreases count
+
+  claim rank_of(repeats, count) == column.count(y => values[..count].has(y))
+
+  if count > 0 {
+    counting_values(values, repeats, column, count - 1)
+    prove rows_at(repeats, count - 1) == rows_with(column, values[count - 1])
+    prove every y in column {
+      Int(values[..count].has(y)) == Int(values[..count - 1].has(y)) + Int(y == values[count - 1])
+    }
+  }
+}
