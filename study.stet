@@ -1,7 +1,8 @@
 // The training data, from when it's examined until a recipe is made from it.
 
 import parallel
-import ./column { Column, Problem, check_table }
+import ./census { rows_with }
+import ./column { Column, Problem, check_table, is_table }
 import ./drift { Baseline, Cuts, Tally, choose_cuts, cut_count }
 import ./learning { ClipShare }
 import ./ranking { Ranking }
@@ -9,13 +10,39 @@ import ./recipe { Feature, Recipe, freeze }
 import ./suspects { Suspect }
 import ./treatment { Treatment }
 
-// The ranking has no NaNs, and no approved codes.
-type Examined { ranking: Ranking, approved: List<F64> }
+// The ranking has the column's rows, apart from NaNs and approved codes. The column itself isn't
+// kept, except in proofs.
+type Examined { ranking: Ranking, approved: List<F64>, column: ProofOnly<List<F64>> }
+  claim @ranking.holds(without_codes(@column, @approved))
+
+spec fn without_codes(column: [F64], codes: [F64]) -> [F64] {
+  claim every x: F64 {
+    rows_with(result, x) == if codes.has(x) { 0 } else { rows_with(column, x) }
+  }
+
+  column.filter(x => not codes.has(x))
+}
 
 pub type Study { rows: Size, features: Map<Text, Examined> }
+  claim every _, examined in @features { examined.column.size == @rows }
+
+// Returns the training columns' names, in order.
+pub spec fn Study.names(self) -> [Text] { @features.keys() }
+
+// Returns a training column's values.
+pub spec fn Study.column(self, name: Str) -> [F64] {
+  if @features.get(name) is some(examined) { examined.column } else { [] }
+}
 
 // Examines training data. The study keeps each column's different values, and how often they occur.
 pub fn Study.new(training: [Column]) -> Study fails Problem {
+  claim succeeds == is_table(training)
+  claim if succeeds {
+    result.names().size == training.size and every i, column in training {
+      result.names()[i] == column.name and identical(result.column(column.name), column.values)
+    }
+  }
+
   claim if succeeds {
     every name: Text {
       every code: F64 { not result.is_approved(name, code) }
@@ -28,7 +55,17 @@ pub fn Study.new(training: [Column]) -> Study fails Problem {
   var features = Map<Text, Examined>()
   features.reserve(training.size)
   for i, ranking in take rankings {
-    features[training[i].name] = Examined { ranking, approved: [] }
+    invariant features.size == i and every j in 0..i {
+      features.key_at(j) == training[j].name
+        and features.value_at(j).approved.is_empty()
+        and identical(features.value_at(j).column, training[j].values)
+    }
+
+    features[training[i].name] = Examined {
+      ranking,
+      approved: [],
+      column: proof_only(training[i].values),
+    }
   }
 
   Study { rows, features }
@@ -49,6 +86,8 @@ pub fn Study.suspects(self) -> List<Suspect> {
 // Says that a code means "missing" in one feature. Recipes that were already made aren't affected.
 pub fn Study.approve(edit self, feature: Str, code: F64) fails Problem {
   claim fails == not (old @features).has(feature)
+  claim @names() == (old self).names()
+  claim every name: Text { identical(@column(name), (old self).column(name)) }
   claim every name: Text {
     every other: F64 {
       @is_approved(name, other)
@@ -57,11 +96,20 @@ pub fn Study.approve(edit self, feature: Str, code: F64) fails Problem {
   }
 
   edit examined = @features.get(feature) else fail :unknown(feature)
+  examined.approve(code)
+}
+
+fn Examined.approve(edit self, code: F64) {
+  claim identical(@column, old @column)
+  claim every other: F64 {
+    @approved.has(other) == ((old @approved).has(other) or other == code)
+  }
 
   // A NaN is always missing, so it needs no code.
-  if not code.is_nan() and not examined.approved.has(code) {
-    examined.approved.push(code)
-    examined.ranking.remove(code)
+  if not code.is_nan() and not @approved.has(code) {
+    @approved.push(code)
+    @ranking.remove(code)
+    prove every x: F64 { @approved.has(x) == ((old @approved).has(x) or x == code) }
   }
 }
 
@@ -71,6 +119,13 @@ pub fn Study.is_approved(self, feature: Str, code: F64) -> Bool {
 
 // Makes a recipe. At most `clip_share` of a feature's training values are past each of its limits.
 pub fn Study.fit(self, clip_share: ClipShare = 0.01) -> Recipe fails Problem {
+  // It only fails if a feature has nothing to learn from, and otherwise it has them all.
+  claim succeeds == every name in @names() {
+    any x in @column(name) { x.is_finite() and not @is_approved(name, x) }
+  }
+
+  claim if succeeds { result.features.keys() == @names() }
+
   // The recipe has the approved codes, and no others.
   claim if succeeds {
     every name, feature in result.features {
@@ -84,7 +139,13 @@ pub fn Study.fit(self, clip_share: ClipShare = 0.01) -> Recipe fails Problem {
     for_each_feature(@features.size, @rows, i => @features.value_at(i).fit(@rows, clip_share))
   var features = Map<Text, Feature>()
   features.reserve(fitted.size)
+  spec results = fitted
   for i, feature in take fitted {
+    invariant features.size == i and every j in 0..i {
+      features.key_at(j) == @features.key_at(j)
+        and identical(some(features.value_at(j)), results[j])
+    }
+
     name = @features.key_at(i)
     features[name] = feature else fail :no_values(name)
   }
@@ -93,8 +154,10 @@ pub fn Study.fit(self, clip_share: ClipShare = 0.01) -> Recipe fails Problem {
 }
 
 fn Examined.fit(self, rows: Size, clip_share: ClipShare) -> Feature? {
+  claim (result is not none) == any x in @column { x.is_finite() and not @approved.has(x) }
   claim if result is some(feature) { identical(feature.treatment.codes, @approved) }
 
+  proof ranking.ranks_are_counts(@ranking, without_codes(@column, @approved))
   if @ranking.size() == 0 { return none }
   treatment = learning.choose_treatment(@ranking, @approved, clip_share)
   cuts = choose_cuts(@ranking)
