@@ -53,6 +53,8 @@ const rounding_allowance = 0.1
 pub fn choose_cuts(ranking: Ranking) -> Cuts {
   require ranking.size() > 0
 
+  claim every cut in result { cut.is_finite() }
+
   // Nothing is below the lowest value, so a cut there would miss a change in how common it is.
   past_lowest = min(ranking.rows_up_to(ranking.at(0)), ranking.size() - 1)
   var cuts = [0.0; cut_count]

@@ -2,7 +2,7 @@
 
 import math
 import ./estimate { Distances, Estimate }
-import ./ranking { Ranking }
+import ./ranking { Ranking, finite_below, finite_rows, finite_up_to, has_rank, ranks_are_counts }
 import ./sample { Sample }
 import ./transform { Shift, Transform }
 import ./treatment { Treatment }
@@ -16,32 +16,96 @@ const acceptable_skew = 0.5
 // A gentler transform is preferred, unless a stronger one leaves this much less skew.
 const worthwhile_gain = 0.1
 
-// `ranking` has the training values that aren't among the codes.
-pub fn choose_treatment(ranking: Ranking, codes: [F64], clip_share: ClipShare) -> Treatment {
+// Returns how many of some rows may be clipped at each end.
+pub spec fn most_clipped(rows: Int, clip_share: ClipShare) -> Int {
+  if not (0 <= rows <= Int.max_value()) { return 0 }
+  (clip_share * F64(rows)).floor().to_int() else 0
+}
+
+// Whether these cut off as many of a column's finite values as they may. If they would then meet,
+// they have to be the minimum and the maximum instead.
+pub spec fn are_limits(low: F64, high: F64, column: [F64], clip_share: ClipShare) -> Bool {
+  (last, tail) = (finite_rows(column) - 1, most_clipped(finite_rows(column), clip_share))
+  if any x: F64 {
+    finite_below(column, x) <= tail and last - tail < finite_up_to(column, x)
+  } {
+    has_rank(column, low, 0) and has_rank(column, high, last)
+  } else {
+    has_rank(column, low, tail) and has_rank(column, high, last - tail)
+  }
+}
+
+// Whether it has the limits and the lower median of a column's finite values.
+pub spec fn is_learned(treatment: Treatment, column: [F64], clip_share: ClipShare) -> Bool {
+  has_rank(column, treatment.fill, (finite_rows(column) - 1) / 2)
+    and are_limits(treatment.low, treatment.high, column, clip_share)
+}
+
+// `ranking` has the training values that aren't among the codes, which `column` lists for proofs.
+pub fn choose_treatment(
+  ranking: Ranking,
+  codes: [F64],
+  clip_share: ClipShare,
+  column: ProofOnly<[F64]>,
+) -> Treatment {
   require ranking.size() > 0
 
   claim identical(result.codes, codes)
+  claim if ranking.holds(column) { is_learned(result, column, clip_share) }
 
-  (low, high) = choose_limits(ranking, clip_share)
+  (low, high) = choose_limits(ranking, clip_share, column)
 
   // The lower median is a value that really occurs, so a count stays whole and a flag stays 0 or 1.
   fill = ranking.at((ranking.size() - 1) / 2)
+  proof if ranking.holds(column) { ranks_are_counts(ranking, column) }
+  prove if ranking.holds(column) { has_rank(column, fill, (finite_rows(column) - 1) / 2) }
   sample = Sample.of(ranking, low, high)
   transform =
     estimate_transform(sample, fill, low, high) else choose_transform(sample.quantiles(), low, high)
   Treatment { codes, fill, low, high, transform }
 }
 
-fn choose_limits(ranking: Ranking, clip_share: ClipShare) -> (F64, F64) {
+fn choose_limits(ranking: Ranking, clip_share: ClipShare, column: ProofOnly<[F64]>) -> (F64, F64) {
   require ranking.size() > 0
+
+  claim if ranking.holds(column) { are_limits(result.0, result.1, column, clip_share) }
 
   last = ranking.size() - 1
   tail =
     (clip_share * F64(ranking.size())).floor().to_int() else panic("a share of a size fits an Int")
   (low, high) = (ranking.at(tail), ranking.at(last - tail))
+  proof if ranking.holds(column) {
+    ranks_are_counts(ranking, column)
+    prove finite_rows(column) == ranking.size()
+    prove tail == most_clipped(finite_rows(column), clip_share)
+    prove has_rank(column, low, tail) and has_rank(column, high, last - tail)
+    counts_keep_order(column, low, high)
+    prove low < high
+      or (finite_below(column, low) <= tail and last - tail < finite_up_to(column, low))
+    prove every x: F64 {
+      if low < high {
+        not (finite_below(column, x) <= tail and last - tail < finite_up_to(column, x))
+      }
+    } by {
+      counts_keep_order(column, low, x)
+      counts_keep_order(column, x, high)
+    }
+  }
 
   // Equal limits would erase a feature that seldom varies, such as a flag for a rare event.
   if low < high { (low, high) } else { (ranking.at(0), ranking.at(last)) }
+}
+
+proof fn counts_keep_order(column: [F64], a: F64, b: F64) {
+  claim finite_below(column, a) <= finite_up_to(column, a)
+  claim finite_below(column, b) <= finite_up_to(column, b)
+  claim if a.is_nan() { finite_up_to(column, a) == 0 }
+  claim if a < b { finite_up_to(column, a) <= finite_below(column, b) }
+  claim if b < a { finite_up_to(column, b) <= finite_below(column, a) }
+  claim if a == b {
+    finite_below(column, a) == finite_below(column, b)
+      and finite_up_to(column, a) == finite_up_to(column, b)
+  }
 }
 
 fn choose_transform(sample: [F64], low: F64, high: F64) -> Transform {

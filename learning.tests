@@ -1,7 +1,7 @@
 import random
 
 fn learned(values: [F64], clip_share: ClipShare = 0.01) -> Treatment {
-  choose_treatment(Ranking.from_sorted(values.sorted()), [], clip_share)
+  choose_treatment(Ranking.from_sorted(values.sorted()), [], clip_share, proof_only(values))
 }
 
 // Returns normal noise that has been bent by a function.
@@ -86,7 +86,7 @@ test "each estimate of a skew is within its bound of the exact one" (seed: u32) 
     unit * (offset + ((spread * rng.normal()).exp() / step).round() * step)
   }))
 
-  (low, high) = choose_limits(ranking, [0.0, 0.01][rng.below(2)])
+  (low, high) = choose_limits(ranking, [0.0, 0.01][rng.below(2)], proof_only([]))
   sample = Sample.of(ranking, low, high)
   is_mirrored = rng.chance(0.3)
   (from, to) = if is_mirrored { (high, low) } else { (low, high) }

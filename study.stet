@@ -5,7 +5,8 @@ import ./census { rows_with }
 import ./column { Column, Problem, check_table, is_table }
 import ./drift { Baseline, Cuts, Tally, choose_cuts, cut_count }
 import ./learning { ClipShare }
-import ./ranking { Ranking }
+import ./plain
+import ./ranking { Ranking, finite_below, finite_rows, finite_up_to }
 import ./recipe { Feature, Recipe, freeze }
 import ./suspects { Suspect }
 import ./treatment { Treatment }
@@ -135,6 +136,11 @@ pub fn Study.fit(self, clip_share: ClipShare = 0.01) -> Recipe fails Problem {
     }
   }
 
+  // Each feature is learned from its own column, and its baseline counts that as new data would be.
+  claim if succeeds {
+    every name, feature in result.features { is_fitted(feature, @column(name), clip_share) }
+  }
+
   fitted =
     for_each_feature(@features.size, @rows, i => @features.value_at(i).fit(@rows, clip_share))
   var features = Map<Text, Feature>()
@@ -153,25 +159,67 @@ pub fn Study.fit(self, clip_share: ClipShare = 0.01) -> Recipe fails Problem {
   freeze(features)
 }
 
+pub spec fn is_fitted(feature: Feature, column: [F64], clip_share: ClipShare) -> Bool {
+  Feature { treatment, baseline } = feature
+  learning.is_learned(treatment, without_codes(column, treatment.codes), clip_share)
+    and plain.is_tally(treatment, baseline.cuts, column, baseline.tally)
+}
+
 fn Examined.fit(self, rows: Size, clip_share: ClipShare) -> Feature? {
   claim (result is not none) == any x in @column { x.is_finite() and not @approved.has(x) }
   claim if result is some(feature) { identical(feature.treatment.codes, @approved) }
+  claim if rows == @column.size and result is some(feature) {
+    is_fitted(feature, @column, clip_share)
+  }
 
   proof ranking.ranks_are_counts(@ranking, without_codes(@column, @approved))
   if @ranking.size() == 0 { return none }
-  treatment = learning.choose_treatment(@ranking, @approved, clip_share)
+  treatment = learning.choose_treatment(
+    @ranking,
+    @approved,
+    clip_share,
+    proof_only(without_codes(@column, @approved)),
+  )
   cuts = choose_cuts(@ranking)
-  Feature { treatment, baseline: Baseline { cuts, tally: tally(@ranking, rows, treatment, cuts) } }
+  counts = tally(@ranking, rows, treatment, cuts)
+  proof counting_either_way(@column, treatment, cuts)
+  prove if rows == @column.size { plain.is_tally(treatment, cuts, @column, counts) }
+  Feature { treatment, baseline: Baseline { cuts, tally: counts } }
 }
 
 // Counts the training data as the kernel counts new data, so that the two are comparable.
 fn tally(ranking: Ranking, rows: Size, treatment: Treatment, cuts: Cuts) -> Tally {
+  spec lows = ranking.low_infinities
+
+  claim result.rows == rows
+    and result.filled == rows - (ranking.size() + lows + ranking.high_infinities)
+  claim result.clipped
+    == rows
+      - result.filled
+      - (ranking.rows_up_to(treatment.high) - ranking.rows_below(treatment.low))
+  claim every i in 0..cut_count { result.below[i] == lows + ranking.rows_below(cuts[i]) }
+
   infinities = ranking.low_infinities + ranking.high_infinities
   unclipped = ranking.rows_up_to(treatment.high) - ranking.rows_below(treatment.low)
   var below = [Size(0); cut_count]
   for i, cut in cuts { below[i] = ranking.low_infinities + ranking.rows_below(cut) }
   present = ranking.size() + infinities
   Tally { rows, filled: rows - present, clipped: present - unclipped, below }
+}
+
+proof fn counting_either_way(column: [F64], treatment: Treatment, cuts: Cuts) {
+  require every cut in cuts { cut.is_finite() }
+
+  spec kept = without_codes(column, treatment.codes)
+  spec (lows, highs) = (rows_with(kept, -F64.infinity()), rows_with(kept, F64.infinity()))
+  spec present = finite_rows(kept) + lows + highs
+
+  claim plain.count_filled(treatment, column) == column.size - present
+  claim plain.count_clipped(treatment, column)
+    == present - (finite_up_to(kept, treatment.high) - finite_below(kept, treatment.low))
+  claim every cut in cuts {
+    plain.count_below(treatment, cut, column) == lows + finite_below(kept, cut)
+  }
 }
 
 // Returns `work(i)` for each feature, on several threads unless the table is too small to gain.
