@@ -2,10 +2,13 @@
 // the plain version, so a slip that's in both versions would still break them. Nothing here is
 // built.
 
+import json
 import ./column { Column, Problem }
 import ./drift { Tolerance }
+import ./learning { ClipShare }
 import ./plain
-import ./recipe { Recipe }
+import ./recipe { Recipe, survives_saving }
+import ./study { Study }
 
 // One value in a table, and how the table is cleaned. With a buffer, that's by `apply_into`.
 pub data Request { table: [Column], at: Size, row: Size, tolerance: Tolerance, buffer: List<F64>? }
@@ -103,4 +106,33 @@ pub proof fn the_masks_say_what_was_done(recipe: Recipe, request: Request) {
       ),
     )
   }
+}
+
+pub data Approval { feature: Text, code: F64 }
+
+// The whole job, from training data to a saved recipe, and then to one cleaned value.
+pub fn only_approved_codes_are_filled(
+  training: [Column],
+  approvals: [Approval],
+  clip_share: ClipShare,
+  request: Request,
+) -> Bool fails Problem | json.Error {
+  claim if succeeds {
+    result
+      == (request.given().is_nan() or any approval in approvals {
+        approval.feature == request.name() and approval.code == request.given()
+      })
+  }
+
+  var study = Study.new(training)
+  _ = study.suspects()
+  for i, approval in approvals {
+    invariant study.is_approved(request.name(), request.given()) == any earlier in approvals[..i] {
+      earlier.feature == request.name() and earlier.code == request.given()
+    }
+
+    study.approve(approval.feature, approval.code)
+  }
+
+  outcome(survives_saving(study.fit(clip_share)), request).is_filled
 }

@@ -250,6 +250,16 @@ pub inline fn Ranking.extra_before(self, count: Int) -> Int {
   if count == 0 { 0 } else { @repeats[count - 1].extra }
 }
 
+// Returns how many rows have the value of a repeat.
+pub inline fn Ranking.rows_in_repeat(self, i: Int) -> Int {
+  require 0 <= i < @repeats.size
+
+  claim result == @rows_with(@values()[@repeats[i].index])
+
+  proof one_value(@repeats, @repeats[i].index, i)
+  @repeats[i].extra - @extra_before(i) + 1
+}
+
 // Returns how many rows have one of the first `count` values.
 pub fn Ranking.rows_before(self, count: Int) -> Int {
   claim result == rank_of(@repeats, count)

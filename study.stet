@@ -74,14 +74,27 @@ pub fn Study.new(training: [Column]) -> Study fails Problem {
 
 // Lists the likely missing codes that haven't been approved. Until one is, it's an ordinary number.
 pub fn Study.suspects(self) -> List<Suspect> {
+  claim every suspect in result { @is_pile(suspect) }
+
   var found = List<Suspect>()
   lists = for_each_feature(
     @features.size,
     @rows,
     i => suspects.find(@features.key_at(i), @features.value_at(i).ranking),
   )
+  prove every list in lists {
+    every suspect in list { @is_pile(suspect) }
+  }
+
   for list in take lists { found.append(list) }
   found
+}
+
+// Whether a suspect isn't approved yet, and really is in that many training rows, and at least
+// three.
+pub spec fn Study.is_pile(self, suspect: Suspect) -> Bool {
+  not @is_approved(suspect.feature, suspect.code)
+    and suspect.count == rows_with(@column(suspect.feature), suspect.code) >= 3
 }
 
 // Says that a code means "missing" in one feature. Recipes that were already made aren't affected.

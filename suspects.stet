@@ -88,6 +88,10 @@ inline fn Ordinary.beside(self, index: Int, step: Int) -> Int? {
 
 // Returns the suspects among a feature's values, lowest first.
 pub fn find(feature: Str, ranking: Ranking) -> List<Suspect> {
+  claim every suspect in result {
+    suspect.feature == feature and suspect.count == ranking.rows_with(suspect.code) >= 3
+  }
+
   values = ranking.values()
   if ranking.repeats.is_empty() or is_centered_scale(values) { return [] }
   ordinary = Ordinary { ranking, skipped: find_customary(values) }
@@ -96,7 +100,7 @@ pub fn find(feature: Str, ranking: Ranking) -> List<Suspect> {
   (width, step) = ordinary.width_and_step()
   var found = List<Suspect>()
   for i, repeat in ranking.repeats {
-    pile = Pile { index: repeat.index, count: repeat.extra - ranking.extra_before(i) + 1 }
+    pile = Pile { index: repeat.index, count: ranking.rows_in_repeat(i) }
     if pile.count >= smallest_pile
         and reason_to_suspect(pile, ordinary, width, step) is some(reason) {
       found.push(Suspect { feature, code: values[pile.index], count: pile.count, reason })
