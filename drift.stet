@@ -73,6 +73,35 @@ pub fn choose_cuts(ranking: Ranking) -> Cuts {
   cuts
 }
 
+// Whether a warning's two shares are the true ones for its measure, and aren't the same.
+pub spec fn Baseline.is_true(self, warning: Warning, new: Tally) -> Bool {
+  (before, after) = (warning.training_share, warning.new_share)
+  not identical(before, after) and match warning.measure {
+    :filled =>
+      is_share(before, @tally.filled, @tally.rows) and is_share(after, new.filled, new.rows)
+    :clipped => is_share(before, @tally.clipped, @tally.rows - @tally.filled)
+      and is_share(after, new.clipped, new.rows - new.filled)
+    :below(cut) => any i in 0..cut_count {
+      identical(cut, @cuts[i])
+        and is_share(before, @tally.below[i], @tally.rows - @tally.filled)
+        and is_share(after, new.below[i], new.rows - new.filled)
+    }
+  }
+}
+
+spec fn is_share(share: F64, part: Size, whole: Int) -> Bool {
+  0 < whole <= 1 << 56 and identical(share, F64(part) / F64(whole))
+}
+
+// The order in which a feature's warnings are listed.
+pub spec fn Measure.kind(self) -> Int {
+  match self {
+    :filled => 0
+    :clipped => 1
+    :below(_) => 2
+  }
+}
+
 // Returns at most one warning for each kind of measure. Of the cuts, it names the one that moved
 // most.
 pub simd fn Baseline.warnings(
@@ -81,6 +110,14 @@ pub simd fn Baseline.warnings(
   new: Tally,
   tolerance: Tolerance,
 ) -> List<Warning> {
+  claim never panics
+  claim terminates
+  claim every warning in result { warning.feature == feature and @is_true(warning, new) }
+  claim every i in 1..result.size { result[i - 1].measure.kind() < result[i].measure.kind() }
+  claim if new == @tally { result.is_empty() }
+
+  // The screen can't add or change a warning. That it hides none depends on how `ln` rounds.
+  claim result.is_empty() or identical(result, @plain_warnings(feature, new, tolerance))
   tested claim same as Baseline.plain_warnings
 
   if is_within_chance(@tally, new) { [] } else { @plain_warnings(feature, new, tolerance) }
@@ -116,6 +153,11 @@ inline fn is_slight(a: Share, b: Share) -> Bool {
 }
 
 fn Baseline.plain_warnings(self, feature: Str, new: Tally, tolerance: Tolerance) -> List<Warning> {
+  claim never panics
+  claim every warning in result { warning.feature == feature and @is_true(warning, new) }
+  claim every i in 1..result.size { result[i - 1].measure.kind() < result[i].measure.kind() }
+  claim if new == @tally { result.is_empty() }
+
   training = @tally
   var changes: List<Change> = [
     Change {
@@ -157,6 +199,12 @@ fn Share.fraction(self) -> F64 { @part / @whole }
 // A change has to be too large to ignore, which keeps large batches quiet, and too large for
 // chance, which keeps small ones quiet.
 fn Change.is_drift(self, tolerance: Tolerance) -> Bool {
+  claim if result {
+    @training.whole > 0.0
+      and @new.whole > 0.0
+      and not identical(@training.fraction(), @new.fraction())
+  }
+
   @training.whole > 0.0
     and @new.whole > 0.0
     and @effect_size() > tolerance
@@ -164,7 +212,11 @@ fn Change.is_drift(self, tolerance: Tolerance) -> Bool {
 }
 
 fn Change.effect_size(self) -> F64 {
-  2.0 * (@new.fraction().sqrt().asin() - @training.fraction().sqrt().asin()).abs()
+  claim if identical(@training.fraction(), @new.fraction()) { not (result > 0.0) }
+
+  (before, after) = (@training.fraction().sqrt().asin(), @new.fraction().sqrt().asin())
+  prove if identical(@training.fraction(), @new.fraction()) { identical(before, after) }
+  2.0 * (after - before).abs()
 }
 
 // Returns the G statistic, which is larger the worse that one rate explains both shares.

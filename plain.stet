@@ -90,6 +90,30 @@ pub spec fn is_tally(treatment: Treatment, cuts: Cuts, values: [F64], tally: Tal
     and every i in 0..cut_count { tally.below[i] == count_below(treatment, cuts[i], values) }
 }
 
+pub spec fn tally(treatment: Treatment, cuts: Cuts, values: [F64]) -> Tally {
+  require values.size <= 1 << 56
+
+  claim is_tally(treatment, cuts, values, result)
+  claim every other: Tally {
+    if is_tally(treatment, cuts, values, other) { other == result }
+  }
+
+  proof counts_fit_a_tally(treatment, cuts, values)
+
+  Tally {
+    rows: values.size,
+    filled: count_filled(treatment, values),
+    clipped: count_clipped(treatment, values),
+    below: [
+      count_below(treatment, cuts[0], values),
+      count_below(treatment, cuts[1], values),
+      count_below(treatment, cuts[2], values),
+      count_below(treatment, cuts[3], values),
+      count_below(treatment, cuts[4], values),
+    ],
+  }
+}
+
 pub spec fn count_filled(treatment: Treatment, values: [F64]) -> Int {
   values.count(x => is_filled(treatment, x))
 }

@@ -42,6 +42,29 @@ pub spec fn Recipe.cleans(self, column: Column, out: [F64], filled: Mask, clippe
     and plain.is_cleaning(feature.treatment, column.values, out, filled, clipped)
 }
 
+// Returns what the baseline that has a column's name says of that column's true counts.
+pub spec fn Recipe.warnings_for(self, column: Column, tolerance: Tolerance) -> [Warning] {
+  Feature { treatment, baseline } = @features.get(column.name) else return []
+  baseline.warnings(column.name, plain.tally(treatment, baseline.cuts, column.values), tolerance)
+}
+
+// Returns the warnings for the first `count` features of a table, in order.
+pub spec fn Recipe.warnings_up_to(
+  self,
+  count: Int,
+  columns: [Column],
+  tolerance: Tolerance,
+) -> [Warning] {
+  if not (0 < count <= @features.size) { return [] }
+  earlier = @warnings_up_to(count - 1, columns, tolerance)
+  at = find_named(columns, @features.key_at(count - 1)) else return earlier
+  earlier + @warnings_for(columns[at], tolerance)
+}
+
+spec fn find_named(columns: [Column], name: Str) -> Int? {
+  columns.find_where(column => column.name == name)
+}
+
 // Cleans a table that has the training data's columns, in any order.
 pub fn Recipe.apply(self, columns: [Column], tolerance: Tolerance = default_tolerance) -> Batch
     fails Problem {
@@ -55,7 +78,13 @@ pub fn Recipe.apply(self, columns: [Column], tolerance: Tolerance = default_tole
     }
   }
 
+  claim if succeeds {
+    identical(result.warnings, @warnings_up_to(@features.size, columns, tolerance))
+  }
+
   positions = @positions_in(columns)
+  prove every i, at in positions { find_named(columns, @features.key_at(i)) == at }
+
   var batch = Batch { columns: Map(), warnings: [] }
   batch.columns.reserve(columns.size)
   if is_worth_threads(columns) {
@@ -63,12 +92,14 @@ pub fn Recipe.apply(self, columns: [Column], tolerance: Tolerance = default_tole
       parallel.filled_by(columns.size, i => @clean_feature(i, columns, positions, tolerance))
     for i, result in take results {
       invariant @has_cleaned(i, columns, positions, batch)
+      invariant identical(batch.warnings, @warnings_up_to(i, columns, tolerance))
 
       batch.add(@features.key_at(i), result)
     }
   } else {
     for i in 0..columns.size {
       invariant @has_cleaned(i, columns, positions, batch)
+      invariant identical(batch.warnings, @warnings_up_to(i, columns, tolerance))
 
       batch.add(@features.key_at(i), @clean_feature(i, columns, positions, tolerance))
     }
@@ -114,6 +145,7 @@ inline fn Recipe.clean_feature(
 ) -> (Cleaned, List<Warning>) {
   claim if @is_matched(columns, positions) {
     @cleans(columns[positions[i]], result.0.values, result.0.filled, result.0.clipped)
+      and identical(result.1, @warnings_for(columns[positions[i]], tolerance))
   }
 
   (feature, column) = (@features.value_at(i), columns[positions[i]])
@@ -195,6 +227,7 @@ pub fn Recipe.apply_into(
   claim never panics
   claim succeeds == @features.has(column.name)
   claim if succeeds { @cleans(column, out, result.filled, result.clipped) }
+  claim if succeeds { identical(result.warnings, @warnings_for(column, tolerance)) }
   claim if fails { identical(out, old out) }
 
   feature = @features.get(column.name) else fail :unknown(column.name)
