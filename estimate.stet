@@ -37,6 +37,8 @@ pub type Distances {
 
 // Returns none if the limits are too close or too far apart for an estimate.
 pub simd fn Distances.of(sample: Sample, median: F64, from: F64, to: F64) -> Distances? {
+  claim if result is not none { (to - from).abs() <= 1e200 }
+
   simd512.enable()
   span = (to - from).abs()
   if not (1.0 / widest_span <= span <= widest_span) { return none }

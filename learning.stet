@@ -109,6 +109,8 @@ proof fn counts_keep_order(column: [F64], a: F64, b: F64) {
 }
 
 fn choose_transform(sample: [F64], low: F64, high: F64) -> Transform {
+  claim if Transform.identity.suits(low, high) { result.suits(low, high) }
+
   skew = skewness(sample)
   if skew.abs() <= acceptable_skew { return :identity }
 
@@ -118,6 +120,8 @@ fn choose_transform(sample: [F64], low: F64, high: F64) -> Transform {
 
 // Returns the first transform that does nearly as well as the best.
 fn gentlest_good(transforms: [Transform], sample: [F64], low: F64, high: F64) -> Transform {
+  claim any transform in transforms { identical(result, transform) }
+
   skews =
     transforms.map(transform => skewness(sample.map(x => transform.apply(x, low, high))).abs())
   least = skews.min() else panic("the identity suits any limits")
@@ -129,6 +133,11 @@ fn gentlest_good(transforms: [Transform], sample: [F64], low: F64, high: F64) ->
 // Returns what `choose_transform` would, in a small part of its time. It returns none if the skew
 // can't be estimated, or may be on either side of what's acceptable.
 fn estimate_transform(sample: Sample, median: F64, low: F64, high: F64) -> Transform? {
+  // However far off an estimate is, it can't lead to a transform that overflows.
+  claim if Transform.identity.suits(low, high) and result is some(chosen) {
+    chosen.suits(low, high)
+  }
+
   if sample.values.first() == sample.values.last() { return :identity }
   var distances = try Distances.of(sample, median, low, high)
   unchanged = try distances.skew()
@@ -140,6 +149,10 @@ fn estimate_transform(sample: Sample, median: F64, low: F64, high: F64) -> Trans
   var trials = List<(Transform, Estimate)>()
   var least = F64.infinity(), most = F64.infinity()  // These bound the least skew that's left.
   for transform in candidates(sample.values, low, high, is_mirrored) {
+    invariant if Transform.identity.suits(low, high) {
+      every trial in trials { trial.0.suits(low, high) }
+    }
+
     left = try match transform {
       :identity => some(unchanged)
       :root | :mirrored_root => distances.skew_of_roots()
@@ -164,6 +177,10 @@ fn estimate_transform(sample: Sample, median: F64, low: F64, high: F64) -> Trans
 
 // Lists the transforms to try, with the simplest and gentlest first.
 fn candidates(sample: [F64], low: F64, high: F64, is_mirrored: Bool) -> List<Transform> {
+  claim if Transform.identity.suits(low, high) and (high - low).abs() <= 1e200 {
+    every transform in result { transform.suits(low, high) }
+  }
+
   var found: List<Transform> = [:identity, if is_mirrored { :mirrored_root } else { :root }]
 
   // A shift far below the first step from the limit would only split the values that are on the
@@ -176,11 +193,29 @@ fn candidates(sample: [F64], low: F64, high: F64, is_mirrored: Bool) -> List<Tra
 
   var next = high - low
   while next >= first_step / 2.0 and Shift.of(next) is some(shift) {
+    invariant if Transform.identity.suits(low, high) and (high - low).abs() <= 1e200 {
+      next <= 1e200 and every transform in found { transform.suits(low, high) }
+    }
+
+    proof if Transform.identity.suits(low, high) and (high - low).abs() <= 1e200 {
+      small_shifts_are_safe(high - low, next)
+    }
+
     found.push(if is_mirrored { :mirrored_log(shift) } else { :log(shift) })
     next /= 2.0
   }
 
   found
+}
+
+proof fn small_shifts_are_safe(span: F64, shift: F64) {
+  require 0.0 <= span <= 1e200, 0.0 <= shift <= 1e200
+
+  claim shift / 2.0 <= 1e200
+  claim (span + shift).is_finite()
+
+  prove shift / 2.0 <= 1e200 / 2.0
+  prove 0.0 <= span + shift <= 1e200 + shift <= 1e200 + 1e200
 }
 
 // Returns the third standardized moment of sorted, finite values, or 0 if they're all the same.
