@@ -1,4 +1,4 @@
-import numprep { Column, Study, Warning }
+import numprep { Column, Measure, Study, Warning }
 import random
 
 // Returns normal noise that has been bent by a function.
@@ -65,4 +65,11 @@ test "a slight change is reported only if the tolerance is lowered" {
 
 test "a column that has gone missing gives just that warning" {
   expect warnings(usual(), pile(5000, F64.nan())).map(warning => warning.measure) == [:filled]
+}
+
+test "a warning says which share moved" {
+  (measure, words) =
+    each((Measure.filled, "missing"), (:clipped, "clipped"), (:below(2.5), "below 2.5"))
+  warning = Warning { feature: "x", measure, training_share: 0.02, new_share: 0.5 }
+  expect "{warning}" == "x: 50.0% of values are {words}, against 2.0% in training"
 }
