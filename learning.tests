@@ -104,6 +104,36 @@ test "each estimate of a skew is within its bound of the exact one" (seed: u32) 
   }
 }
 
+// Single precision can barely tell these values apart, so only the error bound keeps them safe.
+test "an estimate of values that hardly vary is within its bound, or isn't made" {
+  var made = 0
+  for step in 0..400 {
+    width = 0.5 * 0.97.powi(step)
+    values = [0.0, 0.1, 0.15, 0.2, 0.3, 1.0].map(x => 0.4 + width * x)
+    sample = Sample { values, weights: List.filled(6, F32(1)) }
+    distances = Distances.of(sample, values[2], 0.0, 1.0) else panic("the span is 1")
+    for (transform, estimate) in [
+      (Transform.identity, distances.skew()),
+      (Transform.root, distances.skew_of_roots()),
+      (Transform.log(1.0), distances.skew_of_logs(1.0)),
+    ] {
+      Estimate { skew, error } = estimate else continue
+      expect (skewness(values.map(x => transform.apply(x, 0.0, 1.0))) - skew).abs() <= error
+      expect error < 0.1 * (1.0 + skew.abs())
+      made += 1
+    }
+  }
+
+  expect made > 500
+}
+
+test "no estimate is made about a center that's far from the values" {
+  sample = Sample { values: [0.9, 0.901, 0.905], weights: [F32(1), F32(1), F32(1)] }
+  for (center, is_made) in [(0.901, true), (0.0, false)] {
+    expect (Distances.of(sample, center, 0.0, 1.0)?.skew() is not none) == is_made
+  }
+}
+
 test "a close call is left to the exact skew, and a clear one isn't" {
   // A flag's skew is 0.5 when 37.873% of it is set.
   for (ones, is_clear) in [(1400, true), (1551, false), (1700, true)] {

@@ -1,3 +1,5 @@
+import random
+
 fn matches(ranking: Ranking, column: [F64]) -> Bool {
   sorted = column.filter(x => x.is_finite()).sorted()
   ranking.size() == sorted.size
@@ -27,5 +29,17 @@ test "a repeat is found wherever it is in a long stretch of different values" {
   for at in 0..100 {
     column = List.filled_by(100, i => F64(i)) + [F64(at), F64(at * 7 % 100)]
     expect matches(Ranking.from_sorted(column.sorted()), column)
+  }
+}
+
+test "zeros of both signs are ranked as sorting the column leaves them, whatever NaNs it has" {
+  var rng = random.new(8)
+  for size in [5, 40, 300, 3000] {
+    column = List.filled_by(size, _ => [0.0, -0.0, F64.nan(), rng.normal()][rng.below(4)])
+    var sorted = copy column
+    numbers.sort_floats(edit sorted)
+    ranking = Ranking.of(column)
+    expect List.filled_by(ranking.size(), rank => ranking.at(rank).bits())
+      == sorted.filter(x => not x.is_nan()).map(x => x.bits())
   }
 }

@@ -52,6 +52,22 @@ test "scales, flags and constants have no suspects" {
   expect found([]) == []
 }
 
+test "a centered scale has no suspects up to 5, even with a spike at -1" {
+  for top in 1..=6 {
+    expect codes(ratings(-top, top) + pile(900, -1.0)).has(-1.0) == (top == 6)
+  }
+}
+
+test "the ends of each integer type, and the fill values of file formats, are customary" {
+  ends = [127.0, 128.0, 255.0, 32_767.0, 32_768.0, 65_535.0, 2_147_483_647.0, 2_147_483_648.0]
+  fills = [4_294_967_295.0, 9.223372036854775808e18, 999.25, 1e30, 9.96921e36, F64.max_value()]
+  for size in ends[..] + fills {
+    for code in [size, -size] { expect codes(ratings(1, 5) + pile(3, code)) == [code] }
+  }
+
+  expect codes(ratings(1, 5) + pile(3, 32_766.0)) == []
+}
+
 test "ordinary measurements have no suspects" {
   seed = each(0..10)
   expect found(shaped(z => (100.0 + 15.0 * z).round(), seed)) == []

@@ -1,4 +1,5 @@
-import numprep { Cleaned, Column, Study, Warning }
+import numprep { Cleaned, Column, Problem, Study, Warning }
+import parallel
 
 fn ages(values: [F64]) -> Column { Column { name: "age", values } }
 fn prices(values: [F64]) -> Column { Column { name: "price", values } }
@@ -78,6 +79,39 @@ test "a table that doesn't fit the recipe is refused" {
   expect recipe.apply([ages([1.0]), prices([1.0]), extra]) fails :unknown("id")
   expect recipe.apply([ages([1.0]), ages([1.0])]) fails :repeated("age")
   expect recipe.apply([ages([1.0]), prices([])]) fails :wrong_size("price")
+}
+
+test "a column that the recipe doesn't know is refused, and the buffer is left alone" {
+  var out = [7.0]
+  expect Study.new([ages([1.0])]).fit().apply_into(prices([1.0]), edit out) fails :unknown("price")
+  expect out == [7.0]
+}
+
+test "a table with no columns makes a recipe with no features" {
+  recipe = Study.new([]).fit()
+  expect recipe.apply([]).columns.size == 0
+  expect recipe.apply([ages([1.0])]) fails :unknown("age")
+}
+
+test "each refusal says what's wrong, and with which column" {
+  (problem, text) = each(
+    (Problem.repeated("a"), "two columns are named a"),
+    (:wrong_size("a"), "column a isn't the same length as the first column"),
+    (:unknown("a"), "the training data had no column named a"),
+    (:absent("a"), "the recipe needs a column named a"),
+    (:no_values("a"), "column a has no finite values to learn from, apart from its missing codes"),
+  )
+
+  expect "{problem}" == text
+}
+
+test "callers that share a recipe at the same time get what each would alone" {
+  recipe = Study.new([ages(training), prices([1.0, 1.0, 1.0, 2.0, 2.0, 3.0, 9.0, 80.0])]).fit()
+  saved = recipe.to_json()
+  batches = List.filled_by(8, caller => List.filled_by(150, row => F64(caller * row)))
+  alone = batches.map(values => recipe.apply([prices(values), ages(values)]))
+  expect parallel.map(batches, values => recipe.apply([prices(values), ages(values)])) == alone
+  expect recipe.to_json() == saved
 }
 
 test "training data that can't be learned from is refused" {
