@@ -108,8 +108,8 @@ test "each estimate of a skew is within its bound of the exact one" (seed: u32) 
 test "an estimate of values that hardly vary is within its bound, or isn't made" {
   var made = 0
   for step in 0..400 {
-    width = 0.5 * 0.97.powi(step)
-    values = [0.0, 0.1, 0.15, 0.2, 0.3, 1.0].map(x => 0.4 + width * x)
+    width = 0.4 * 0.97.powi(step)
+    values = [0.0, 0.3, 0.45, 0.6, 0.7, 1.0].map(x => 0.6 + width * x)
     sample = Sample { values, weights: List.filled(6, F32(1)) }
     distances = Distances.of(sample, values[2], 0.0, 1.0) else panic("the span is 1")
     for (transform, estimate) in [
