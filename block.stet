@@ -93,9 +93,7 @@ pub inline fn clean_lines<n>(
   claim result.1.mark(treatment, values, start + repeats, n * 8 - repeats)
 
   var block = load<n>(treatment, values, start), bits = Bits {}
-  spec loaded = block
   for i in 0..n {
-    invariant every j in i..n { identical(block[j], loaded[j]) }
     invariant every j in 0..i {
       every k in 0..8 {
         identical(block[j][k], plain.repaired(treatment, values[start + j * 8 + k]))
@@ -299,10 +297,6 @@ proof fn cut_adds_up(
 
   if repeats < 8 {
     cut_adds_up(treatment, cut, values, start, line, repeats + 1)
-    prove lanes_below(line, cut, repeats)
-        == lanes_below(line, cut, repeats + 1) + Int(line[repeats] < cut) by {
-      cases repeats
-    }
   }
 }
 

@@ -53,7 +53,6 @@ pub simd fn count_values(column: [F64]) -> List<Count>? {
   (first, second) = table.two_commonest()
   var firsts = 0, seconds = 0, keys = [u64(0); 64]
   for block in 1..column.size / 64 {
-    invariant table.is_sound()
     invariant every x: F64 {
       table.rows_with(x) + if_equal(first, x, firsts) + if_equal(second, x, seconds)
         == rows_with(column[..block * 64], x)
@@ -72,17 +71,11 @@ pub simd fn count_values(column: [F64]) -> List<Count>? {
     } by {
       block_adds_up(values, keys, first, second, is_first, is_second, others, x)
     }
-
-    prove every x: F64 {
-      rows_with(column[..block * 64 + 64], x)
-        == rows_with(column[..block * 64], x) + rows_with(values, x)
-    }
   }
 
   try table.add_each(column[column.size / 64 * 64..])
   try table.add(first, firsts)
   try table.add(second, seconds)
-  prove every x: F64 { table.rows_with(x) == rows_with(column, x) }
   table.counts()
 }
 
@@ -101,7 +94,6 @@ inline fn sort_out(
 
   var is_first: u64 = 0, is_second: u64 = 0, is_nan: u64 = 0
   for i in 0..8 {
-    invariant every k in 0..i * 8 { keys[k] == column[from + k].bits() }
     invariant every k in 0..64 {
       has_bit(is_first, k) == (k < i * 8 and column[from + k].bits() == first)
     }
@@ -147,14 +139,7 @@ inline fn Table.add_each(edit self, values: [F64]) -> ()? {
     }
   }
 
-  for at, value in values {
-    invariant @is_sound()
-    invariant every x: F64 {
-      @rows_with(x) == (old self).rows_with(x) + rows_with(values[..at], x)
-    }
-
-    try @add(value.bits(), 1)
-  }
+  for value in values { try @add(value.bits(), 1) }
 
   ()
 }
@@ -171,7 +156,6 @@ inline fn Table.add_marked(edit self, keys: [u64; 64], marks: u64) -> ()? {
 
   var left = marks
   while left != 0 {
-    invariant @is_sound()
     invariant every x: F64 {
       @rows_with(x) + marked_with(keys, left, x)
         == (old self).rows_with(x) + marked_with(keys, marks, x)
@@ -182,7 +166,6 @@ inline fn Table.add_marked(edit self, keys: [u64; 64], marks: u64) -> ()? {
     left = masks.clear_first_set_bit(left)
   }
 
-  prove every x: F64 { marked_with(keys, 0, x) == 0 }
   ()
 }
 
@@ -196,7 +179,6 @@ fn Table.counts(self) -> List<Count> {
   counts.reserve_exact(@used.size)
   for i, at in @used {
     invariant every x: F64 { counted(counts, x) == rows_in(@slots, @used[..i], x) }
-    invariant every count in counts { count.rows > 0 and not count.value.is_nan() }
 
     count = Count { value: F64.from_bits(@slots[at].key), rows: @slots[at].rows }
     if count.rows > 0 and not count.value.is_nan() { counts.push(count) }
@@ -262,7 +244,6 @@ inline fn Table.open(edit self, at: Int, key: u64) {
   claim @is_sound() and @slots.size == old @slots.size and @slots[at].key == key
   claim every x: F64 { @rows_with(x) == (old self).rows_with(x) }
 
-  proof changing_a_slot(@slots, @used, at, Slot { key, rows: 0 })
   @slots[at].key = key
   @used.push(at)
 }

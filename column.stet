@@ -37,7 +37,6 @@ pub fn check_table(columns: [Column]) fails Problem {
 
   var names = Set<Text>()
   for at, column in columns {
-    invariant is_table(columns[..at])
     invariant every name: Text {
       names.has(name) == any i in 0..at { columns[i].name == name }
     }

@@ -24,6 +24,7 @@ pub simd fn clean(treatment: Treatment, cuts: Cuts, values: [F64], edit out: [F6
   upcoming = to_prefetch(values, values)
   var sweep = Sweep.new(values.size)
   for word in 0..values.size / 64 {
+    // The blocks so far have the plain version's marks, counts and values.
     invariant sweep.is_at(word, treatment, cuts, values)
     invariant plain.has_cleaned(treatment, values, out, word * 64)
 
@@ -53,15 +54,8 @@ pub fn clean_in_parts(
   if size <= part_size { return clean(treatment, cuts, values, edit out) }
   bounds = part_bounds(size, part_size)
   parts = parallel.map_parts(edit out, bounds, (i, edit part) => {
-    invariant plain.has_cleaned(treatment, values, out, bounds[i])
-
     clean(treatment, cuts, values[bounds[i]..bounds[i + 1]], edit part)
   })
-
-  prove plain.has_cleaned(treatment, values, out, size)
-  prove every i, part in parts {
-    part.describe(treatment, cuts, values[bounds[i]..bounds[i + 1]])
-  }
 
   join(parts, size, proof_only(treatment), proof_only(cuts), proof_only(values), proof_only(bounds))
 }
@@ -77,11 +71,7 @@ fn part_bounds(size: Size, part_size: Size) -> List<Int> {
   }
 
   count = size.ceil_div(part_size)
-  prove count * part_size < size + part_size
-  List.filled_by(count + 1, i => {
-    prove i * part_size <= count * part_size
-    min(i * part_size, size)
-  })
+  List.filled_by(count + 1, i => min(i * part_size, size))
 }
 
 spec fn Marks.describe(self, treatment: Treatment, cuts: Cuts, values: [F64]) -> Bool {
@@ -176,7 +166,6 @@ pub simd fn clean_to_list(
   var sweep = Sweep.new(values.size), out = List<F64>()
   out.reserve_exact(values.size)
   for word in 0..values.size / 64 {
-    invariant sweep.is_at(word, treatment, cuts, values)
     invariant out.size == word * 64 and plain.has_cleaned(treatment, values, out, word * 64)
 
     lines = sweep.clean_block(word, treatment, cuts, values, upcoming)
@@ -202,11 +191,6 @@ inline fn store<n>(lines: [Line; n], start: Size, edit out: [F64]) {
   }
 
   for i in 0..n {
-    invariant every row in 0..start { identical(out[row], (old out)[row]) }
-    invariant every row in start..start + i * 8 {
-      identical(out[row], lines[(row - start) / 8][(row - start) % 8])
-    }
-
     out.prefetch(start + i * 8 + rows_ahead)
     out[start + i * 8..start + i * 8 + 8].copy_from(lines[i])
   }
@@ -222,12 +206,6 @@ inline fn append(lines: [Line; 8], ahead: Size, edit out: List<F64>) {
   }
 
   for i in 0..8 {
-    invariant out.size == start + i * 8
-    invariant every row in 0..start { identical(out[row], (old out)[row]) }
-    invariant every row in start..start + i * 8 {
-      identical(out[row], lines[(row - start) / 8][(row - start) % 8])
-    }
-
     out.prefetch(out.size + ahead)
     out.extend(lines[i])
   }
@@ -342,7 +320,6 @@ inline fn clean_last_word(
   while row < size {
     spec done = min(row, size)
 
-    invariant first <= row
     invariant plain.has_cleaned(treatment, values, out, done)
     invariant block.has_counted(counts, treatment, cuts, values, done)
     invariant bits.mark(treatment, values, first, done - first)
@@ -377,12 +354,6 @@ inline fn clean_few(
   size = values.size
   var padded = [F64.nan(); 8]
   padded[..size].copy_from(values)
-  prove every i in 0..cut_count {
-    plain.count_below(treatment, cuts[i], padded) == plain.count_below(treatment, cuts[i], values)
-  } by {
-    prove identical(padded[..size], values)
-    prove plain.count_below(treatment, cuts[i], padded[size..]) == 0
-  }
 
   (lines, bits) = block.clean_lines<1>(treatment, cuts, padded, 0, 0, upcoming, edit counts)
   out.copy_from(lines[0][..size])

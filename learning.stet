@@ -58,7 +58,6 @@ pub fn choose_treatment(
   // The lower median is a value that really occurs, so a count stays whole and a flag stays 0 or 1.
   fill = ranking.at((ranking.size() - 1) / 2)
   proof if ranking.holds(column) { ranks_are_counts(ranking, column) }
-  prove if ranking.holds(column) { has_rank(column, fill, (finite_rows(column) - 1) / 2) }
   sample = Sample.of(ranking, low, high)
   transform =
     estimate_transform(sample, fill, low, high) else choose_transform(sample.quantiles(), low, high)
@@ -76,19 +75,15 @@ fn choose_limits(ranking: Ranking, clip_share: ClipShare, column: ProofOnly<[F64
   (low, high) = (ranking.at(tail), ranking.at(last - tail))
   proof if ranking.holds(column) {
     ranks_are_counts(ranking, column)
-    prove finite_rows(column) == ranking.size()
     prove tail == most_clipped(finite_rows(column), clip_share)
     prove has_rank(column, low, tail) and has_rank(column, high, last - tail)
     counts_keep_order(column, low, high)
-    prove low < high
-      or (finite_below(column, low) <= tail and last - tail < finite_up_to(column, low))
     prove every x: F64 {
       if low < high {
         not (finite_below(column, x) <= tail and last - tail < finite_up_to(column, x))
       }
     } by {
       counts_keep_order(column, low, x)
-      counts_keep_order(column, x, high)
     }
   }
 

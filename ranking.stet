@@ -96,7 +96,6 @@ fn from_counts(take counts: List<Count>) -> Ranking? {
   }
 
   counts.sort_by(count => count.value)
-  prove every x: F64 { counted(counts, x) == counted(old counts, x) }
   var storage = List<F64>(), repeats = List<Repeat>(), low_infinities = 0, high_infinities = 0
   var extra = 0
   storage.reserve_exact(counts.size)
@@ -147,7 +146,6 @@ pub fn Ranking.from_sorted(take sorted: List<F64>) -> Ranking {
   is_mixed = zeros.any(x => x.bits() != zeros[0].bits())
   zero_signs = if is_mixed { zeros.map(x => x.bits() != 0) } else { List<Bool>() }
 
-  prove identical(sorted[low_infinities..], (old sorted)[low_infinities..end])
   repeats = squeeze(edit sorted[low_infinities..])
   spec values =
     sorted[low_infinities..][..end - low_infinities - extra_before(repeats, repeats.size)]
@@ -174,17 +172,13 @@ simd fn squeeze(edit sorted: [F64]) -> List<Repeat> {
 
   if sorted.is_empty() { return [] }
   var repeats = List<Repeat>(), extra = 0, at = 1
-  proof adding_a_value([], [], sorted[0], 1, [])
   while at < sorted.size {
     invariant is_squeezed(original, sorted, at, extra, repeats)
 
     // The value before `at` is still in place, since values only move down.
     while at + 32 <= sorted.size
         and masks.bitmask_x32(k => sorted[at + k] == sorted[at + k - 1]) == 0 {
-      invariant is_squeezed(original, sorted, at, extra, repeats)
-
       spec before = sorted
-      prove every k in 0..32 { sorted[at + k] != sorted[at + k - 1] }
       if extra > 0 { move_down(edit sorted, at, extra) }
       proof squeezing_singles(original, before, sorted, at, extra, repeats, 32)
       at += 32
@@ -192,8 +186,6 @@ simd fn squeeze(edit sorted: [F64]) -> List<Repeat> {
 
     end = min(at + 32, sorted.size)
     while at < end {
-      invariant is_squeezed(original, sorted, at, extra, repeats)
-
       spec before = sorted
       if sorted[at] != sorted[at - 1] {
         sorted[at - extra] = sorted[at]
@@ -204,11 +196,7 @@ simd fn squeeze(edit sorted: [F64]) -> List<Repeat> {
 
       index = at - extra - 1
       spec (start, earlier) = (at, repeats)
-      while at < sorted.size and sorted[at] == sorted[index] {
-        invariant start <= at <= sorted.size and every i in start..at { sorted[i] == sorted[index] }
-
-        at += 1
-      }
+      while at < sorted.size and sorted[at] == sorted[index] { at += 1 }
 
       extra = at - index - 1
       repeats.push(Repeat { index, extra })
@@ -256,7 +244,6 @@ pub inline fn Ranking.rows_in_repeat(self, i: Int) -> Int {
 
   claim result == @rows_with(@values()[@repeats[i].index])
 
-  proof one_value(@repeats, @repeats[i].index, i)
   @repeats[i].extra - @extra_before(i) + 1
 }
 
@@ -347,7 +334,6 @@ pub fn Ranking.remove(edit self, code: F64) {
     @storage.remove(@first + index)
   }
 
-  prove identical(@storage[@first..], values.without(index))
   proof removing_a_value(values, repeats, index, @repeats)
 }
 
@@ -369,7 +355,6 @@ inline fn remove_repeat(edit repeats: List<Repeat>, index: Size, extra: Int) {
   if extra > 0 { repeats.remove(later) }
   spec kept = repeats
   for i in later..repeats.size {
-    invariant repeats.size == kept.size
     invariant every j in 0..kept.size {
       if later <= j < i {
         repeats[j].index == kept[j].index - 1 and repeats[j].extra == kept[j].extra - extra

@@ -177,7 +177,6 @@ fn Recipe.positions_in(self, columns: [Column]) -> List<Int> fails Problem {
   check_table(columns)
   var found = List<Int?>.filled(@features.size, none)
   for at, column in columns {
-    invariant found.size == @features.size
     invariant every j in 0..at {
       @features.position(columns[j].name) is some(i) and found[i] == j
     }

@@ -123,7 +123,6 @@ fn Examined.approve(edit self, code: F64) {
   if not code.is_nan() and not @approved.has(code) {
     @approved.push(code)
     @ranking.remove(code)
-    prove every x: F64 { @approved.has(x) == ((old @approved).has(x) or x == code) }
   }
 }
 

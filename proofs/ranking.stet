@@ -78,9 +78,6 @@ proof fn adding_a_value(values: [F64], repeats: [Repeat], value: F64, rows: Int,
     finite_rows_with(values + [value], after, x)
       == finite_rows_with(values, repeats, x) + if x == value { rows } else { 0 }
   }
-
-  prove every i in 0..=values.size { rank_of(after, i) == rank_of(repeats, i) }
-  prove rows_at(after, values.size) == rows
 }
 
 proof fn removing_a_value(values: [F64], repeats: [Repeat], index: Int, after: [Repeat]) {
@@ -128,14 +125,6 @@ proof fn ranks_move_down(
 
   claim rank_of(after, i)
     == if i <= index { rank_of(repeats, i) } else { rank_of(repeats, i + 1) - extra - 1 }
-
-  one_value(repeats, index, later)
-  prove repeats_before(after, i)
-    == if i <= index {
-      repeats_before(repeats, i)
-    } else {
-      repeats_before(repeats, i + 1) - Int(extra > 0)
-    }
 }
 
 // Whether these values and repeats have just a column's rows.
@@ -186,11 +175,6 @@ proof fn squeezing_singles(
 
   claim is_squeezed(original, after, at + count, extra, repeats)
 
-  prove identical(after[..at - extra], before[..at - extra])
-  prove every k in 0..count {
-    original[at + k] != original[at + k - 1] and after[at - extra + k] == original[at + k]
-  }
-
   adding_singles(original, after, at, extra, repeats, count)
 }
 
@@ -219,14 +203,7 @@ proof fn adding_singles(
   if count > 0 {
     last = at + count - 1
     adding_singles(original, sorted, at, extra, repeats, count - 1)
-    prove count == 1 or sorted[at - extra + (count - 2)] == original[at + (count - 2)]
-    prove sorted[at - extra + (count - 1)] == original[at + (count - 1)]
     adding_a_value(sorted[..last - extra], repeats, sorted[last - extra], 1, repeats)
-    prove identical(sorted[..last - extra] + [sorted[last - extra]], sorted[..at - extra + count])
-    prove every x: F64 {
-      rows_with(original[..at + count], x)
-        == rows_with(original[..last], x) + Int(original[last] == x)
-    }
   }
 }
 
@@ -246,10 +223,8 @@ proof fn squeezing_a_run(
   claim is_squeezed(original, sorted, end, repeat.extra, repeats + [repeat])
 
   (values, value) = (sorted[..repeat.index + 1], sorted[repeat.index])
-  prove original[start] == original[start - 1]
   prove are_below(repeats, repeat.index)
   prove every i in 0..=repeat.index { rank_of(repeats + [repeat], i) == rank_of(repeats, i) }
-  prove rows_at(repeats + [repeat], repeat.index) == rows_at(repeats, repeat.index) + end - start
   prove every x: F64 {
     finite_rows_with(values, repeats + [repeat], x)
       == finite_rows_with(values, repeats, x) + if x == value { end - start } else { 0 }
@@ -308,9 +283,7 @@ proof fn three_stretches(sorted: [F64], low: Int, end: Int, high: Int) {
       }
   } by {
     a_run_of_one_value(sorted[..low], -F64.infinity(), x)
-    a_run_of_one_value(sorted[end..end + high], F64.infinity(), x)
     prove rows_with(sorted[end + high..], x) == 0
-    prove x.is_finite() or rows_with(sorted[low..end], x) == 0
   }
 }
 
@@ -329,8 +302,6 @@ proof fn dropping_the_nans(column: [F64], copied: [F64], sorted: [F64], nans: In
     rows_with(sorted[..sorted.size - nans], x) == rows_with(column, x)
   } by {
     end = sorted.size - nans
-    every_pair_is_in_order(sorted)
-    prove rows_with(sorted, x) == rows_with(copied, x)
     prove rows_with(sorted, x) == rows_with(sorted[..end], x) + rows_with(sorted[end..], x)
     if identical(copied, column) {
       the_last_ones_pass(sorted, nans, y => y.is_nan())
@@ -342,7 +313,6 @@ proof fn dropping_the_nans(column: [F64], copied: [F64], sorted: [F64], nans: In
       }
 
       nans_become_infinities(column, F64.infinity())
-      prove every y in sorted { not y.is_nan() }
       the_last_ones_pass(sorted, nans, y => y == F64.infinity())
       a_run_of_one_value(sorted[end..], F64.infinity(), x)
     }
@@ -364,7 +334,6 @@ proof fn the_last_ones_pass(values: [F64], count: Int, passes: fn(F64) -> Bool) 
 
   claim every i in values.size - count..values.size { passes(values[i]) } by {
     prove if not passes(values[i]) { values[..i + 1].count(passes) == 0 }
-    prove values[i + 1..].count(passes) < count
   }
 }
 
