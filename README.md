@@ -74,21 +74,36 @@ A Study takes about 8 bytes for each value that occurs once in its column, and 2
 bench/main.stet times the vector code against the plain version. On one core it takes 1.4 to 2.2 ns a value, against 7 to 12 ns.
 
 ## What's proved, and what's tested
-These are proved of the plain version (plain.stet), for every recipe and every float, rounding included:
-- Two valid values never come out in reverse order, though they may come out equal.
+### Applying a recipe
+These are proved of `apply` and `apply_into` themselves, vector code and threads included, for every recipe and every float. proved.stet states the main ones.
+- `apply` accepts a table exactly when it has each of the recipe's features once, in any order, no others, and columns of one length. `apply_into` accepts any column whose name it knows, and otherwise leaves your buffer alone. Neither panics, unless the buffer is the wrong length or memory runs out.
+- Each column is cleaned by the feature that has its name. Its values and masks are the plain version's (plain.stet), bit for bit, and the columns come back in training order.
+- A row is marked as filled exactly when it's a NaN or one of the feature's codes, and it gets the fill value. It's marked as clipped exactly when it's any other value past a limit, and it gets that limit. So no row is in both masks, and an unmarked row is only transformed. A mask's `has` and `rows` read just those marks.
+- A value is cleaned the same way in every batch, by either call.
+- Two valid values of a feature never come out in reverse order, even in different batches, though they may come out equal.
 - Every value comes out finite.
-- A value that filling or clipping changed is marked, and one that's marked as clipped was changed.
+- A warning names its own feature and gives the true shares, which differ. A feature gets at most one of each kind, and none if its counts are the training data's. When a change is large enough for a warning is only tested.
 
-These are proved too:
-- A new study has no approved codes, an approval adds only that code to that feature, and each feature of a fitted recipe has exactly its approved codes.
+That a transform follows its formula in the table above is only tested, since the plain version and the vector code share it.
+
+### Learning
+These are proved of the tuned code, whether it counts a column or sorts it. They cover the calls that return, so that learning never panics is only tested.
+- `Study.new` accepts a table exactly when its columns have different names and one length. `fit` succeeds exactly when each column has a finite value that isn't approved, and the recipe then has every column's feature, in order.
+- A new study has no approved codes, an approval adds only that code to that feature, and each feature of a fitted recipe has exactly its approved codes. So from training, through saving and loading, to cleaning, a number is filled exactly when it was approved for that feature.
+- The fill value is the lower median of the column's finite values, leaving out approved codes. With those in order, the limits are `clip_share` of the way in from each end, rounded down to a whole row. If the limits would meet, they're the minimum and the maximum.
+- The training counts that drift is judged against are the column's true counts.
+- Each suspect isn't approved yet, and is in as many rows as it says, which is at least three. Which piles are suspected is only tested.
+- However wrong an estimate of skew is, the chosen transform can't overflow between the limits. Which one is chosen is only tested.
 - A saved recipe always loads, and is identical to the original.
 
-The compiler sees to it that applying a recipe can't change it. That a recipe's limits, fill value and transform fit together is checked at run time, whenever one is made or loaded.
+### Checked in other ways
+The compiler sees to it that applying a recipe can't change it. That a recipe's limits, fill value and transform fit together is checked at run time, whenever one is made or loaded. The proofs take the claims of Stet's own libraries as given, such as those of its sort, its Maps and its parallel loops.
 
 These are only tested:
-- The vector code, which is what `apply` runs, gives the plain version's values and masks, bit for bit. It's also compared with an independent model on a million rows of each transform.
-- Learning gives the same suspects and recipes, bit for bit, as a plain version that sorts every value and works out every skew exactly (tests/plain_learning.tests).
-- The quick test that rules out drift hides no warning.
-- Columns are matched to features by name.
+- The suspects, transforms and drift cuts, and the sign of a zero fill value or limit, are those of a plain version that sorts every value and works out every skew exactly (tests/plain_learning.tests).
+- Each estimate of skew is within its error bound.
+- The drift warnings are those of an independent model (tests/plain_drift.tests), and the quick test that rules out drift hides none. That's the one `tested claim`, since the prover can't follow how `ln` rounds.
+- Which `Problem` a refused table gets, the wording of messages, and a mask's `count`.
 - The package's own logarithm is accurate to about 1e-15.
-- The choices of suspects, fill values, limits and transforms, and the drift warnings, are sensible.
+- The built package agrees with an independent model on a million rows of each transform (test/large.stet).
+- The choices of suspects and transforms, and the drift warnings, are sensible.

@@ -1,6 +1,6 @@
-// The rules in NOTES.md, as a caller would put them. They make a caller's own calls and don't name
-// the plain version, so a slip that's in both versions would still break them. Nothing here is
-// built.
+// The rules in NOTES.md, as a caller would put them. They're about a caller's own calls, and the
+// public claims don't name the plain version, so a slip that's in both versions would still break
+// them. This file is only here for its proofs.
 
 import json
 import ./column { Column, Problem }
