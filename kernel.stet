@@ -172,7 +172,8 @@ pub simd fn clean_to_list(
     append(lines, if values.size > rows_ahead { rows_ahead } else { 0 }, edit out)
   }
 
-  out.grow_to(values.size, 0.0)
+  // This makes room for the last rows. On a short column, `grow_to` takes longer.
+  for x in values[out.size..] { out.push(x) }
   marks = sweep.finish(treatment, cuts, values, upcoming, edit out)
   (out, marks)
 }
