@@ -32,6 +32,19 @@ test "neighboring codes and stray values don't hide a code" {
   expect codes(ages() + pile(9, 999.0) + [4500.0]) == [999.0]
 }
 
+test "one stray row doesn't hide a pile from a short scale" {
+  expect codes(ratings(1, 5) + pile(30, 999.0) + [each(1000.0, 4500.0)]) == [999.0]
+  expect codes(ratings(0, 1) + pile(30, 999.0) + [2024.0]) == [999.0]
+  expect codes(ratings(0, 20) + pile(5, -1.0) + [-10.0]) == [-1.0]
+}
+
+test "a code that isn't customary doesn't hide those that are" {
+  run = [996.0, 997.0, 998.0, 999.0].flat_map(code => pile(9, code))
+  expect codes(each(ages(), ratings(1, 5)) + run).has(999.0)
+  expect codes(ratings(1, 5) + [666.0, 888.0, 999.0].flat_map(code => pile(9, code)))
+    == [888.0, 999.0]
+}
+
 test "a negative code is suspected right beside the real values" {
   expect found(ratings(0, 20) + pile(5, -1.0)) == [(-1.0, :only_negative)]
 }
