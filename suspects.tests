@@ -45,6 +45,28 @@ test "a code that isn't customary doesn't hide those that are" {
     == [888.0, 999.0]
 }
 
+// This knows which values are real, and nothing of how suspects are found.
+test "a code far from the real values is suspected, whichever few others are out there" (
+  seed: u32,
+) {
+  var rng = random.new(seed)
+  (levels, unit) = (2 + rng.below(1 << rng.below(7)), [0.1, 1.0, 5.0][rng.below(3)])
+  var values = List.filled_by(600, i => unit * F64(i % levels))
+  code = [999.0, 888.0, -999.0, 9999.0, 999.9, 65_535.0][rng.below(6)]
+  values.extend(pile(3 + rng.below(1 << rng.below(10)), code))
+  for _ in 0..min(levels - 1, 4) {
+    other = if rng.chance(0.5) { code + F64(rng.between(-5, 5)) } else { code * 9.0 * rng.float() }
+    values.extend(pile(1 + rng.below(1 << rng.below(10)), other))
+    expect codes(values).has(code)
+  }
+}
+
+test "a negative code is suspected, whichever stray row is negative too" (seed: u32) {
+  var rng = random.new(seed)
+  (code, stray) = (F64(rng.between(-9, -1)), -(2.0 * rng.normal()).exp())
+  expect codes(ratings(0, rng.between(1, 40)) + pile(3 + rng.below(9), code) + [stray]).has(code)
+}
+
 test "a negative code is suspected right beside the real values" {
   expect found(ratings(0, 20) + pile(5, -1.0)) == [(-1.0, :only_negative)]
 }
