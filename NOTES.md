@@ -18,7 +18,7 @@
 - With an even number of values, the median is the lower of the middle two.
 - If both limits would be the same number, they're the training minimum and maximum instead, so a rare flag survives.
 - Skew is estimated from 4,096 evenly spaced quantiles of a longer column.
-- A suspect fills at least three rows. A customary code, such as 999, -1 or 65535, is suspected if it's set apart from the other values, is a spike among them, or is one of up to three negative values. Any other number has to be both a spike and far from the rest.
+- A suspect fills at least three rows. A customary code, such as 999, -1 or 65535, is suspected if it's set apart from the other values, alone or with up to five strays or other codes, or if it's a spike among them. A negative one is also suspected among up to three negative values, if those are all customary codes or strays of a row or two. Any other number has to be both a spike and far from the rest, in a column with at least ten different values that aren't customary codes.
 - A scale of whole numbers that's centered on zero, from -1..1 up to -5..5, has no suspects. So -1 isn't suspected in a column of 0s and 1s.
 - The codes in a loaded recipe count as approved.
 - Cleaned columns come back in the training data's order.

@@ -30,6 +30,13 @@ const fewest_values_for_a_range = 10
 // More negative values than this are likely to be a real tail, even if each looks like a code.
 const most_negative_codes = 3
 
+// A real range of values has one at nearly every step. An island has only a few within reach, and
+// leaves enough of the rows for the real values.
+const steps_in_reach = 10.0
+const most_values_on_island = 6
+const largest_island_share = 0.9
+const gaps_to_sample = 32
+
 const customary_codes: List<F64> = list_customary_codes()
 
 // Returns the codes that surveys, instruments and file formats use, in order.
@@ -77,6 +84,11 @@ fn Ordinary.index_of(self, place: Int) -> Int {
   var index = place
   for skipped in @skipped { index += Int(skipped <= index) }
   index
+}
+
+// Returns how many of them have an index from `start` up to `end`.
+fn Ordinary.count_in(self, start: Int, end: Int) -> Int {
+  end - start - @skipped.count(index => start <= index < end)
 }
 
 // Returns the index of the nearest one below or above an index, as `step` is -1 or 1.
@@ -142,10 +154,56 @@ inline fn reason_to_suspect(pile: Pile, ordinary: Ordinary, width: F64, step: F6
     return if is_apart { :set_apart } else { none }
   }
 
-  lowest = ordinary.index_of(0)
-  if value < 0.0 <= values[lowest] and lowest <= most_negative_codes { return :only_negative }
+  if value < 0.0 and has_no_real_negatives(ordinary) { return :only_negative }
   if gap > 1.5 * step { return :set_apart }
-  if is_spike(pile, ordinary) { :spike } else { none }
+  if is_spike(pile, ordinary) { return :spike }
+  if is_on_island(value, ordinary) { :set_apart } else { none }
+}
+
+// Whether the negative values are just a few codes and stray rows.
+fn has_no_real_negatives(ordinary: Ordinary) -> Bool {
+  ranking = ordinary.ranking
+  negatives = ranking.values().partition_point(x => x < 0.0)
+  if negatives > most_negative_codes { return false }
+  for index in 0..negatives {
+    if not ordinary.skipped.has(index) and rows_in(ranking, index, index + 1) >= smallest_pile {
+      return false
+    }
+  }
+
+  ordinary.count_in(negatives, ranking.values().size) > 0
+}
+
+// Whether a value is one of a few that lie far from most of the others. A stray row, or a code such
+// as 996, counts as an ordinary value, so it can mislead the tests of gaps and spikes, but not
+// this.
+fn is_on_island(value: F64, ordinary: Ordinary) -> Bool {
+  ranking = ordinary.ranking
+  reach = steps_in_reach * fine_step(ranking.values())
+  start = ranking.values().partition_point(x => x < value - reach)
+  end = ranking.values().partition_point(x => x <= value + reach)
+  end - start <= most_values_on_island
+    and 2 * ordinary.count_in(start, end) < ordinary.size()
+    and F64(rows_in(ranking, start, end)) <= largest_island_share * F64(ranking.size())
+}
+
+// Returns the lower quartile of the gaps between different values, which far ones can't stretch.
+fn fine_step(sorted: [F64]) -> F64 {
+  require sorted.size > 1
+
+  count = min(sorted.size - 1, gaps_to_sample)
+  var gaps = List.filled_by(count, i => {
+    at = i * (sorted.size - 1) / count
+    sorted[at + 1] - sorted[at]
+  })
+
+  gaps.sort()
+  gaps[(count - 1) / 4]
+}
+
+// Returns how many rows have a value whose index is from `start` up to `end`.
+fn rows_in(ranking: Ranking, start: Int, end: Int) -> Int {
+  ranking.rows_before(end) - ranking.rows_before(start)
 }
 
 fn is_spike(pile: Pile, ordinary: Ordinary) -> Bool {
@@ -153,8 +211,7 @@ fn is_spike(pile: Pile, ordinary: Ordinary) -> Bool {
     var index = pile.index
     for _ in 0..neighbors_each_side {
       index = ordinary.beside(index, side) else break
-      count = ordinary.ranking.rows_before(index + 1) - ordinary.ranking.rows_before(index)
-      if pile.count < spike_factor * count { return false }
+      if pile.count < spike_factor * rows_in(ordinary.ranking, index, index + 1) { return false }
     }
   }
 

@@ -71,6 +71,13 @@ test "a negative code is suspected right beside the real values" {
   expect found(ratings(0, 20) + pile(5, -1.0)) == [(-1.0, :only_negative)]
 }
 
+test "real values that happen to lie far from others aren't an island" {
+  // There are too many of them, they're most of the values, or they're nearly all of the rows.
+  expect codes(ratings(0, 20) + ratings(990, 1010)) == []
+  expect codes(ratings(6, 10) + pile(100, 996.0)) == []
+  expect codes(ratings(96, 100) + [60.0, 61.0, 62.0, 70.0]) == []
+}
+
 test "a code is suspected in the midst of the real values" {
   expect found(shaped(z => (1000.0 + 50.0 * z).round()) + pile(80, 999.0)) == [(999.0, :spike)]
 }

@@ -61,18 +61,16 @@ data Run { value: F64, count: Int, rank: Int }
 pub fn suspects(feature: Str, sorted: [F64]) -> List<Suspect> {
   if is_centered_scale(sorted) { return [] }
 
-  var ordinary = List<Run>(), piles = List<Run>(), start = 0, rank = 0
+  var runs = List<Run>(), start = 0
   for end in 1..=sorted.size {
     if end < sorted.size and sorted[end] == sorted[start] { continue }
-    run = Run { value: sorted[start], count: end - start, rank }
-    if not looks_like_code(run.value) { ordinary.push(run) }
-    if run.count >= smallest_pile { piles.push(run) }
+    runs.push(Run { value: sorted[start], count: end - start, rank: runs.size })
     start = end
-    rank += 1
   }
 
-  piles.filter_map(pile => {
-    reason_to_suspect(pile, ordinary)
+  ordinary = runs.filter(run => not looks_like_code(run.value))
+  runs.filter(run => run.count >= smallest_pile).filter_map(pile => {
+    reason_to_suspect(pile, ordinary, runs)
       .map(reason => Suspect { feature, code: pile.value, count: pile.count, reason })
   })
 }
@@ -85,7 +83,7 @@ fn is_centered_scale(sorted: [F64]) -> Bool {
     and sorted.all(x => x == x.floor())
 }
 
-fn reason_to_suspect(pile: Run, ordinary: [Run]) -> Reason? {
+fn reason_to_suspect(pile: Run, ordinary: [Run], runs: [Run]) -> Reason? {
   below = ordinary[..ordinary.partition_point(run => run.value < pile.value)]
   above = ordinary[ordinary.partition_point(run => run.value <= pile.value)..]
   near = below.last_items(neighbors_each_side) + above.first_items(neighbors_each_side)
@@ -100,13 +98,27 @@ fn reason_to_suspect(pile: Run, ordinary: [Run]) -> Reason? {
     return if is_apart { :set_apart } else { none }
   }
 
-  lowest = ordinary[0]
-  if pile.value < 0.0 <= lowest.value and lowest.rank <= most_negative_codes {
+  if pile.value < 0.0
+      and runs.count(run => run.value < 0.0) <= most_negative_codes
+      and ordinary.any(run => run.value >= 0.0)
+      and ordinary.all(run => run.value >= 0.0 or run.count < smallest_pile) {
     return :only_negative
   }
 
   if gap > 1.5 * step { return :set_apart }
-  if is_spike { :spike } else { none }
+  if is_spike { return :spike }
+  if is_on_island(pile, ordinary, runs) { :set_apart } else { none }
+}
+
+fn is_on_island(pile: Run, ordinary: [Run], runs: [Run]) -> Bool {
+  gaps = List.filled_by(runs.size - 1, i => runs[i + 1].value - runs[i].value)
+  picked = if gaps.size <= 32 { gaps } else { List.filled_by(32, i => gaps[i * gaps.size / 32]) }
+  reach = 10.0 * picked.sorted()[(picked.size - 1) / 4]
+  island = runs.filter(run => pile.value - reach <= run.value <= pile.value + reach)
+  near = island.count(run => not looks_like_code(run.value))
+  island.size <= 6
+    and near < ordinary.size - near
+    and 10 * island.sum(run => run.count) <= 9 * runs.sum(run => run.count)
 }
 
 fn width_and_step(runs: [Run]) -> (F64, F64) {
