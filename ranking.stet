@@ -64,7 +64,11 @@ pub fn Ranking.of(column: [F64]) -> Ranking {
   numbers.sort_floats(edit sorted)
   proof dropping_the_nans(column, copied, sorted, nans)
   sorted.truncate(column.size - nans)
-  Ranking.from_sorted(sorted)
+  ranking = Ranking.from_sorted(sorted)
+
+  // Its storage has room for every row, including the repeats, NaNs and infinities.
+  if ranking.values().size >= column.size - column.size / 4 { return ranking }
+  Ranking { ..ranking, storage: copy ranking.values(), first: 0 }
 }
 
 // Copies a column and counts its NaNs, which will sort last. They become infinities, since NaNs
@@ -151,7 +155,6 @@ pub fn Ranking.from_sorted(take sorted: List<F64>) -> Ranking {
     sorted[low_infinities..][..end - low_infinities - extra_before(repeats, repeats.size)]
   sorted.truncate(end - (repeats.last()?.extra else 0))
   prove identical(sorted[low_infinities..], values)
-  if sorted.size < end / 2 { sorted.shrink_to_fit() }
   Ranking {
     storage: sorted,
     first: low_infinities,
