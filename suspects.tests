@@ -94,6 +94,11 @@ test "scales, flags and constants have no suspects" {
   expect found([]) == []
 }
 
+test "school grades 7 to 9 have no suspects, and nor have the days from -5 to 0" {
+  expect found(each(ratings(7, 9), ratings(-5, 0))) == []
+  expect found(pile(200, 7.0) + pile(9, 9.0)) == [(9.0, :set_apart)]
+}
+
 test "a centered scale has no suspects up to 5, even with a spike at -1" {
   for top in 1..=6 {
     expect codes(ratings(-top, top) + pile(900, -1.0)).has(-1.0) == (top == 6)
