@@ -99,6 +99,16 @@ test "school grades 7 to 9 have no suspects, and nor have the days from -5 to 0"
   expect found(pile(200, 7.0) + pile(9, 9.0)) == [(9.0, :set_apart)]
 }
 
+test "no value of an evenly filled scale is set apart or a spike, wherever the scale starts" {
+  for middle in [-999, -99, 0, 99, 127, 255, 999] {
+    for low in middle - 12..=middle + 12 {
+      for high in low..low + 12 {
+        expect found(ratings(low, high)).filter(((_, reason)) => reason != :only_negative) == []
+      }
+    }
+  }
+}
+
 test "a centered scale has no suspects up to 5, even with a spike at -1" {
   for top in 1..=6 {
     expect codes(ratings(-top, top) + pile(900, -1.0)).has(-1.0) == (top == 6)
