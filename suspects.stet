@@ -222,7 +222,8 @@ fn is_spike(pile: Pile, ordinary: Ordinary) -> Bool {
 fn Ordinary.width_and_step(self) -> (F64, F64) {
   require @size() > 0
 
-  if @size() == 1 { return (0.0, 0.0) }
+  // One value shows no step, so the codes next to it are taken for a scale of whole numbers.
+  if @size() == 1 { return (0.0, 1.0) }
   (first, last) = (@size() / 10, @size() - 1 - @size() / 10)
   width = @ranking.values()[@index_of(last)] - @ranking.values()[@index_of(first)]
   (width, width / F64(last - first))

@@ -124,7 +124,7 @@ fn is_on_island(pile: Run, ordinary: [Run], runs: [Run]) -> Bool {
 fn width_and_step(runs: [Run]) -> (F64, F64) {
   require runs.size > 0
 
-  if runs.size == 1 { return (0.0, 0.0) }
+  if runs.size == 1 { return (0.0, 1.0) }
   (first, last) = (runs.size / 10, runs.size - 1 - runs.size / 10)
   width = runs[last].value - runs[first].value
   (width, width / F64(last - first))
