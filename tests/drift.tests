@@ -73,3 +73,9 @@ test "a warning says which share moved" {
   warning = Warning { feature: "x", measure, training_share: 0.02, new_share: 0.5 }
   expect "{warning}" == "x: 50.0% of values are {words}, against 2.0% in training"
 }
+
+test "a warning about a rare thing shows that its share moved" {
+  batch = pile(30, F64.nan()) + pile(99_970, 1.0)
+  expect warnings(pile(100_000, 1.0), batch, 0.02).map(warning => "{warning}")
+    == ["x: 0.03% of values are missing, against 0.00% in training"]
+}
