@@ -79,3 +79,24 @@ test "a warning about a rare thing shows that its share moved" {
   expect warnings(pile(100_000, 1.0), batch, 0.02).map(warning => "{warning}")
     == ["x: 0.03% of values are missing, against 0.00% in training"]
 }
+
+test "a warning's text shows which way its share moved, and about how far" (seed: u32) {
+  var rng = random.new(seed)
+  rows = 1 + rng.below(1 << rng.below(40))
+  before = [0, rng.below(rows), rows - 1][rng.below(3)]
+  after = min(before + 1 + rng.below(1 << rng.below(20)), rows)
+  var shares = [F64(after) / F64(rows), F64(before) / F64(rows)]
+  if rng.chance(0.5) { shares.reverse() }
+  warning = Warning {
+    feature: "x",
+    measure: :filled,
+    new_share: shares[0],
+    training_share: shares[1],
+  }
+
+  text = "{warning}"
+  shown = text.words().filter_map(word => word.strip_suffix("%")?.to_float())
+  expect shown.size == 2 and shown[0] != shown[1]
+  expect (shown[0] < shown[1]) == (shares[0] < shares[1])
+  for i in 0..2 { expect (shown[i] - 100.0 * shares[i]).abs() < 0.0501 }
+}
