@@ -31,11 +31,22 @@ pub Warning is Shown {
       :below(cut) => "below {cut}"
     }
 
-    "{@feature}: {percent(@new_share)} of values are {what}, against {percent(@training_share)} in training"
+    (new, training) = percents(@new_share, @training_share)
+    "{@feature}: {new}% of values are {what}, against {training}% in training"
   }
 }
 
-fn percent(share: F64) -> Text { "{(100.0 * share).to_fixed(1)}%" }
+// Writes two shares to one decimal place, or to as many more as it takes to tell them apart.
+fn percents(a: F64, b: F64) -> (Text, Text) {
+  for places in 1..=15 {
+    (first, second) = (percent(a, places), percent(b, places))
+    if first != second { return (first, second) }
+  }
+
+  (percent(a, 1), percent(b, 1))
+}
+
+fn percent(share: F64, places: Int) -> Text { (100.0 * share).to_fixed(places) }
 
 // The least change in a share that's worth a warning, as Cohen's h. The default of 0.2 is about a
 // move from 50% to 60%, from 2% to 6%, or from 0% to 1%.
