@@ -36,7 +36,7 @@ demo/main.stet is a longer example, with skewed features and drift: `stet build 
 | Call | What it does |
 |-|-|
 | `Study.new(columns)` | Examines training data, and keeps each column's different values, with how often they occur. |
-| `study.suspects()` | Lists the likely missing codes that you haven't approved, each with a count and a reason. |
+| `study.suspects()` | Lists the likely missing codes that you haven't approved, each with a count and a reason. These are guesses: a real value can be listed, and a code can be missed. |
 | `study.approve(feature, code)` | Treats a code as missing in that feature, whether or not it was suspected. |
 | `study.fit(clip_share = 0.01)` | Makes a recipe. You can read what it chose in `recipe.features`. |
 | `recipe.apply(columns, tolerance = 0.2)` | Returns each column's clean values and two masks, and any drift warnings. |
@@ -103,6 +103,8 @@ These are only tested:
 - The suspects, transforms and drift cuts, and the sign of a zero fill value or limit, are those of a plain version that sorts every value and works out every skew exactly (tests/plain_learning.tests).
 - Each estimate of skew is within its error bound.
 - The drift warnings are those of an independent model (tests/plain_drift.tests), and the quick test that rules out drift hides none. That's the one `tested claim`, since the prover can't follow how `ln` rounds.
+- A customary code that's far from the real values is suspected, even with a few strays or other codes beside it.
+- A study takes about the memory that's given above (test/memory.stet).
 - Which `Problem` a refused table gets, the wording of messages, and a mask's `count`.
 - The package's own logarithm is accurate to about 1e-15.
 - The built package agrees with an independent model on a million rows of each transform (test/large.stet).
