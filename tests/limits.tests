@@ -1,0 +1,46 @@
+// The limits of a feature in which one value is more than half of the usable values.
+
+import numprep { Column, Study, Treatment }
+
+fn pile(count: Size, value: F64) -> List<F64> { List.filled(count, value) }
+fn once_each(low: Int, high: Int) -> List<F64> { List.filled_by(high - low + 1, i => F64(low + i)) }
+fn study_of(values: [F64]) -> Study { Study.new([Column { name: "x", values }]) }
+
+// Returns the low limit, the fill value and the high limit.
+fn learned(study: Study) -> (F64, F64, F64) {
+  Treatment { low, fill, high, .. } = study.fit().features["x"].treatment
+  (low, fill, high)
+}
+
+test "a mostly zero feature keeps its amounts" {
+  study = study_of(pile(9899, 0.0) + once_each(1, 101))
+  expect learned(study) == (0.0, 0.0, 100.0)
+
+  var out = [0.0; 5]
+  report =
+    study.fit().apply_into(Column { name: "x", values: [0.0, 1.0, 50.0, 100.0, 101.0] }, edit out)
+  expect report.clipped.rows() == [4]
+  expect out[0] < out[1] < out[2] < out[3]
+}
+
+test "the common value needn't be zero or at an end, and the two zeros are one value" {
+  zeros = pile(4700, 0.0) + pile(4700, -0.0)
+  expect learned(study_of(zeros + once_each(1, 300) + once_each(-300, -1))) == (-294.0, 0.0, 294.0)
+  expect learned(study_of(pile(900, 1000.0) + once_each(1, 100))) == (2.0, 1000.0, 1000.0)
+}
+
+test "half isn't more than half" {
+  expect learned(study_of(pile(500, 0.0) + once_each(1, 500))) == (0.0, 0.0, 490.0)
+  expect learned(study_of(pile(501, 0.0) + once_each(1, 499))) == (0.0, 0.0, 495.0)
+}
+
+test "NaNs and approved codes don't count toward the half" {
+  var study = study_of(pile(700, 999.0) + pile(50, F64.nan()) + pile(200, 0.0) + once_each(1, 100))
+  study.approve("x", 999.0)
+  expect learned(study) == (0.0, 0.0, 99.0)
+}
+
+test "a rare flag keeps both of its values, and a constant is both of its limits" {
+  expect learned(study_of(pile(995, 0.0) + pile(5, 1.0))) == (0.0, 0.0, 1.0)
+  expect learned(study_of(pile(10, 7.0))) == (7.0, 7.0, 7.0)
+}
