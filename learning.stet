@@ -1,6 +1,7 @@
 // Chooses a feature's fill value, clipping limits and transform.
 
 import math
+import ./census { rows_with }
 import ./estimate { Distances, Estimate }
 import ./ranking { Ranking, finite_below, finite_rows, finite_up_to, has_rank, ranks_are_counts }
 import ./sample { Sample }
@@ -22,9 +23,51 @@ pub spec fn most_clipped(rows: Int, clip_share: ClipShare) -> Int {
   (clip_share * F64(rows)).floor().to_int() else 0
 }
 
+// Whether x is more than half of a column's finite values.
+spec fn is_common(column: [F64], x: F64) -> Bool {
+  x.is_finite() and 2 * rows_with(column, x) > finite_rows(column)
+}
+
+// Whether these are a column's limits, by whichever of the two rules is for it.
+pub spec fn are_limits(low: F64, high: F64, column: [F64], clip_share: ClipShare) -> Bool {
+  if any x: F64 { is_common(column, x) } {
+    every common: F64 {
+      if is_common(column, common) {
+        are_widened_limits(low, high, common, column.filter(x => x != common), clip_share)
+      }
+    }
+  } else {
+    are_even_limits(low, high, column, clip_share)
+  }
+}
+
+// Whether these cut off as many of the other values as they may, short of cutting off `common`.
+spec fn are_widened_limits(
+  low: F64,
+  high: F64,
+  common: F64,
+  others: [F64],
+  clip_share: ClipShare,
+) -> Bool {
+  (last, tail) = (finite_rows(others) - 1, most_clipped(finite_rows(others), clip_share))
+  is_low_right = if tail < finite_below(others, common) {
+    has_rank(others, low, tail)
+  } else {
+    low == common
+  }
+
+  is_high_right = if last - tail >= finite_up_to(others, common) {
+    has_rank(others, high, last - tail)
+  } else {
+    high == common
+  }
+
+  is_low_right and is_high_right
+}
+
 // Whether these cut off as many of a column's finite values as they may. If they would then meet,
 // they have to be the minimum and the maximum instead.
-pub spec fn are_limits(low: F64, high: F64, column: [F64], clip_share: ClipShare) -> Bool {
+spec fn are_even_limits(low: F64, high: F64, column: [F64], clip_share: ClipShare) -> Bool {
   (last, tail) = (finite_rows(column) - 1, most_clipped(finite_rows(column), clip_share))
   if any x: F64 {
     finite_below(column, x) <= tail and last - tail < finite_up_to(column, x)
@@ -35,10 +78,17 @@ pub spec fn are_limits(low: F64, high: F64, column: [F64], clip_share: ClipShare
   }
 }
 
+// Whether no more than the share of a column's finite values are past each limit.
+spec fn clips_at_most(low: F64, high: F64, column: [F64], clip_share: ClipShare) -> Bool {
+  most = most_clipped(finite_rows(column), clip_share)
+  finite_below(column, low) <= most and finite_rows(column) - finite_up_to(column, high) <= most
+}
+
 // Whether it has the limits and the lower median of a column's finite values.
 pub spec fn is_learned(treatment: Treatment, column: [F64], clip_share: ClipShare) -> Bool {
   has_rank(column, treatment.fill, (finite_rows(column) - 1) / 2)
     and are_limits(treatment.low, treatment.high, column, clip_share)
+    and clips_at_most(treatment.low, treatment.high, column, clip_share)
 }
 
 // `ranking` has the training values that aren't among the codes, which `column` lists for proofs.
@@ -68,6 +118,7 @@ fn choose_limits(ranking: Ranking, clip_share: ClipShare, column: ProofOnly<[F64
   require ranking.size() > 0
 
   claim if ranking.holds(column) { are_limits(result.0, result.1, column, clip_share) }
+  claim if ranking.holds(column) { clips_at_most(result.0, result.1, column, clip_share) }
 
   last = ranking.size() - 1
   tail =

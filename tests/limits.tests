@@ -1,6 +1,7 @@
 // The limits of a feature in which one value is more than half of the usable values.
 
 import numprep { Column, Study, Treatment }
+import random
 
 fn pile(count: Size, value: F64) -> List<F64> { List.filled(count, value) }
 fn once_each(low: Int, high: Int) -> List<F64> { List.filled_by(high - low + 1, i => F64(low + i)) }
@@ -43,4 +44,20 @@ test "NaNs and approved codes don't count toward the half" {
 test "a rare flag keeps both of its values, and a constant is both of its limits" {
   expect learned(study_of(pile(995, 0.0) + pile(5, 1.0))) == (0.0, 0.0, 1.0)
   expect learned(study_of(pile(10, 7.0))) == (7.0, 7.0, 7.0)
+}
+
+// This looks only at what comes out, and knows nothing of how the limits are found.
+test "however common one value is, the other values stay apart, but for their share" (seed: u32) {
+  var rng = random.new(seed)
+  (count, clip_share) = (1 + rng.below(200), [0.0, 0.01, 0.1, 0.49][rng.below(4)])
+  amounts = List.filled_by(count, i => F64(i + 1).powi(1 + Int(seed % 3)))
+  common = [0.0, 1e7, amounts[rng.below(count)] + 0.5][rng.below(3)]
+  values = amounts + pile(count + 1 + rng.below(1 << rng.below(14)), common)
+
+  var out = List.filled(count + 1, 0.0)
+  report = study_of(values)
+    .fit(clip_share)
+    .apply_into(Column { name: "x", values: values[..count + 1] }, edit out)
+  expect not report.clipped.has(count)
+  expect F64(count - Set.of(out[..count].map(x => x.bits())).size) <= 2.0 * clip_share * F64(count)
 }

@@ -151,10 +151,25 @@ fn choose_treatment(sorted: [F64], codes: [F64], clip_share: F64) -> Treatment {
 fn choose_limits(sorted: [F64], clip_share: F64) -> (F64, F64) {
   require sorted.size > 0
 
+  common = sorted.first_where(x => {
+    2 * (sorted.partition_point(y => y <= x) - sorted.partition_point(y => y < x)) > sorted.size
+  })
+
   last = sorted.size - 1
+  judged = sorted.filter(x => common != x)
+  if judged.is_empty() { return (sorted[0], sorted[last]) }
   tail =
-    (clip_share * F64(sorted.size)).floor().to_int() else panic("a share of a size fits an Int")
-  (low, high) = (sorted[tail], sorted[last - tail])
+    (clip_share * F64(judged.size)).floor().to_int() else panic("a share of a size fits an Int")
+  (low, high) = (judged[tail], judged[judged.size - 1 - tail])
+
+  // A limit that's widened to zero takes its sign from the row that it's `tail` rows in from the
+  // end.
+  if common is some(x) {
+    return (
+      if low < x { low } else { x.copysign(sorted[tail]) },
+      if high > x { high } else { x.copysign(sorted[last - tail]) },
+    )
+  }
 
   if low < high { (low, high) } else { (sorted[0], sorted[last]) }
 }
