@@ -46,8 +46,10 @@ demo/main.stet is a longer example, with skewed features and drift: `stet build 
 A mask has `has(row)`, `count()` and `rows()`, and its packed bits are in `words`. A table is refused with a `Problem` if its columns are repeated, uneven, absent or unknown, or if one has nothing to learn from.
 
 ## What a recipe does
+It's learned from a column's *usable* values, which are the finite ones that aren't approved codes.
+
 1. **Fills** each NaN and approved code with the training median.
-2. **Clips** other values to limits that cut off at most `clip_share` of the training values at each end.
+2. **Clips** other values to limits that cut off at most `clip_share` of the usable values at each end. If one value is more than half of those, the share is of the others alone, and the limits are widened to take it in. So a mostly zero feature keeps its amounts.
 3. **Transforms** a feature whose skew is still over 0.5, by the gentlest of these curves that does nearly as well as the best. If none helps, the values are left as they are.
 
 | Long tail | Gentle | Stronger, as the learned shift gets smaller |
@@ -90,7 +92,10 @@ That a transform follows its formula in the table above is only tested, since th
 These are proved of the tuned code, whether it counts a column or sorts it. They cover the calls that return, so that learning never panics is only tested.
 - `Study.new` accepts a table exactly when its columns have different names and one length. `fit` succeeds exactly when each column has a finite value that isn't approved, and the recipe then has every column's feature, in order.
 - A new study has no approved codes, an approval adds only that code to that feature, and each feature of a fitted recipe has exactly its approved codes. So from training, through saving and loading, to cleaning, a number is filled exactly when it was approved for that feature.
-- The fill value is the lower median of the column's finite values, leaving out approved codes. With those in order, the limits are `clip_share` of the way in from each end, rounded down to a whole row. If the limits would meet, they're the minimum and the maximum.
+- The fill value is the lower median of the column's usable values.
+- If one value is more than half of them, the limits cut off `clip_share` of the others at each end, rounded down to a whole row, and are widened to take in that value. With no others, both are that value. 0.0 and -0.0 count as one value.
+- In any other column, the limits cut off `clip_share` of all the usable values at each end, rounded down. If they would meet, they're the minimum and the maximum.
+- Either way, no more than `clip_share` of the usable values are past each limit.
 - The training counts that drift is judged against are the column's true counts.
 - Each suspect isn't approved yet, and is in as many rows as it says, which is at least three. Which piles are suspected is only tested.
 - However wrong an estimate of skew is, the chosen transform can't overflow between the limits. Which one is chosen is only tested.

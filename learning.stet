@@ -1,5 +1,7 @@
 // Chooses a feature's fill value, clipping limits and transform.
 
+part proofs/learning
+
 import math
 import ./census { rows_with }
 import ./estimate { Distances, Estimate }
@@ -121,11 +123,29 @@ fn choose_limits(ranking: Ranking, clip_share: ClipShare, column: ProofOnly<[F64
   claim if ranking.holds(column) { clips_at_most(result.0, result.1, column, clip_share) }
 
   last = ranking.size() - 1
-  tail =
-    (clip_share * F64(ranking.size())).floor().to_int() else panic("a share of a size fits an Int")
-  (low, high) = (ranking.at(tail), ranking.at(last - tail))
+
+  // A value that's in more than half of the rows has to be the median.
+  median = ranking.at(last / 2)
+  others = ranking.size() - (ranking.rows_up_to(median) - ranking.rows_below(median))
   proof if ranking.holds(column) {
     ranks_are_counts(ranking, column)
+    only_the_median_can_be_common(column, median)
+  }
+
+  if 2 * others < ranking.size() {
+    // It has more rows than the tail, so a tail that runs out of other values ends on it.
+    tail = share_of(others, clip_share)
+    (low, high) = (ranking.at(tail), ranking.at(last - tail))
+    proof if ranking.holds(column) {
+      counting_in_from_the_ends(column, median, low, high, clip_share)
+    }
+
+    return (low, high)
+  }
+
+  tail = share_of(ranking.size(), clip_share)
+  (low, high) = (ranking.at(tail), ranking.at(last - tail))
+  proof if ranking.holds(column) {
     prove tail == most_clipped(finite_rows(column), clip_share)
     prove has_rank(column, low, tail) and has_rank(column, high, last - tail)
     counts_keep_order(column, low, high)
@@ -138,20 +158,16 @@ fn choose_limits(ranking: Ranking, clip_share: ClipShare, column: ProofOnly<[F64
     }
   }
 
-  // Equal limits would erase a feature that seldom varies, such as a flag for a rare event.
+  // A large share can make the limits meet, which would erase the feature.
   if low < high { (low, high) } else { (ranking.at(0), ranking.at(last)) }
 }
 
-proof fn counts_keep_order(column: [F64], a: F64, b: F64) {
-  claim finite_below(column, a) <= finite_up_to(column, a)
-  claim finite_below(column, b) <= finite_up_to(column, b)
-  claim if a.is_nan() { finite_up_to(column, a) == 0 }
-  claim if a < b { finite_up_to(column, a) <= finite_below(column, b) }
-  claim if b < a { finite_up_to(column, b) <= finite_below(column, a) }
-  claim if a == b {
-    finite_below(column, a) == finite_below(column, b)
-      and finite_up_to(column, a) == finite_up_to(column, b)
-  }
+fn share_of(rows: Int, clip_share: ClipShare) -> Int {
+  require rows >= 0
+
+  claim result == most_clipped(rows, clip_share)
+
+  (clip_share * F64(rows)).floor().to_int() else panic("a share of a size fits an Int")
 }
 
 fn choose_transform(sample: [F64], low: F64, high: F64) -> Transform {

@@ -35,6 +35,11 @@ test "a flag for a rare event is neither clipped away nor bent" {
     == Treatment { codes: [], fill: 0.0, low: 0.0, high: 1.0, transform: :identity }
 }
 
+test "limits that a large share would make meet are the minimum and the maximum" {
+  treatment = learned([1.0, 2.0, 5.0, 5.0, 5.0, 5.0, 8.0, 9.0], 0.25)
+  expect (treatment.low, treatment.high) == (1.0, 9.0)
+}
+
 test "the transform fits the direction and length of the tail" {
   expect learned(shaped(z => z)).transform is :identity
   expect learned(shaped(z => z.abs())).transform is :root

@@ -78,7 +78,21 @@ fn check_shape(name: Str, bend: fn(F64) -> F64) {
   }
 }
 
+// One row in 50 has an amount, and those are 1 to 20,001.
+fn check_mostly_zero() {
+  values = List.filled_by(rows, row => if row % 50 == 0 { F64(row / 50 + 1) } else { 0.0 })
+  columns = [Column { name: "claims", values }]
+  batch = Study.new(columns).fit().apply(columns)
+  if not batch.warnings.is_empty() { panic("the training data drifted from itself") }
+  cleaned = batch.columns["claims"]
+  if cleaned.clipped.count() != 200 { panic("wrong share of the amounts clipped") }
+  if Set.of(cleaned.values.map(x => x.bits())).size != 1 + 20_001 - 200 {
+    panic("amounts were lost")
+  }
+}
+
 fn main() {
+  check_mostly_zero()
   check_shape("identity", z => z)
   check_shape("root", z => z.abs())
   check_shape("log", z => z.exp())
