@@ -1,0 +1,48 @@
+// The suspects in a column of whole numbers from -9 to 9.
+
+import numprep { Column, Reason, Study }
+
+// Studies a column that's given as pairs of a count and a value.
+fn survey(piles: [(Size, F64)]) -> Study {
+  values = piles.flat_map(((count, value)) => List.filled(count, value))
+  Study.new([Column { name: "x", values }])
+}
+
+fn scale(count: Size, low: Int, high: Int) -> List<(Size, F64)> {
+  List.filled_by(high - low + 1, i => (count, F64(low + i)))
+}
+
+fn found(study: Study) -> List<(F64, Reason)> {
+  study.suspects().map(suspect => (suspect.code, suspect.reason))
+}
+
+test "7 and 9 are suspected beside answers of 1 and 2, and each is filled only once it's approved" {
+  var study = survey([(500, 1.0), (450, 2.0), (30, 7.0), (20, 9.0)]), out = [0.0; 4]
+  answers = Column { name: "x", values: [1.0, 2.0, 7.0, 9.0] }
+  expect found(study) == [(7.0, :set_apart), (9.0, :set_apart)]
+  expect study.fit().apply_into(answers, edit out).filled.rows() == []
+
+  study.approve("x", 9.0)
+  expect found(study) == [(7.0, :set_apart)]
+  expect study.fit().apply_into(answers, edit out).filled.rows() == [3]
+}
+
+test "7, 8 and 9 are suspected beside a rating from 1 to 5" {
+  expect found(survey(scale(190, 1, 5) + [(20, 7.0), (15, 8.0), (15, 9.0)]))
+    == [(7.0, :set_apart), (8.0, :set_apart), (9.0, :set_apart)]
+}
+
+test "7, 8 and 9 aren't suspected in a scale that has a 6, or that has no answers" {
+  expect found(survey(scale(100, each(1, 7), 9))) == []
+}
+
+test "negative codes are suspected beside two answers" {
+  expect found(survey([(500, 0.0), (450, 1.0), (50, -1.0)])) == [(-1.0, :only_negative)]
+  expect found(survey([(500, 1.0), (450, 2.0), (30, -1.0), (20, -2.0)]))
+    == [(-2.0, :only_negative), (-1.0, :only_negative)]
+}
+
+test "a centered scale has no suspects if a fifth of it is negative, or it has three answers" {
+  expect found(survey([(400, 0.0), (400, 1.0), (200, -1.0)])) == []
+  expect found(survey([(20, -2.0), (30, -1.0), (300, 0.0), (350, 1.0), (300, 2.0)])) == []
+}
