@@ -59,8 +59,6 @@ fn looks_like_code(x: F64) -> Bool {
 data Run { value: F64, count: Int, rank: Int }
 
 pub fn suspects(feature: Str, sorted: [F64]) -> List<Suspect> {
-  if is_centered_scale(sorted) { return [] }
-
   var runs = List<Run>(), start = 0
   for end in 1..=sorted.size {
     if end < sorted.size and sorted[end] == sorted[start] { continue }
@@ -69,10 +67,27 @@ pub fn suspects(feature: Str, sorted: [F64]) -> List<Suspect> {
   }
 
   ordinary = runs.filter(run => not looks_like_code(run.value))
+  is_centered = is_centered_scale(sorted)
   runs.filter(run => run.count >= smallest_pile).filter_map(pile => {
-    reason_to_suspect(pile, ordinary, runs)
-      .map(reason => Suspect { feature, code: pile.value, count: pile.count, reason })
+    usual = if is_centered { none } else { reason_to_suspect(pile, ordinary, runs) }
+    (usual else reason_in_survey(pile.value, sorted)).map(reason => Suspect {
+      feature,
+      code: pile.value,
+      count: pile.count,
+      reason,
+    })
   })
+}
+
+fn reason_in_survey(value: F64, sorted: [F64]) -> Reason? {
+  if sorted.any(x => x < -9.0 or x > 9.0 or x != x.round()) { return none }
+  answers = [0.0, 1.0, 2.0, 3.0, 4.0, 5.0].count(answer => sorted.has(answer))
+  if [7.0, 8.0, 9.0].has(value) and answers > 0 and not sorted.has(6.0) { return :set_apart }
+  if value < 0.0 and answers == 2 and 5 * sorted.count(x => x < 0.0) < sorted.size {
+    return :only_negative
+  }
+
+  none
 }
 
 fn is_centered_scale(sorted: [F64]) -> Bool {

@@ -71,6 +71,20 @@ test "generated columns are learned from as the plain version would" (seed: u32)
   expect_plain_answers(values, codes, [0.01, 0.0, 0.2][rng.below(3)])
 }
 
+test "columns of small whole numbers are learned from as the plain version would" (seed: u32) {
+  var rng = random.new(seed)
+  odd = [-0.0, 2.5, -1.5, 10.0, -10.0, 999.0, F64.nan(), F64.infinity(), -F64.infinity()]
+  for _ in 0..10 {
+    var values = List<F64>()
+    for _ in 0..1 + rng.below(8) {
+      value = if rng.chance(0.1) { odd[rng.below(odd.size)] } else { F64(rng.between(-9, 9)) }
+      values.grow_by(1 + rng.below(if value < 0.0 { 5 } else { 20 }), value)
+    }
+
+    expect_plain_answers(values, values.first_items(1), [0.01, 0.3][rng.below(2)])
+  }
+}
+
 test "long columns of each shape are learned from as the plain version would" {
   set_time_limit(120s)
   var rng = random.new(5)

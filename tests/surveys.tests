@@ -1,14 +1,15 @@
 // The suspects in a column of whole numbers from -9 to 9.
 
 import numprep { Column, Reason, Study }
+import random
 
 // Studies a column that's given as pairs of a count and a value.
-fn survey(piles: [(Size, F64)]) -> Study {
+fn survey(piles: [(Int, F64)]) -> Study {
   values = piles.flat_map(((count, value)) => List.filled(count, value))
   Study.new([Column { name: "x", values }])
 }
 
-fn scale(count: Size, low: Int, high: Int) -> List<(Size, F64)> {
+fn scale(count: Int, low: Int, high: Int) -> List<(Int, F64)> {
   List.filled_by(high - low + 1, i => (count, F64(low + i)))
 }
 
@@ -45,4 +46,15 @@ test "negative codes are suspected beside two answers" {
 test "a centered scale has no suspects if a fifth of it is negative, or it has three answers" {
   expect found(survey([(400, 0.0), (400, 1.0), (200, -1.0)])) == []
   expect found(survey([(20, -2.0), (30, -1.0), (300, 0.0), (350, 1.0), (300, 2.0)])) == []
+}
+
+// This knows which values are real, and nothing of how suspects are found.
+test "a survey's codes are its suspects, whichever answers and codes it uses" (seed: u32) {
+  var rng = random.new(seed)
+  low = rng.below(6)
+  answers = scale(200, low, min(low + rng.below(3), 5))
+  codebook = (if answers.size == 2 { scale(0, -9, -1) } else { [] }) + scale(0, 7, 9)
+  codes = codebook.filter(_ => rng.chance(0.4)).map(((_, code)) => code)
+  piles = codes.map(code => (3 + rng.below(if code < 0.0 { 8 } else { 500 }), code))
+  expect survey(answers + piles).suspects().map(suspect => (suspect.count, suspect.code)) == piles
 }
