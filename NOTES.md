@@ -3,7 +3,6 @@
 ## Open questions
 - The spec speaks of notebook users, but asks for a package. This is a package for Stet programs, with no Python binding. Is one wanted?
 - The spec doesn't say what an infinity is. Here it's a value that's out of range, so it's clipped, unless it's approved as a code. Should it always be filled, as a NaN is?
-- Should a survey's small codes be suspected where they could be part of a scale? Today there's no suspect in a 0/1 flag with -1s, in answers of 1 and 2 with -1s and -2s or with 7s and 9s, or in a 1..5 rating with 7s, 8s and 9s. Suspecting them would also question real signs and ratings.
 - Should a code that was stored in single precision count as customary? Today 999.9 that has become 999.900024 is like any other number, so a small pile of it is missed.
 - Should skew be measured on every row when little is clipped? Today it's estimated from quantiles, which leave out the most extreme rows of a long column. So with a `clip_share` of 0, one far value can leave a large skew untreated.
 
@@ -23,7 +22,9 @@
 - If no value is more than half of a column, but a large `clip_share` would make both limits the same number, they're the training minimum and maximum instead.
 - Skew is estimated from 4,096 evenly spaced quantiles of a longer column.
 - A suspect fills at least three rows. A customary code, such as 999, -1 or 65535, is suspected if it's set apart from the other values, alone or with up to five strays or other codes, or if it's a spike among them. A negative one is also suspected among up to three negative values, if those are all customary codes or strays of a row or two. Any other number has to be both a spike and far from the rest, in a column with at least ten different values that aren't customary codes.
-- A scale of whole numbers that's centered on zero, from -1..1 up to -5..5, has no suspects, even if some of its inner points never occur. So -1 isn't suspected in a column of 0s and 1s.
+- A scale of whole numbers that's centered on zero, from -1..1 up to -5..5, has no suspects, even if some of its inner points never occur, unless README.md's rule for a survey's negative codes gives it some.
+- A pile that the rules above suspect keeps that reason, even if the rule for surveys fits it too.
+- The rule for surveys looks only at usable values. So an unapproved 999 turns it off, and once 6 is approved, the column has no 6.
 - A column that has nothing but customary codes, such as 8, 9 and 999, has no suspects.
 - The codes in a loaded recipe count as approved.
 - Cleaned columns come back in the training data's order.

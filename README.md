@@ -45,9 +45,18 @@ demo/main.stet is a longer example, with skewed features and drift: `stet build 
 
 A mask has `has(row)`, `count()` and `rows()`, and its packed bits are in `words`. A table is refused with a `Problem` if its columns are repeated, uneven, absent or unknown, or if one has nothing to learn from.
 
-## What a recipe does
-It's learned from a column's *usable* values, which are the finite ones that aren't approved codes.
+A column's *usable* values are the finite ones that aren't approved codes. Suspects and recipes both come from those.
 
+## Which codes are suspected
+A pile of at least three rows is suspected if it stands out from the other values. That takes less evidence for a customary code, such as 999, -1 or 65535. List the suspects again after you approve some, since one code can hide another.
+
+A survey's small codes hardly stand out, so there's one more rule, for a column whose usable values are all whole numbers from -9 to 9. Its *answers* are its different values from 0 to 5.
+- A pile of 7, 8 or 9 is suspected if the column has an answer and no 6.
+- A negative pile is suspected if the column has exactly two answers, and under a fifth of its usable values are negative.
+
+A code that's just the next step of a scale can be missed, such as 6 beside answers of 1 to 5, or 8 beside 1 to 7. You have to approve that by hand.
+
+## What a recipe does
 1. **Fills** each NaN and approved code with the training median.
 2. **Clips** other values to limits that cut off at most `clip_share` of the usable values at each end. If one value is more than half of those, the share is of the others alone, and the limits are widened to take it in. So a mostly zero feature keeps its amounts.
 3. **Transforms** a feature whose skew is still over 0.5, by the gentlest of these curves that does nearly as well as the best. If none helps, the values are left as they are.
@@ -109,6 +118,7 @@ These are only tested:
 - Each estimate of skew is within its error bound.
 - The drift warnings are those of an independent model (tests/plain_drift.tests), and the quick test that rules out drift hides none. That's the one `tested claim`, since the prover can't follow how `ln` rounds.
 - A customary code that's far from the real values is suspected, even with a few strays or other codes beside it.
+- A survey's small codes are suspected by the rule above.
 - A study takes about the memory that's given above (test/memory.stet).
 - Which `Problem` a refused table gets, the wording of messages, and a mask's `count`.
 - The package's own logarithm is accurate to about 1e-15.

@@ -105,17 +105,20 @@ pub fn find(feature: Str, ranking: Ranking) -> List<Suspect> {
   }
 
   values = ranking.values()
-  if ranking.repeats.is_empty() or is_centered_scale(values) { return [] }
+  if ranking.repeats.is_empty() { return [] }
   ordinary = Ordinary { ranking, skipped: find_customary(values) }
   if ordinary.size() == 0 { return [] }
 
   (width, step) = ordinary.width_and_step()
+  (is_centered, survey) = (is_centered_scale(values), Survey.of(ranking))
   var found = List<Suspect>()
   for i, repeat in ranking.repeats {
     pile = Pile { index: repeat.index, count: ranking.rows_in_repeat(i) }
-    if pile.count >= smallest_pile
-        and reason_to_suspect(pile, ordinary, width, step) is some(reason) {
-      found.push(Suspect { feature, code: values[pile.index], count: pile.count, reason })
+    if pile.count < smallest_pile { continue }
+    code = values[pile.index]
+    usual = if is_centered { none } else { reason_to_suspect(pile, ordinary, width, step) }
+    if (usual else survey?.reason_to_suspect(code)) is some(reason) {
+      found.push(Suspect { feature, code, count: pile.count, reason })
     }
   }
 
@@ -131,6 +134,25 @@ fn is_centered_scale(sorted: [F64]) -> Bool {
     and sorted[0] == -top
     and (top == 1.0 or sorted.has(1.0 - top))
     and sorted.all(x => x == x.floor())
+}
+
+// A column of whole numbers from -9 to 9, whose *answers* are its different values from 0 to 5. Its
+// codes are too near those for a gap or a spike to show them, so they're known by convention.
+type Survey { has_high_codes: Bool, has_negative_codes: Bool }
+
+fn Survey.of(ranking: Ranking) -> Survey? {
+  values = ranking.values()
+  if not values.all(x => x.abs() <= 9.0 and x == x.floor()) { return none }
+  answers = values.count(x => 0.0 <= x <= 5.0)
+  Survey {
+    has_high_codes: answers > 0 and not values.has(6.0),
+    has_negative_codes: answers == 2 and 5 * ranking.rows_below(0.0) < ranking.size(),
+  }
+}
+
+fn Survey.reason_to_suspect(self, value: F64) -> Reason? {
+  if @has_high_codes and value >= 7.0 { return :set_apart }
+  if @has_negative_codes and value < 0.0 { :only_negative } else { none }
 }
 
 inline fn reason_to_suspect(pile: Pile, ordinary: Ordinary, width: F64, step: F64) -> Reason? {
