@@ -147,3 +147,15 @@ test "a table is cleaned as its columns are alone, whether or not it's long enou
 
   expect batch.columns.keys() == ["a", "b", "c"] and batch.warnings == warnings
 }
+
+test "a code from a single-precision file is suspected, and approved, as the number that's there" {
+  stored = 999.9000244140625
+  columns = [ages(List.filled_by(730, row => F64(18 + row / 10)) + [stored; 5])]
+  var study = Study.new(columns)
+  expect study.suspects().map(suspect => (suspect.code, suspect.count)) == [(stored, 5)]
+
+  (code, filled) = each((stored, 5), (999.9, 0))
+  study.approve("age", code)
+  expect study.fit().apply(columns).columns["age"].filled.rows()
+    == List.filled_by(filled, i => 730 + i)
+}
