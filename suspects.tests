@@ -125,6 +125,21 @@ test "the ends of each integer type, and the fill values of file formats, are cu
   expect codes(ratings(1, 5) + pile(3, 32_766.0)) == []
 }
 
+// A file can round a code from its double, or straight from its digits.
+test "every customary code is suspected for the same reason once it's been in single precision" {
+  for code in customary_codes.filter(code => code.abs() <= F64(F32.max_value())) {
+    [(_, reason)] = found(ratings(1, 5) + pile(3, code)) else panic("{code} isn't suspected")
+    for single in [F32(code), "{code}".to_f32() else panic("{code} is a number")] {
+      expect found(ratings(1, 5) + pile(3, F64(single))) == [(F64(single), reason)]
+    }
+  }
+}
+
+test "a number that's only near a customary code isn't one" {
+  near = each(999.90002, 999.9000244140625.nextafter(0.0), F64(F32(999.9001)))
+  expect found(ratings(1, 5) + pile(3, near)) == []
+}
+
 test "ordinary measurements have no suspects" {
   seed = each(0..10)
   expect found(shaped(z => (100.0 + 15.0 * z).round(), seed)) == []

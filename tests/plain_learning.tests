@@ -54,6 +54,7 @@ fn list_customary_sizes() -> List<F64> {
 fn looks_like_code(x: F64) -> Bool {
   if -9.0 <= x <= -1.0 { return x == x.floor() }
   customary_sizes.get(customary_sizes.partition_point(size => size < x.abs())) == x.abs()
+    or (F64(F32(x)) == x and customary_sizes.any(size => F32(size) == F32(x.abs())))
 }
 
 data Run { value: F64, count: Int, rank: Int }

@@ -85,6 +85,16 @@ test "columns of small whole numbers are learned from as the plain version would
   }
 }
 
+test "columns from a single-precision file are learned from as the plain version would" (
+  seed: u32,
+) {
+  var rng = random.new(seed)
+  (values, _) = any_column(rng.below(shape_count), rng.below(1 << rng.below(9)), edit rng)
+  code = [999.9, -99.99, 9.99, 999_999.99, 99_999_999.0, -1e30][rng.below(6)]
+  singles = (values + List.filled(3 + rng.below(9), code)).map(x => F64(F32(x)))
+  expect_plain_answers(singles, [code, F64(F32(code))], 0.01)
+}
+
 test "long columns of each shape are learned from as the plain version would" {
   set_time_limit(120s)
   var rng = random.new(5)
