@@ -3,7 +3,6 @@
 ## Open questions
 - The spec speaks of notebook users, but asks for a package. This is a package for Stet programs, with no Python binding. Is one wanted?
 - The spec doesn't say what an infinity is. Here it's a value that's out of range, so it's clipped, unless it's approved as a code. Should it always be filled, as a NaN is?
-- Should a code that was stored in single precision count as customary? Today 999.9 that has become 999.900024 is like any other number, so a small pile of it is missed.
 - Should skew be measured on every row when little is clipped? Today it's estimated from quantiles, which leave out the most extreme rows of a long column. So with a `clip_share` of 0, one far value can leave a large skew untreated.
 
 ## Rules that always hold
@@ -22,6 +21,7 @@
 - If no value is more than half of a column, but a large `clip_share` would make both limits the same number, they're the training minimum and maximum instead.
 - Skew is estimated from 4,096 evenly spaced quantiles of a longer column.
 - A suspect fills at least three rows. A customary code, such as 999, -1 or 65535, is suspected if it's set apart from the other values, alone or with up to five strays or other codes, or if it's a spike among them. A negative one is also suspected among up to three negative values, if those are all customary codes or strays of a row or two. Any other number has to be both a spike and far from the rest, in a column with at least ten different values that aren't customary codes.
+- Single precision rounds some customary codes to round numbers, such as 999999.99 to a million. So 1e6, 1e7, 1e8, 1e9 and 1e10 are customary too, in any column.
 - A scale of whole numbers that's centered on zero, from -1..1 up to -5..5, has no suspects, even if some of its inner points never occur, unless README.md's rule for a survey's negative codes gives it some.
 - A pile that the rules above suspect keeps that reason, even if the rule for surveys fits it too.
 - The rule for surveys looks only at usable values. So an unapproved 999 turns it off, and once 6 is approved, the column has no 6.

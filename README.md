@@ -48,7 +48,7 @@ A mask has `has(row)`, `count()` and `rows()`, and its packed bits are in `words
 A column's *usable* values are the finite ones that aren't approved codes. Suspects and recipes both come from those.
 
 ## Which codes are suspected
-A pile of at least three rows is suspected if it stands out from the other values. That takes less evidence for a customary code, such as 999, -1 or 65535. List the suspects again after you approve some, since one code can hide another.
+A pile of at least three rows is suspected if it stands out from the other values. That takes less evidence for a customary code, such as 999, -1 or 65535, or for one as single precision rounds it, such as 999.9000244140625 for 999.9. A suspect gives the number that's in the column, and an approval matches only that exact number. List the suspects again after you approve some, since one code can hide another.
 
 A survey's small codes hardly stand out, so there's one more rule, for a column whose usable values are all whole numbers from -9 to 9. Its *answers* are its different values from 0 to 5.
 - A pile of 7, 8 or 9 is suspected if the column has an answer and no 6.
@@ -117,7 +117,7 @@ These are only tested:
 - The suspects, transforms and drift cuts, and the sign of a zero fill value or limit, are those of a plain version that sorts every value and works out every skew exactly (tests/plain_learning.tests).
 - Each estimate of skew is within its error bound.
 - The drift warnings are those of an independent model (tests/plain_drift.tests), and the quick test that rules out drift hides none. That's the one `tested claim`, since the prover can't follow how `ln` rounds.
-- A customary code that's far from the real values is suspected, even with a few strays or other codes beside it.
+- A customary code that's far from the real values is suspected, even with a few strays or other codes beside it, or after single precision has rounded it.
 - A survey's small codes are suspected by the rule above.
 - A study takes about the memory that's given above (test/memory.stet).
 - Which `Problem` a refused table gets, the wording of messages, and a mask's `count`.

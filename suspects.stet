@@ -53,7 +53,12 @@ fn list_customary_codes() -> List<F64> {
     sizes.extend([F64.from_decimal(nines * 10 + 9, -1), F64.from_decimal(nines * 100 + 99, -2)])
   }
 
-  (sizes + sizes.map(size => -size) + List.filled_by(7, i => F64(-1 - i))).sorted()
+  // A single-precision file rounds a code, so 999.9 is read back as 999.9000244140625.
+  sizes.extend(sizes.map(size => F64(F32(size))).filter(size => size.is_finite()))
+  var codes = sizes + sizes.map(size => -size) + List.filled_by(7, i => F64(-1 - i))
+  codes.sort()
+  codes.dedup()
+  codes
 }
 
 // Returns the indexes of the customary codes among sorted, different values. Each list is searched
