@@ -1,10 +1,5 @@
 # Notes
 
-## Open questions
-- The spec speaks of notebook users, but asks for a package. This is a package for Stet programs, with no Python binding. Is one wanted?
-- The spec doesn't say what an infinity is. Here it's a value that's out of range, so it's clipped, unless it's approved as a code. Should it always be filled, as a NaN is?
-- Should skew be measured on every row when little is clipped? Today it's estimated from quantiles, which leave out the most extreme rows of a long column. So with a `clip_share` of 0, one far value can leave a large skew untreated.
-
 ## Rules that always hold
 1. Applying my recipe never changes it, so a value is cleaned the same way in every batch.
 2. A suspected missing code is an ordinary number until I approve it, for that feature.
@@ -16,6 +11,7 @@
 
 ## Other rules
 - A row is marked as filled or as clipped, and never both. A transform alone marks nothing.
+- An infinity is clipped, unless it's approved as a code.
 - NaNs, infinities and approved codes play no part in choosing a fill value, limits or a transform.
 - With an even number of values, the median is the lower of the middle two.
 - If no value is more than half of a column, but a large `clip_share` would make both limits the same number, they're the training minimum and maximum instead.

@@ -59,14 +59,14 @@ A code that's just the next step of a scale can be missed, such as 6 beside answ
 ## What a recipe does
 1. **Fills** each NaN and approved code with the training median.
 2. **Clips** other values to limits that cut off at most `clip_share` of the usable values at each end. If one value is more than half of those, the share is of the others alone, and the limits are widened to take it in. So a mostly zero feature keeps its amounts.
-3. **Transforms** a feature whose skew is still over 0.5, by the gentlest of these curves that does nearly as well as the best. If none helps, the values are left as they are.
+3. **Transforms** a feature whose skew is still over 0.5, by the gentlest of these curves that does nearly as well as the best. If none helps, the values are left as they are. Skew is estimated from quantiles, so a few far values can escape the estimate when little is clipped.
 
 | Long tail | Gentle | Stronger, as the learned shift gets smaller |
 |-|-|-|
 | High | `sqrt(x - low)` | `ln(x - low + shift)` |
 | Low | `-sqrt(high - x)` | `-ln(high - x + shift)` |
 
-It **warns of drift** in three shares: values that are missing, values that are clipped, and values below each of five training quantiles. A change has to be too large for chance, and larger than `tolerance`, which is Cohen's h. The default is about a move from 50% to 60%, or from 2% to 6%.
+It **warns of drift** in three shares: values that are missing, values that are clipped, and values below each of five training quantiles. A change has to be too large for chance, and larger than `tolerance`, which is Cohen's h. The default is about a move from 50% to 60%, or from 2% to 6%. A change in under 1% of the rows needs a lower `tolerance`.
 
 ## Speed
 One pass of vector code does all of that. Large tables are studied and cleaned on all cores, and the answers are the same on any number of them. `STET_CORES` sets a limit.
