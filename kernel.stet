@@ -24,8 +24,10 @@ pub simd fn clean(treatment: Treatment, cuts: Cuts, values: [F64], edit out: [F6
   upcoming = to_prefetch(values, values)
   var sweep = Sweep.new(values.size)
   for word in 0..values.size / 64 {
-    // The blocks so far have the plain version's marks, counts and values.
+    // The blocks so far have the plain version's marks and counts.
     invariant sweep.is_at(word, treatment, cuts, values)
+
+    // They have its values too.
     invariant plain.has_cleaned(treatment, values, out, word * 64)
 
     lines = sweep.clean_block(word, treatment, cuts, values, upcoming)

@@ -195,7 +195,6 @@ fn Examined.fit(self, rows: Size, clip_share: ClipShare) -> Feature? {
   cuts = choose_cuts(@ranking)
   counts = tally(@ranking, rows, treatment, cuts)
   proof counting_either_way(@column, treatment, cuts)
-  prove if rows == @column.size { plain.is_tally(treatment, cuts, @column, counts) }
   Feature { treatment, baseline: Baseline { cuts, tally: counts } }
 }
 

@@ -26,8 +26,6 @@ proof fn only_the_median_can_be_common(column: [F64], median: F64) {
       counts_keep_order(column, x, median)
     }
   }
-
-  leaving_out(column, median, median)
 }
 
 // Counting in from each end of the whole column gives the other values' limits, already widened.

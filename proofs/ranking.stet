@@ -224,7 +224,6 @@ proof fn squeezing_a_run(
 
   (values, value) = (sorted[..repeat.index + 1], sorted[repeat.index])
   prove are_below(repeats, repeat.index)
-  prove every i in 0..=repeat.index { rank_of(repeats + [repeat], i) == rank_of(repeats, i) }
   prove every x: F64 {
     finite_rows_with(values, repeats + [repeat], x)
       == finite_rows_with(values, repeats, x) + if x == value { end - start } else { 0 }
@@ -302,10 +301,8 @@ proof fn dropping_the_nans(column: [F64], copied: [F64], sorted: [F64], nans: In
     rows_with(sorted[..sorted.size - nans], x) == rows_with(column, x)
   } by {
     end = sorted.size - nans
-    prove rows_with(sorted, x) == rows_with(sorted[..end], x) + rows_with(sorted[end..], x)
     if identical(copied, column) {
       the_last_ones_pass(sorted, nans, y => y.is_nan())
-      prove rows_with(sorted[end..], x) == 0
     } else {
       prove rows_with(copied, x)
           == rows_with(column, x) + if x == F64.infinity() { nans } else { 0 } by {
