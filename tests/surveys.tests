@@ -58,3 +58,12 @@ test "a survey's codes are its suspects, whichever answers and codes it uses" (s
   piles = codes.map(code => (3 + rng.below(if code < 0.0 { 8 } else { 500 }), code))
   expect survey(answers + piles).suspects().map(suspect => (suspect.count, suspect.code)) == piles
 }
+
+test "a survey's code that's a spike too keeps that reason, and is listed once" {
+  expect found(survey([(50, 1.0), (50, 5.0), (900, 9.0)])) == [(9.0, :spike)]
+}
+
+test "a code that's just the next step of a scale is missed, as the README says" {
+  top = each(5, 7)
+  expect found(survey(scale(190, 1, top) + [(20, F64(top + 1))])) == []
+}
