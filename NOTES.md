@@ -1,6 +1,7 @@
 # Notes
 
 ## Rules that always hold
+These hold under every scaling.
 1. Applying my recipe never changes it, so a value is cleaned the same way in every batch.
 2. A suspected missing code is an ordinary number until I approve it, for that feature.
 3. Every value that was filled or clipped is marked, and no other is. The masks are exactly the plain version's.
@@ -8,11 +9,14 @@
 5. My model never gets a NaN or an infinity.
 6. A recipe that I save and load is the same recipe.
 7. The limits never cut off more than `clip_share` of a feature's usable training values at either end.
+8. A recipe's matrix has the same columns in the same order for every batch, and each cell is exactly that row's cleaned value or its filled mark.
+9. Turning predictions back never reverses two of them, and always gives a value within the feature's limits, so never a NaN or an infinity.
 
 ## Other rules
 - A row is marked as filled or as clipped, and never both. A transform alone marks nothing.
 - An infinity is clipped, unless it's approved as a code.
 - NaNs, infinities and approved codes play no part in choosing a fill value, limits or a transform.
+- They do count toward standard scaling's mean and deviation, as the values that they're cleaned to.
 - With an even number of values, the median is the lower of the middle two.
 - If no value is more than half of a column, but a large `clip_share` would make both limits the same number, they're the training minimum and maximum instead.
 - Skew is estimated from 4,096 evenly spaced quantiles of a longer column.
@@ -27,3 +31,8 @@
 - Each batch is judged for drift by itself, so a batch of a few rows seldom gets a warning.
 - A feature gets at most one warning for each of the three kinds of share. A fall is reported as well as a rise.
 - A warning's percentages have one decimal place, or more if it takes more to tell them apart.
+- An indicator's name only clashes with a training column's if that indicator is made. So `a` and `a_missing` can be fitted with indicators if no row of `a` was filled.
+- A table that has both a clashing name and a column with nothing to learn from is refused for the second.
+- Loading refuses a recipe that was edited so that an indicator has a feature's name.
+- An indicator isn't a feature, so turning back refuses its name.
+- Scaling follows a recipe's limits, so editing a limit by hand moves the scaled values too. If an edit makes the transform take both limits to one number, the feature is scaled to 0, and a prediction of exactly 0 turns back to the low limit.
