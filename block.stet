@@ -4,6 +4,7 @@ import ./drift { Cuts, cut_count }
 import ./lines { Line, lanes_where }
 import ./mask
 import ./plain
+import ./scale { Scale }
 import ./transform { Transform }
 import ./treatment { Treatment }
 
@@ -120,6 +121,11 @@ pub inline fn clean_lines<n>(
     :log(shift) => reshape(edit block, :log(shift), low, high)
     :mirrored_root => reshape(edit block, :mirrored_root, low, high)
     :mirrored_log(shift) => reshape(edit block, :mirrored_log(shift), low, high)
+  }
+
+  match treatment.scale {
+    :unscaled => {}
+    :range => rescale(edit block, :range, treatment.transformed_limits())
   }
 
   (block, bits.without_first(repeats))
@@ -309,5 +315,17 @@ inline fn reshape<n>(edit block: [Line; n], transform: Transform, low: F64, high
 
   for i in 0..n {
     for k in 0..8 { block[i][k] = transform.apply(block[i][k], low, high) }
+  }
+}
+
+inline fn rescale<n>(edit block: [Line; n], scale: Scale, ends: (F64, F64)) {
+  claim every i in 0..n {
+    every k in 0..8 {
+      identical(block[i][k], scale.apply((old block)[i][k], ends.0, ends.1))
+    }
+  }
+
+  for i in 0..n {
+    for k in 0..8 { block[i][k] = scale.apply(block[i][k], ends.0, ends.1) }
   }
 }

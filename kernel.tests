@@ -1,4 +1,5 @@
 import random
+import ./scale { Scale }
 import ./transform { Transform }
 
 const cuts: Cuts = [-0.5, 0.0, 7.0, 30.0, 1000.0]
@@ -38,6 +39,8 @@ const transforms: List<Transform> = [
   :mirrored_log(3.0),
 ]
 
+const scales: List<Scale> = [:unscaled, :range]
+
 test "it matches the plain version at every length, with values on and beside each limit" {
   (nan, infinity) = (F64.nan(), F64.infinity())
   edges = [
@@ -53,6 +56,7 @@ test "it matches the plain version at every length, with values on and beside ea
     -1.0,
     7.0,
   ]
+  scale = each(scales)
   var rng = random.new(2)
   for transform in transforms {
     for size in List.filled_by(200, i => i) + [511, 512, 513, 1100] {
@@ -63,7 +67,10 @@ test "it matches the plain version at every length, with values on and beside ea
         rng.float() * 70.0 - 10.0
       })
 
-      expect matches_plain(Treatment { codes, fill: 20.0, low: 0.0, high: 50.0, transform }, values)
+      expect matches_plain(
+        Treatment { codes, fill: 20.0, low: 0.0, high: 50.0, transform, scale },
+        values,
+      )
     }
   }
 }
@@ -73,13 +80,14 @@ test "it matches the plain version for any treatment" (treatment: Treatment, val
 }
 
 test "a run of neighboring floats keeps its order" (seed: u32) {
+  scale = each(scales)
   var rng = random.new(seed)
   start = (rng.float() * 50.0).bits()
   values = List.filled_by(150, i => F64.from_bits(start + u64(i)))
   var out = List.filled(values.size, 0.0)
   for transform in transforms {
     _ = clean(
-      Treatment { codes: [], fill: 20.0, low: 0.0, high: 50.0, transform },
+      Treatment { codes: [], fill: 20.0, low: 0.0, high: 50.0, transform, scale },
       cuts,
       values,
       edit out,

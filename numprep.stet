@@ -14,6 +14,7 @@ import ./drift
 import ./learning
 import ./mask
 import ./recipe
+import ./scale
 import ./study
 import ./suspects
 import ./transform
@@ -30,12 +31,14 @@ pub type Study = study.Study
 pub type Suspect = suspects.Suspect
 pub type Reason = suspects.Reason
 pub type ClipShare = learning.ClipShare
+pub type Scaling = scale.Scaling
 
 // What's learned.
 pub type Recipe = recipe.Recipe
 pub type Feature = recipe.Feature
 pub type Treatment = treatment.Treatment
 pub type Transform = transform.Transform
+pub type Scale = scale.Scale
 
 // What comes out.
 pub type Batch = recipe.Batch

@@ -45,7 +45,12 @@ pub fn repaired(treatment: Treatment, x: F64) -> F64 {
 }
 
 pub fn cleaned(treatment: Treatment, x: F64) -> F64 {
-  treatment.transform.apply(repaired(treatment, x), treatment.low, treatment.high)
+  (low, high, curve) = (treatment.low, treatment.high, treatment.transform)
+  treatment.scale.apply(
+    curve.apply(repaired(treatment, x), low, high),
+    curve.apply(low, low, high),
+    curve.apply(high, low, high),
+  )
 }
 
 // Whether these are the plain version's values and masks for a whole column, bit for bit.

@@ -8,6 +8,7 @@ import ./learning { ClipShare }
 import ./plain
 import ./ranking { Ranking, finite_below, finite_rows, finite_up_to }
 import ./recipe { Feature, Recipe, freeze }
+import ./scale { Scale, Scaling }
 import ./suspects { Suspect }
 import ./treatment { Treatment }
 
@@ -131,7 +132,8 @@ pub fn Study.is_approved(self, feature: Str, code: F64) -> Bool {
 }
 
 // Makes a recipe. At most `clip_share` of a feature's training values are past each of its limits.
-pub fn Study.fit(self, clip_share: ClipShare = 0.01) -> Recipe fails Problem {
+pub fn Study.fit(self, clip_share: ClipShare = 0.01, scaling: Scaling = :unscaled) -> Recipe
+    fails Problem {
   // It only fails if a feature has nothing to learn from, and otherwise it has them all.
   claim succeeds == every name in @names() {
     any x in @column(name) { x.is_finite() and not @is_approved(name, x) }
@@ -153,8 +155,11 @@ pub fn Study.fit(self, clip_share: ClipShare = 0.01) -> Recipe fails Problem {
     every name, feature in result.features { is_fitted(feature, @column(name), clip_share) }
   }
 
-  fitted =
-    for_each_feature(@features.size, @rows, i => @features.value_at(i).fit(@rows, clip_share))
+  fitted = for_each_feature(
+    @features.size,
+    @rows,
+    i => @features.value_at(i).fit(@rows, clip_share, scaling),
+  )
   var features = Map<Text, Feature>()
   features.reserve(fitted.size)
   spec results = fitted
@@ -177,7 +182,7 @@ pub spec fn is_fitted(feature: Feature, column: [F64], clip_share: ClipShare) ->
     and plain.is_tally(treatment, baseline.cuts, column, baseline.tally)
 }
 
-fn Examined.fit(self, rows: Size, clip_share: ClipShare) -> Feature? {
+fn Examined.fit(self, rows: Size, clip_share: ClipShare, scaling: Scaling) -> Feature? {
   claim (result is not none) == any x in @column { x.is_finite() and not @approved.has(x) }
   claim if result is some(feature) { identical(feature.treatment.codes, @approved) }
   claim if rows == @column.size and result is some(feature) {
@@ -186,12 +191,17 @@ fn Examined.fit(self, rows: Size, clip_share: ClipShare) -> Feature? {
 
   proof ranking.ranks_are_counts(@ranking, without_codes(@column, @approved))
   if @ranking.size() == 0 { return none }
-  treatment = learning.choose_treatment(
+  var treatment = learning.choose_treatment(
     @ranking,
     @approved,
     clip_share,
     proof_only(without_codes(@column, @approved)),
   )
+  treatment.scale = match scaling {
+    :unscaled => Scale.unscaled
+    :range => :range
+  }
+
   cuts = choose_cuts(@ranking)
   counts = tally(@ranking, rows, treatment, cuts)
   proof counting_either_way(@column, treatment, cuts)
