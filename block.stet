@@ -125,6 +125,7 @@ pub inline fn clean_lines<n>(
 
   match treatment.scale {
     :unscaled => {}
+    :standard(moments) => rescale(edit block, :standard(moments), treatment.transformed_limits())
     :range => rescale(edit block, :range, treatment.transformed_limits())
   }
 

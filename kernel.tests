@@ -1,5 +1,5 @@
 import random
-import ./scale { Scale }
+import ./scale { Moments, Scale }
 import ./transform { Transform }
 
 const cuts: Cuts = [-0.5, 0.0, 7.0, 30.0, 1000.0]
@@ -39,7 +39,7 @@ const transforms: List<Transform> = [
   :mirrored_log(3.0),
 ]
 
-const scales: List<Scale> = [:unscaled, :range]
+const scales: List<Scale> = [:unscaled, :standard(Moments { mean: 0.3, deviation: 0.2 }), :range]
 
 test "it matches the plain version at every length, with values on and beside each limit" {
   (nan, infinity) = (F64.nan(), F64.infinity())

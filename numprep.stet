@@ -39,6 +39,7 @@ pub type Feature = recipe.Feature
 pub type Treatment = treatment.Treatment
 pub type Transform = transform.Transform
 pub type Scale = scale.Scale
+pub type Moments = scale.Moments
 
 // What comes out.
 pub type Batch = recipe.Batch

@@ -5,6 +5,7 @@ import ./census { rows_with }
 import ./column { Column, Problem, check_table, is_table }
 import ./drift { Baseline, Cuts, Tally, choose_cuts, cut_count }
 import ./learning { ClipShare }
+import ./moments
 import ./plain
 import ./ranking { Ranking, finite_below, finite_rows, finite_up_to }
 import ./recipe { Feature, Recipe, freeze }
@@ -197,13 +198,14 @@ fn Examined.fit(self, rows: Size, clip_share: ClipShare, scaling: Scaling) -> Fe
     clip_share,
     proof_only(without_codes(@column, @approved)),
   )
+  cuts = choose_cuts(@ranking)
+  counts = tally(@ranking, rows, treatment, cuts)
   treatment.scale = match scaling {
     :unscaled => Scale.unscaled
+    :standard => :standard(moments.measure(@ranking, counts.filled, rows, treatment))
     :range => :range
   }
 
-  cuts = choose_cuts(@ranking)
-  counts = tally(@ranking, rows, treatment, cuts)
   proof counting_either_way(@column, treatment, cuts)
   Feature { treatment, baseline: Baseline { cuts, tally: counts } }
 }

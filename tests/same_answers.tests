@@ -21,7 +21,7 @@ fn expect_plain_answers(values: [F64], codes: [F64], clip_share: F64) {
   }
 }
 
-const shape_count = 14
+pub const shape_count = 14
 
 fn draw(shape: Int, edit rng: random.Rng) -> F64 {
   z = rng.normal()
@@ -44,7 +44,7 @@ fn draw(shape: Int, edit rng: random.Rng) -> F64 {
 }
 
 // Returns a column with some NaNs and codes, and a few of its values to approve.
-fn any_column(shape: Int, rows: Size, edit rng: random.Rng) -> (List<F64>, List<F64>) {
+pub fn any_column(shape: Int, rows: Size, edit rng: random.Rng) -> (List<F64>, List<F64>) {
   odd = [F64.nan(), -999.0, 999.0, 99.0, 98.0, -1.0, 0.0, F64.infinity(), -F64.infinity()]
   extras = List.filled_by(rng.below(5), _ => odd[rng.below(odd.size)])
   unit = [1.0, 1.0, 1.0, 1.0, -1.0, 1e-310, 1e-150, 1e305][rng.below(8)]

@@ -1,5 +1,5 @@
 import json
-import numprep { Column, Recipe, Study }
+import numprep { Column, Recipe, Scaling, Study }
 
 const saved = `
   {"features": {"price": {
@@ -22,7 +22,7 @@ test "a recipe is the same after saving and loading" (name: Text, values: List<F
   training = values + [1.0, 2.0]
   var study = Study.new([Column { name, values: training }])
   for approved in [code, F64.infinity(), F64.nan()] { study.approve(name, approved) }
-  recipe = study.fit()
+  recipe = study.fit(scaling: each(Scaling.all))
   expect Recipe.from_json(recipe.to_json()) == recipe
 }
 
@@ -66,4 +66,36 @@ test "a recipe is refused just past each limit, and loads just inside it" {
   expect saved.contains(part)
   expect Recipe.from_json(saved.replace(part, inside)) succeeds
   expect Recipe.from_json(saved.replace(part, outside)) fails json.Error { .. }
+}
+
+fn with_scale(scale: Str) -> Text { saved.replace(`"root"`, `"root", "scale": ` + scale) }
+
+test "a scaling that could reverse two values, or give a NaN or an infinity, is refused" {
+  (inside, outside) = each(
+    (`"mean": 0.5, "deviation": 0.25`, `"mean": 0.5, "deviation": -0.25`),
+    (`"mean": 0.5, "deviation": 0.25`, `"mean": 0.5, "deviation": 0`),
+    (`"mean": 0.5, "deviation": 0.25`, `"mean": 0.5, "deviation": "NaN"`),
+    (`"mean": 0.5, "deviation": 0.25`, `"mean": "NaN", "deviation": 0.25`),
+    (`"mean": 0.5, "deviation": 1e308`, `"mean": 0.5, "deviation": "Infinity"`),
+    (`"mean": 0, "deviation": 6e-309`, `"mean": 0, "deviation": 5e-309`),
+    (`"mean": 1, "deviation": 6e-309`, `"mean": 1, "deviation": 5e-309`),
+    (`"mean": 1e308, "deviation": 0.6`, `"mean": 1e308, "deviation": 0.5`),
+  )
+
+  expect Recipe.from_json(with_scale(`{"standard": {` + inside + `}}`)) succeeds
+  expect Recipe.from_json(with_scale(`{"standard": {` + outside + `}}`)) fails json.Error { .. }
+}
+
+test "a scaling that's unknown or incomplete is refused" {
+  expect Recipe.from_json(with_scale(`"range"`)) succeeds
+  scale = each(`"robust"`, `"standard"`, `{"standard": {"mean": 0.5}}`, `null`)
+  expect Recipe.from_json(with_scale(scale)) fails json.Error { .. }
+}
+
+test "a transform that was edited to make the limits meet is scaled to 0" {
+  scale = each(`"range"`, `{"standard": {"mean": 0.5, "deviation": 0.25}}`)
+  var out = [1.0; 2]
+  _ = Recipe.from_json(with_scale(scale).replace(`"root"`, `{"log": 1e300}`))
+    .apply_into(Column { name: "price", values: [1.0, 17.0] }, edit out)
+  expect out == [0.0, 0.0]
 }

@@ -1,4 +1,7 @@
+import math
 import numprep { Cleaned, Column, Recipe, Scaling, Study }
+import random
+import ./same_answers { any_column, shape_count }
 
 pub fn fitted(values: [F64], scaling: Scaling, codes: [F64] = []) -> Recipe {
   var study = Study.new([Column { name: "x", values }])
@@ -31,8 +34,11 @@ pub const extreme_pairs: List<[F64; 2]> = [
 ]
 
 test "scaling comes after filling and clipping" {
-  (scaling, wanted) =
-    each((Scaling.range, [0.0, 0.5, 5.0 / 6.0, 1.0, 0.5]), (:unscaled, [1.0, 4.0, 6.0, 7.0, 4.0]))
+  (scaling, wanted) = each(
+    (Scaling.standard, [-1.5, 0.0, 1.0, 1.5, 0.0]),
+    (:range, [0.0, 0.5, 5.0 / 6.0, 1.0, 0.5]),
+    (:unscaled, [1.0, 4.0, 6.0, 7.0, 4.0]),
+  )
 
   recipe = fitted([1.0, 2.0, 3.0, 4.0, 5.0, 6.0, 7.0], scaling)
   cleaned = clean(recipe, [1.0, 4.0, 6.0, 100.0, F64.nan()])
@@ -48,10 +54,12 @@ test "there's no scaling unless one is chosen" {
 test "two values are scaled exactly, however large, small or close together" {
   pair = each(extreme_pairs)
   expect clean(fitted(pair, :range), pair).values == [0.0, 1.0]
+  expect clean(fitted(pair, :standard), pair).values == [-1.0, 1.0]
 }
 
 test "a feature whose limits are equal comes out as 0" {
-  expect clean(fitted([7.0; 10], :range), [7.0, 100.0, F64.nan()]).values == [0.0; 3]
+  scaling = each(Scaling.standard, :range)
+  expect clean(fitted([7.0; 10], scaling), [7.0, 100.0, F64.nan()]).values == [0.0; 3]
 }
 
 test "range takes the limits to exactly 0 and 1" (seen: List<F64>) {
@@ -86,4 +94,60 @@ test "what's learned, marked and warned of is the same under every scaling" (
   var out = List.filled(batch.size, 0.0)
   report = before.apply_into(column, edit out)
   expect after.apply_into(column, edit out) == report
+}
+
+test "filled rows and infinities count toward the mean and deviation" {
+  training = [0.0, 10.0, F64.infinity()][..] + [F64.nan(); 3] + [999.0; 4]
+  recipe = fitted(training, :standard, [999.0])
+  expect are_near(clean(recipe, [0.0, 10.0, 999.0]).values, [-0.5, 2.0, -0.5])
+}
+
+pub const squares = [0.0, 1.0, 4.0, 9.0, 16.0, 25.0, 36.0]
+
+test "scaling comes after the transform" {
+  recipe = fitted(squares, :standard, [-1.0])
+  expect recipe.features["x"].treatment.transform is :root
+  expect are_near(clean(recipe, [0.0, 9.0, 25.0]).values, [-1.5, 0.0, 1.0])
+}
+
+fn expect_standard(training: [F64], codes: [F64]) {
+  if not training.any(x => x.is_finite() and not codes.has(x)) { return }
+  recipe = fitted(training, :standard, codes)
+  plan = recipe.features["x"].treatment
+  scores = clean(recipe, training).values
+  mean = math.exact_sum(scores) / F64(scores.size)
+  deviation = (math.exact_dot(scores, scores) / F64(scores.size)).sqrt()
+  expect are_near([mean, deviation], [0.0, if plan.low == plan.high { 0.0 } else { 1.0 }])
+}
+
+test "any training column comes out with mean 0 and deviation 1" (seen: List<F64>, code: F64) {
+  expect_standard(seen + seen.first_items(2) + [code], [code])
+}
+
+test "a training column of each shape comes out with mean 0 and deviation 1" (seed: u32) {
+  var rng = random.new(seed)
+  (values, codes) = any_column(rng.below(shape_count), rng.below(1 << rng.below(11)), edit rng)
+  expect_standard(values, codes)
+}
+
+test "each scaling is a straight line through the unscaled values" (seed: u32) {
+  var rng = random.new(seed)
+  power = 4.0 * rng.float() - 2.0
+  training = List.filled_by(200, _ => match rng.below(20) {
+    0 => F64.nan()
+    1 => F64.infinity()
+    2 => -F64.infinity()
+    else => (10.0 * power.sign() * (power * rng.normal()).exp() + rng.normal()).round()
+  })
+
+  unscaled = clean(fitted(training, :unscaled), training).values
+  (least, most) = (unscaled.min() else panic("no rows"), unscaled.max() else panic("no rows"))
+  mean = unscaled.sum() / 200.0
+  deviation = (unscaled.sum(y => (y - mean).powi(2)) / 200.0).sqrt()
+  (scaling, zero, unit) =
+    each((Scaling.standard, mean, deviation), (Scaling.range, least, most - least))
+  expect are_near(
+    clean(fitted(training, scaling), training).values,
+    unscaled.map(y => (y - zero) / unit),
+  )
 }
