@@ -1,5 +1,6 @@
 // The curves that reduce a feature's skew. Each is applied to values that are already clipped.
 
+import ./exponential
 import ./logarithm
 
 // The smaller the shift, the more a logarithm bends.
@@ -16,6 +17,18 @@ pub inline fn Transform.apply(self, x: F64, low: F64, high: F64) -> F64 {
     :log(shift) => logarithm.ln(x - low + shift)
     :mirrored_root => -(high - x).sqrt()
     :mirrored_log(shift) => -logarithm.ln(high - x + shift)
+  }
+}
+
+// Returns the x that `apply` takes to y, which is between the transformed limits. Rounding may take
+// it a little past a limit.
+pub fn Transform.undo(self, y: F64, low: F64, high: F64) -> F64 {
+  match self {
+    :identity => y
+    :root => low + y * y
+    :log(shift) => low + (exponential.exp(y) - shift)
+    :mirrored_root => high - y * y
+    :mirrored_log(shift) => high - (exponential.exp(-y) - shift)
   }
 }
 

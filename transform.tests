@@ -12,3 +12,9 @@ test "only the identity suits limits whose distance overflows" {
   expect not Transform.log(1e308).suits(0.0, 1e308)
   expect Transform.log(1.0).suits(0.0, 1e308)
 }
+
+test "each curve can be undone" {
+  transform = each(Transform.identity, :root, :mirrored_root, :log(3.0), :mirrored_log(3.0))
+  x = each(1.0, 5.0, 14.0)
+  expect transform.undo(transform.apply(x, 1.0, 14.0), 1.0, 14.0).is_near(x, 1e-11)
+}
