@@ -3,6 +3,17 @@
 // Row r is bit r % 64 of word r / 64. The bits past the last row are 0.
 pub data Mask { size: Size, words: List<u64> } where words.size == (size + 63) / 64
 
+// Marks the values that pass a test.
+pub inline fn Mask.of(values: [F64], is_marked: fn(F64) -> Bool) -> Mask {
+  words = List.filled_by((values.size + 63) / 64, at => {
+    var word: u64 = 0
+    for k, x in values[at * 64..min(at * 64 + 64, values.size)] { word |= u64(is_marked(x)) << k }
+    word
+  })
+
+  Mask { size: values.size, words }
+}
+
 pub fn Mask.has(self, row: Int) -> Bool {
   require 0 <= row < @size
 

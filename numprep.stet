@@ -13,6 +13,7 @@ import ./column
 import ./drift
 import ./learning
 import ./mask
+import ./predictions
 import ./recipe
 import ./scale
 import ./study
@@ -45,6 +46,7 @@ pub type Moments = scale.Moments
 pub type Batch = recipe.Batch
 pub type Cleaned = recipe.Cleaned
 pub type Report = recipe.Report
+pub type Predictions = predictions.Predictions
 pub type Mask = mask.Mask
 
 // Drift.

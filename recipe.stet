@@ -7,6 +7,7 @@ import ./drift { Baseline, Tolerance, Warning, default_tolerance }
 import ./kernel
 import ./mask { Mask }
 import ./plain
+import ./predictions { Predictions }
 import ./treatment { Treatment }
 
 // How far ahead the columns of a short batch are prefetched.
@@ -233,6 +234,12 @@ pub fn Recipe.apply_into(
   marks = kernel.clean_in_parts(feature.treatment, feature.baseline.cuts, column.values, edit out)
   warnings = feature.baseline.warnings(column.name, marks.tally, tolerance)
   Report { filled: marks.filled, clipped: marks.clipped, warnings }
+}
+
+// Undoes a feature's scaling and transform, which takes predictions to its own units and limits.
+pub fn Recipe.turn_back(self, feature: Str, predicted: [F64]) -> Predictions fails Problem {
+  treatment = @features.get(feature)?.treatment else fail :unknown(feature)
+  predictions.turn_back(treatment, predicted)
 }
 
 // Returns the recipe as text that can be saved, and read by a person.

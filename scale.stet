@@ -25,12 +25,26 @@ pub inline fn Scale.apply(self, y: F64, bottom: F64, top: F64) -> F64 {
   }
 }
 
+// Returns the y that `apply` takes to a scaled value, apart from rounding.
+pub fn Scale.undo(self, scaled: F64, bottom: F64, top: F64) -> F64 {
+  match self {
+    :unscaled => scaled
+    :standard(moments) => at_position(scaled * moments.deviation + moments.mean, bottom, top)
+    :range => at_position(scaled, bottom, top)
+  }
+}
+
 // Returns how far y is along the way from bottom to top, from 0 to 1.
 inline fn position(y: F64, bottom: F64, top: F64) -> F64 {
   unit = safe_unit(bottom, top)
 
   // Multiplying by a reciprocal would be quicker, but it could overflow, or miss 1 at the top.
   if bottom == top { 0.0 } else { (y * unit - bottom * unit) / (top * unit - bottom * unit) }
+}
+
+fn at_position(share: F64, bottom: F64, top: F64) -> F64 {
+  unit = safe_unit(bottom, top)
+  (bottom * unit + share * (top * unit - bottom * unit)) / unit
 }
 
 // Numbers are halved only if their distance would overflow, since halving rounds the smallest ones.

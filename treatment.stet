@@ -21,3 +21,9 @@ pub data Treatment {
 pub inline fn Treatment.transformed_limits(self) -> (F64, F64) {
   (@transform.apply(@low, @low, @high), @transform.apply(@high, @low, @high))
 }
+
+// Returns what the low limit and the high one are cleaned to.
+pub fn Treatment.cleaned_limits(self) -> (F64, F64) {
+  (bottom, top) = @transformed_limits()
+  (@scale.apply(bottom, bottom, top), @scale.apply(top, bottom, top))
+}
