@@ -63,7 +63,7 @@ pub fn clean_in_parts(
 }
 
 // Returns where each part starts, and then where the last one ends.
-fn part_bounds(size: Size, part_size: Size) -> List<Int> {
+pub fn part_bounds(size: Size, part_size: Size) -> List<Int> {
   proved require 0 < part_size < size <= 1 << 48, part_size % 64 == 0
 
   claim never panics
@@ -76,7 +76,7 @@ fn part_bounds(size: Size, part_size: Size) -> List<Int> {
   List.filled_by(count + 1, i => min(i * part_size, size))
 }
 
-spec fn Marks.describe(self, treatment: Treatment, cuts: Cuts, values: [F64]) -> Bool {
+pub spec fn Marks.describe(self, treatment: Treatment, cuts: Cuts, values: [F64]) -> Bool {
   @filled.size == values.size
     and @clipped.size == values.size
     and plain.has_marked(treatment, values, @filled.words, @clipped.words)
@@ -84,7 +84,7 @@ spec fn Marks.describe(self, treatment: Treatment, cuts: Cuts, values: [F64]) ->
 }
 
 // Joins the marks of a column's parts, each of which starts on a word.
-fn join(
+pub fn join(
   parts: [Marks],
   size: Size,
   treatment: ProofOnly<Treatment>,

@@ -46,6 +46,8 @@ pub type Moments = scale.Moments
 pub type Batch = recipe.Batch
 pub type Cleaned = recipe.Cleaned
 pub type Report = recipe.Report
+pub type Matrix = recipe.Matrix
+pub type Masks = recipe.Masks
 pub type Predictions = predictions.Predictions
 pub type Mask = mask.Mask
 

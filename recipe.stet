@@ -1,10 +1,12 @@
 // The frozen recipe, and applying it to new data.
 
+part matrix
+
 import json { Json }
 import parallel
 import ./column { Column, Problem, check_table, is_table }
 import ./drift { Baseline, Tolerance, Warning, default_tolerance }
-import ./kernel
+import ./kernel { Marks }
 import ./mask { Mask }
 import ./plain
 import ./predictions { Predictions }

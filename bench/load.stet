@@ -1,7 +1,7 @@
 // Times the whole job on a table of 100 mixed features, as a caller would run it. The times go to
 // standard error. Standard output gets a digest of the answers, for comparing two builds.
 
-import numprep { Batch, Column, Recipe, Study }
+import numprep { Batch, Column, Problem, Recipe, Study }
 import parallel
 import random
 
@@ -95,4 +95,32 @@ fn main() {
   Log.line("apply 20,000 x 100 rows: {(end - applied_long).ms()} ms")
   Log.line("in all: {(end - start).ms()} ms")
   Console.print("digest {digest}")
+  time_model_input(table)
+}
+
+// Returns the mean time of some turns.
+fn time_each(turns: Size, run: fn(Int) fails Problem) -> Duration {
+  require turns > 0
+
+  start = Clock.monotonic()
+  for turn in 0..turns { run(turn) }
+  (Clock.monotonic() - start) / turns
+}
+
+fn time_model_input(table: Table) {
+  study = Study.new(table.rows(0, long_rows))
+  fitting = time_each(3, _ => { _ = study.fit(scaling: :standard) })
+  Log.line("fit with standard scaling: {fitting}")
+
+  recipe = study.fit(scaling: :standard)
+  for (turns, rows) in [(5, long_rows), (5000, 100), (5000, 1)] {
+    columns = table.rows(0, rows)
+    applying = time_each(turns, _ => { _ = recipe.apply(columns) })
+    weaving = time_each(turns, _ => { _ = recipe.matrix(columns) })
+    Log.line("scale {rows} rows: apply {applying}, matrix {weaving}")
+  }
+
+  predicted = recipe.apply(table.rows(0, long_rows)).columns["feature_1"].values
+  turning = time_each(5, _ => { _ = recipe.turn_back("feature_1", predicted) })
+  Log.line("turn back 1,000,000 logarithms: {turning}")
 }
