@@ -3,13 +3,14 @@
 // One feature's values, borrowed from the caller. A NaN stands for a missing value.
 pub data Column { name: Str, values: [F64] }
 
-// Each case holds the name of the feature.
+// Each case holds the name of the column.
 pub type Problem =
   | repeated(Text)
   | wrong_size(Text)
   | unknown(Text)
   | absent(Text)
   | no_values(Text)
+  | name_taken(Text)
 
 pub Problem is Shown {
   fn text(self) -> Text {
@@ -20,6 +21,7 @@ pub Problem is Shown {
       :absent(name) => "the recipe needs a column named {name}"
       :no_values(name) =>
         "column {name} has no finite values to learn from, apart from its missing codes"
+      :name_taken(name) => "an indicator would be named {name}, as a training column already is"
     }
   }
 }

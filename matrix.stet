@@ -18,9 +18,16 @@ pub data Matrix {
 }
 
 // Returns the names of the matrix's columns, in order.
-pub fn Recipe.matrix_names(self) -> List<Text> { @features.keys() }
+pub fn Recipe.matrix_names(self) -> List<Text> {
+  var names = @features.keys()
+  for name, feature in @features {
+    if feature.has_indicator { names.push(name + indicator_suffix) }
+  }
 
-// Does what `apply` does, but puts the values in one array, row after row.
+  names
+}
+
+// Does what `apply` does, but puts the values in one array, row after row, with any indicators.
 pub fn Recipe.matrix(self, columns: [Column], tolerance: Tolerance = default_tolerance) -> Matrix
     fails Problem {
   positions = @positions_in(columns)
@@ -99,8 +106,16 @@ fn Recipe.clean_band(
     all_marks.push(marks)
   }
 
+  for i, marks in all_marks {
+    if @features.value_at(i).has_indicator { strands.push(ones_and_zeros(marks.filled)) }
+  }
+
   weave(strands, end - start, edit out)
   all_marks
+}
+
+fn ones_and_zeros(mask: Mask) -> List<F64> {
+  List.filled_by(mask.size, row => if mask.has(row) { 1.0 } else { 0.0 })
 }
 
 // Writes some columns row after row.

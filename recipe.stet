@@ -15,10 +15,15 @@ import ./treatment { Treatment }
 // How far ahead the columns of a short batch are prefetched.
 const columns_ahead = 2
 
-pub data Feature { treatment: Treatment, baseline: Baseline }
+pub const indicator_suffix = "_missing"
+
+// An *indicator* is a column of the matrix that says which of a feature's rows were filled.
+pub data Feature { treatment: Treatment, baseline: Baseline, has_indicator: Bool = false }
 
 // Nothing edits a recipe once it's made. Its features are in the order of the training columns.
 pub type Recipe { pub readonly features: Map<Text, Feature> }
+  where (every name, _ in features { not is_indicator_name(features, name) }),
+    "an indicator can't have a feature's name"
 
 pub Recipe is Json { is_saved = true }
 
@@ -28,7 +33,19 @@ pub data Cleaned { values: List<F64>, filled: Mask, clipped: Mask }
 // The columns are in the order of the training columns.
 pub data Batch { columns: Map<Text, Cleaned>, warnings: List<Warning> }
 
-pub fn freeze(take features: Map<Text, Feature>) -> Recipe { Recipe { features } }
+pub fn freeze(take features: Map<Text, Feature>) -> Recipe fails Problem {
+  for name, _ in features {
+    if is_indicator_name(features, name) { fail :name_taken(name) }
+  }
+
+  Recipe { features }
+}
+
+fn is_indicator_name(features: Map<Text, Feature>, name: Str) -> Bool {
+  name.strip_suffix(indicator_suffix) is some(stem)
+    and features.get(stem) is some(feature)
+    and feature.has_indicator
+}
 
 // Whether the columns make a table that has each of the recipe's features, and no others.
 pub spec fn Recipe.fits(self, columns: [Column]) -> Bool {
@@ -47,7 +64,7 @@ pub spec fn Recipe.cleans(self, column: Column, out: [F64], filled: Mask, clippe
 
 // Returns what the baseline that has a column's name says of that column's true counts.
 pub spec fn Recipe.warnings_for(self, column: Column, tolerance: Tolerance) -> [Warning] {
-  Feature { treatment, baseline } = @features.get(column.name) else return []
+  Feature { treatment, baseline, .. } = @features.get(column.name) else return []
   baseline.warnings(column.name, plain.tally(treatment, baseline.cuts, column.values), tolerance)
 }
 

@@ -133,8 +133,13 @@ pub fn Study.is_approved(self, feature: Str, code: F64) -> Bool {
 }
 
 // Makes a recipe. At most `clip_share` of a feature's training values are past each of its limits.
-pub fn Study.fit(self, clip_share: ClipShare = 0.01, scaling: Scaling = :unscaled) -> Recipe
-    fails Problem {
+// With `indicators`, its matrix has one for each feature that had a filled training row.
+pub fn Study.fit(
+  self,
+  clip_share: ClipShare = 0.01,
+  scaling: Scaling = :unscaled,
+  indicators: Bool = false,
+) -> Recipe fails Problem {
   // It only fails if a feature has nothing to learn from, and otherwise it has them all.
   claim succeeds == every name in @names() {
     any x in @column(name) { x.is_finite() and not @is_approved(name, x) }
@@ -159,7 +164,7 @@ pub fn Study.fit(self, clip_share: ClipShare = 0.01, scaling: Scaling = :unscale
   fitted = for_each_feature(
     @features.size,
     @rows,
-    i => @features.value_at(i).fit(@rows, clip_share, scaling),
+    i => @features.value_at(i).fit(@rows, clip_share, scaling, indicators),
   )
   var features = Map<Text, Feature>()
   features.reserve(fitted.size)
@@ -178,12 +183,18 @@ pub fn Study.fit(self, clip_share: ClipShare = 0.01, scaling: Scaling = :unscale
 }
 
 pub spec fn is_fitted(feature: Feature, column: [F64], clip_share: ClipShare) -> Bool {
-  Feature { treatment, baseline } = feature
+  Feature { treatment, baseline, .. } = feature
   learning.is_learned(treatment, without_codes(column, treatment.codes), clip_share)
     and plain.is_tally(treatment, baseline.cuts, column, baseline.tally)
 }
 
-fn Examined.fit(self, rows: Size, clip_share: ClipShare, scaling: Scaling) -> Feature? {
+fn Examined.fit(
+  self,
+  rows: Size,
+  clip_share: ClipShare,
+  scaling: Scaling,
+  indicators: Bool,
+) -> Feature? {
   claim (result is not none) == any x in @column { x.is_finite() and not @approved.has(x) }
   claim if result is some(feature) { identical(feature.treatment.codes, @approved) }
   claim if rows == @column.size and result is some(feature) {
@@ -207,7 +218,11 @@ fn Examined.fit(self, rows: Size, clip_share: ClipShare, scaling: Scaling) -> Fe
   }
 
   proof counting_either_way(@column, treatment, cuts)
-  Feature { treatment, baseline: Baseline { cuts, tally: counts } }
+  Feature {
+    treatment,
+    baseline: Baseline { cuts, tally: counts },
+    has_indicator: indicators and counts.filled > 0,
+  }
 }
 
 // Counts the training data as the kernel counts new data, so that the two are comparable.

@@ -113,11 +113,13 @@ fn time_model_input(table: Table) {
   Log.line("fit with standard scaling: {fitting}")
 
   recipe = study.fit(scaling: :standard)
+  indicated = study.fit(scaling: :standard, indicators: true)
   for (turns, rows) in [(5, long_rows), (5000, 100), (5000, 1)] {
     columns = table.rows(0, rows)
     applying = time_each(turns, _ => { _ = recipe.apply(columns) })
     weaving = time_each(turns, _ => { _ = recipe.matrix(columns) })
-    Log.line("scale {rows} rows: apply {applying}, matrix {weaving}")
+    both = time_each(turns, _ => { _ = indicated.matrix(columns) })
+    Log.line("scale {rows} rows: apply {applying}, matrix {weaving}, with indicators {both}")
   }
 
   predicted = recipe.apply(table.rows(0, long_rows)).columns["feature_1"].values

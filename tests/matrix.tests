@@ -1,6 +1,7 @@
-import numprep { Column, Masks, Recipe, Scaling, Study }
+import numprep { Column, Masks, Matrix, Recipe, Scaling, Study }
 import parallel
 import random
+import ./scaling { are_near }
 
 fn a(values: [F64]) -> Column { Column { name: "a", values } }
 fn b(values: [F64]) -> Column { Column { name: "b", values } }
@@ -31,8 +32,15 @@ test "a recipe with no features makes an empty matrix" {
 
 fn expect_same_as_cleaning(recipe: Recipe, columns: [Column], tolerance: F64 = 0.2) {
   (matrix, batch) = (recipe.matrix(columns, tolerance), recipe.apply(columns, tolerance))
-  wanted = batch.columns.map((_, cleaned) => cleaned.values)
-  expect matrix.rows == columns[0].values.size and matrix.names == batch.columns.keys()
+  var wanted = batch.columns.map((_, cleaned) => cleaned.values), names = batch.columns.keys()
+  for name, cleaned in batch.columns {
+    if recipe.features[name].has_indicator {
+      names.push("{name}_missing")
+      wanted.push(List.filled_by(matrix.rows, row => F64(Int(cleaned.filled.has(row)))))
+    }
+  }
+
+  expect matrix.rows == columns[0].values.size and matrix.names == names
   expect matrix.values.size == matrix.rows * wanted.size
   for at, x in matrix.values {
     expect x.bits() == wanted[at % wanted.size][at / wanted.size].bits()
@@ -48,8 +56,10 @@ test "any values make the matrix that cleaning would" (
   seen: List<F64>,
   values: List<F64>,
   scaling: Scaling,
+  indicators: Bool,
 ) {
-  recipe = Study.new([a(seen + [1.0]), b([2.0] + seen.map(x => x * x))]).fit(scaling: scaling)
+  recipe =
+    Study.new([a(seen + [1.0]), b([2.0] + seen.map(x => x * x))]).fit(0.01, scaling, indicators)
   expect_same_as_cleaning(recipe, [b(values), a(values.reversed())])
 }
 
@@ -67,7 +77,10 @@ test "a table makes the matrix that cleaning would, however it's split into band
     columns.push(Column { name, values: values[i + 50..i + 50 + rows] })
   }
 
-  expect_same_as_cleaning(Study.new(seen).fit(scaling: :standard), columns.reversed())
+  expect_same_as_cleaning(
+    Study.new(seen).fit(0.01, :standard, each(false, true)),
+    columns.reversed(),
+  )
 }
 
 test "a matrix is judged for drift as one batch, by the given tolerance" {
@@ -84,4 +97,73 @@ test "callers that share a recipe at the same time get the matrix that each woul
   batches = List.filled_by(8, caller => List.filled_by(150, row => F64(caller * row)))
   alone = batches.map(values => recipe.matrix([a(values)]))
   expect parallel.map(batches, values => recipe.matrix([a(values)])) == alone
+}
+
+pub fn study_with_gaps(second_name: Str = "b") -> Study {
+  Study.new([
+    a([10.0, nan, 30.0, 20.0]),
+    Column { name: second_name, values: [1.0, 2.0, 3.0, 4.0] },
+    c([0.0, 1.0, 999.0, 1.0]),
+  ])
+}
+
+pub fn recipe_with_indicators() -> Recipe {
+  var study = study_with_gaps()
+  study.approve("c", 999.0)
+  study.fit(scaling: :range, indicators: true)
+}
+
+pub fn matrix_with_gaps(recipe: Recipe) -> Matrix {
+  recipe.matrix([c([1.0, 999.0]), b([nan, 4.0]), a([nan, 50.0])])
+}
+
+test "each feature that had a filled training row has an indicator, after all the features" {
+  matrix = matrix_with_gaps(recipe_with_indicators())
+  expect matrix.rows == 2 and matrix.names == ["a", "b", "c", "a_missing", "c_missing"]
+  expect are_near(matrix.values, [0.5, 1.0 / 3.0, 1.0, 1.0, 0.0, 1.0, 1.0, 1.0, 0.0, 1.0])
+  expect matrix.masks["b"].filled.rows() == [0]
+}
+
+test "the matrix has the same columns for every batch, and only the matrix has indicators" {
+  recipe = recipe_with_indicators()
+  values = List.filled(each(0, 2), 1.0)
+  columns = [a(values), b(values), c(values)]
+  matrix = recipe.matrix(columns)
+  expect recipe.matrix_names() == ["a", "b", "c", "a_missing", "c_missing"]
+  expect matrix.names == recipe.matrix_names()
+  expect matrix.values == [0.0, 0.0, 1.0, 0.0, 0.0].repeat(values.size)
+  expect recipe.apply(columns).columns.keys() == ["a", "b", "c"]
+  expect recipe.turn_back("a_missing", [1.0]) fails :unknown("a_missing")
+}
+
+test "indicators are off unless asked for, and a row that's only odd or clipped makes none" {
+  expect study_with_gaps().fit().matrix_names() == ["a", "b", "c"]
+  expect study_with_gaps().fit(indicators: true).matrix_names() == ["a", "b", "c", "a_missing"]
+
+  var study = Study.new([a([1.0, 2.0, F64.infinity()])])
+  study.approve("a", 999.0)
+  expect study.fit(indicators: true).matrix_names() == ["a"]
+}
+
+test "an indicator isn't scaled, or set for a clipped row" {
+  recipe = Study.new([a([1.0, nan, 3.0, 3.0, 1.0])]).fit(scaling: :standard, indicators: true)
+  cells = recipe.matrix([a([nan, 1.0, 99.0])]).values
+  expect [cells[1], cells[3], cells[5]] == [1.0, 0.0, 0.0]
+}
+
+test "fitting is refused if an indicator's name is taken" {
+  study = study_with_gaps("a_missing")
+  expect study.fit(indicators: true) fails :name_taken("a_missing")
+  expect study.fit().matrix_names() == ["a", "a_missing", "c"]
+
+  // No row of c is filled, so it has no indicator to name.
+  expect study_with_gaps("c_missing").fit(indicators: true).matrix_names()
+    == ["a", "c_missing", "c", "a_missing"]
+}
+
+test "a name is taken by an earlier column too, but an empty column is reported first" {
+  expect Study.new([Column { name: "a_missing", values: [1.0, 1.0] }, a([1.0, nan])])
+    .fit(indicators: true) fails :name_taken("a_missing")
+  expect Study.new([Column { name: "a_missing", values: [nan, nan] }, a([1.0, nan])])
+    .fit(indicators: true) fails :no_values("a_missing")
 }

@@ -100,6 +100,7 @@ test "each refusal says what's wrong, and with which column" {
     (:unknown("a"), "the training data had no column named a"),
     (:absent("a"), "the recipe needs a column named a"),
     (:no_values("a"), "column a has no finite values to learn from, apart from its missing codes"),
+    (:name_taken("a"), "an indicator would be named a, as a training column already is"),
   )
 
   expect "{problem}" == text

@@ -1,5 +1,7 @@
 import json
 import numprep { Column, Recipe, Scaling, Study }
+import ./matrix { matrix_with_gaps, recipe_with_indicators }
+import ./scaling { clean, fitted, squares }
 
 const saved = `
   {"features": {"price": {
@@ -22,7 +24,7 @@ test "a recipe is the same after saving and loading" (name: Text, values: List<F
   training = values + [1.0, 2.0]
   var study = Study.new([Column { name, values: training }])
   for approved in [code, F64.infinity(), F64.nan()] { study.approve(name, approved) }
-  recipe = study.fit(scaling: each(Scaling.all))
+  recipe = study.fit(scaling: each(Scaling.all), indicators: true)
   expect Recipe.from_json(recipe.to_json()) == recipe
 }
 
@@ -98,4 +100,58 @@ test "a transform that was edited to make the limits meet is scaled to 0" {
   _ = Recipe.from_json(with_scale(scale).replace(`"root"`, `{"log": 1e300}`))
     .apply_into(Column { name: "price", values: [1.0, 17.0] }, edit out)
   expect out == [0.0, 0.0]
+}
+
+// Answers are compared as text, which tells any two floats apart.
+test "a loaded recipe gives the same values, matrix and predictions, bit for bit" {
+  predictions = [-1.0, 0.25, -4.0, F64.infinity(), F64.nan()]
+  rooted = fitted(squares, :standard, [-1.0])
+  loaded = Recipe.from_json(rooted.to_json())
+  column = Column { name: "x", values: squares }
+  expect "{clean(loaded, squares)}" == "{clean(rooted, squares)}"
+  expect "{loaded.matrix([column])}" == "{rooted.matrix([column])}"
+  expect "{loaded.turn_back("x", predictions)}" == "{rooted.turn_back("x", predictions)}"
+
+  indicated = recipe_with_indicators()
+  reloaded = Recipe.from_json(indicated.to_json())
+  expect "{matrix_with_gaps(reloaded)}" == "{matrix_with_gaps(indicated)}"
+  expect "{reloaded.turn_back("b", predictions)}" == "{indicated.turn_back("b", predictions)}"
+}
+
+// The package wrote this before it had scaling or indicators. Only its white space has changed.
+const saved_before_scaling = `
+  {"features": {
+    "a": {
+      "treatment": {"codes": [], "fill": 20, "low": 10, "high": 30, "transform": "identity"},
+      "baseline": {
+        "cuts": [20, 20, 20, 30, 30],
+        "tally": {"rows": 4, "filled": 1, "clipped": 0, "below": [1, 1, 1, 2, 2]}
+      }
+    },
+    "b": {
+      "treatment": {"codes": [], "fill": 2, "low": 1, "high": 4, "transform": "identity"},
+      "baseline": {
+        "cuts": [2, 2, 3, 4, 4],
+        "tally": {"rows": 4, "filled": 0, "clipped": 0, "below": [1, 1, 2, 3, 3]}
+      }
+    },
+    "c": {
+      "treatment": {"codes": [999], "fill": 1, "low": 0, "high": 1, "transform": "identity"},
+      "baseline": {
+        "cuts": [1, 1, 1, 1, 1],
+        "tally": {"rows": 4, "filled": 1, "clipped": 0, "below": [1, 1, 1, 1, 1]}
+      }
+    }
+  }}
+  `
+
+test "an older recipe loads with no scaling and no indicators" {
+  matrix = matrix_with_gaps(Recipe.from_json(saved_before_scaling))
+  expect matrix.names == ["a", "b", "c"] and matrix.values == [20.0, 2.0, 1.0, 30.0, 4.0, 1.0]
+}
+
+test "a recipe that was edited to give an indicator a feature's name is refused" {
+  text = recipe_with_indicators().to_json()
+  expect Recipe.from_json(text.replace(`"b"`, `"b_missing"`)) succeeds
+  expect Recipe.from_json(text.replace(`"b"`, `"a_missing"`)) fails json.Error { .. }
 }
