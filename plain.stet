@@ -46,11 +46,9 @@ pub fn repaired(treatment: Treatment, x: F64) -> F64 {
 
 pub fn cleaned(treatment: Treatment, x: F64) -> F64 {
   (low, high, curve) = (treatment.low, treatment.high, treatment.transform)
-  treatment.scale.apply(
-    curve.apply(repaired(treatment, x), low, high),
-    curve.apply(low, low, high),
-    curve.apply(high, low, high),
-  )
+  y = curve.apply(repaired(treatment, x), low, high)
+  if treatment.scale is :unscaled { return y }
+  treatment.scale.apply(y, curve.apply(low, low, high), curve.apply(high, low, high))
 }
 
 // Whether these are the plain version's values and masks for a whole column, bit for bit.
