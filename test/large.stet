@@ -1,7 +1,8 @@
 // Runs long columns through the built package, and compares every row with a model that shares no
 // code with it.
 
-import numprep { Column, Feature, Recipe, Study, Treatment }
+import math
+import numprep { Column, Feature, Recipe, Scaling, Study, Treatment }
 import random
 
 const rows = 1_000_003
@@ -76,6 +77,46 @@ fn check_shape(name: Str, bend: fn(F64) -> F64) {
     if cleaned.filled.has(row) != is_filled { panic("wrong mask of filled rows") }
     if cleaned.clipped.has(row) != is_clipped { panic("wrong mask of clipped rows") }
   }
+
+  for scaling in Scaling.all { check_scaled(study, Column { name, values }, scaling) }
+}
+
+fn mean_and_deviation(values: [F64]) -> (F64, F64) {
+  mean = math.exact_sum(values) / F64(values.size)
+  (mean, (math.exact_sum(values.map(y => (y - mean).powi(2))) / F64(values.size)).sqrt())
+}
+
+fn check_scaled(study: Study, column: Column, scaling: Scaling) {
+  recipe = Recipe.from_json(study.fit(scaling: scaling).to_json())
+  treatment = recipe.features[column.name].treatment
+  (low, high) = (treatment.low, treatment.high)
+  reshaped = column.values.map(x => model(treatment, x).0)
+  (zero, unit) = match scaling {
+    :unscaled => (0.0, 1.0)
+    :standard => mean_and_deviation(reshaped)
+    :range => (model(treatment, low).0, model(treatment, high).0 - model(treatment, low).0)
+  }
+
+  scaled = recipe.apply([column]).columns[column.name].values
+  back = recipe.turn_back(column.name, scaled)
+  if back.filled.count() + back.clipped.count() > 0 { panic("a cleaned value came back marked") }
+  for row, x in column.values {
+    if not scaled[row].is_near((reshaped[row] - zero) / unit, 1e-9) { panic("wrong scaled value") }
+    repaired = if model(treatment, x).1 { treatment.fill } else { x.clamp(low, high) }
+    if not back.values[row].is_near(repaired, (high - low) * 1e-9) {
+      panic("wrong value came back")
+    }
+  }
+}
+
+// Nearly all the rows are close to 0.7, so the deviation is a tiny part of the range.
+fn check_small_deviation() {
+  var values = List.filled_by(rows, row => 0.7 + F64(row) * 3e-16)
+  (values[0], values[1]) = (0.0, 1.0)
+  columns = [Column { name: "x", values }]
+  scores = Study.new(columns).fit(0.0, :standard).apply(columns).columns["x"].values
+  (mean, deviation) = mean_and_deviation(scores)
+  if not (mean.is_near(0.0, 1e-9) and deviation.is_near(1.0, 1e-9)) { panic("not standardized") }
 }
 
 // One row in 50 has an amount, and those are 1 to 20,001.
@@ -93,6 +134,7 @@ fn check_mostly_zero() {
 
 fn main() {
   check_mostly_zero()
+  check_small_deviation()
   check_shape("identity", z => z)
   check_shape("root", z => z.abs())
   check_shape("log", z => z.exp())
