@@ -17,61 +17,162 @@ pub data Matrix {
   warnings: List<Warning>,
 }
 
-// Returns the names of the matrix's columns, in order.
-pub fn Recipe.matrix_names(self) -> List<Text> {
-  var names = @features.keys()
-  for name, feature in @features {
-    if feature.has_indicator { names.push(name + indicator_suffix) }
+// Returns the positions of the features that have indicators, in order.
+fn Recipe.indicated(self) -> List<Int> {
+  claim every i in result {
+    0 <= i < @features.size and @features.value_at(i).has_indicator
   }
 
-  names
+  claim every i in 0..@features.size {
+    if @features.value_at(i).has_indicator { result.has(i) }
+  }
+
+  claim every k in 1..result.size { result[k - 1] < result[k] }
+
+  var found = List<Int>()
+  for i in 0..@features.size {
+    if @features.value_at(i).has_indicator { found.push(i) }
+  }
+
+  found
+}
+
+// Returns the names of the matrix's columns, in order.
+pub fn Recipe.matrix_names(self) -> List<Text> {
+  claim result.size == @features.size + @indicated().size
+  claim every i in 0..@features.size { result[i] == @features.key_at(i) }
+  claim every k, i in @indicated() {
+    result[@features.size + k] == @features.key_at(i) + indicator_suffix
+  }
+
+  @features.keys() + @indicated().map(i => @features.key_at(i) + indicator_suffix)
+}
+
+// Returns what belongs in a cell: a feature's cleaned value, or else an indicator's mark.
+pub spec fn Recipe.cell(self, columns: [Column], indicated: [Int], row: Int, at: Int) -> F64? {
+  i = if at < @features.size { at } else { try indicated.get(at - @features.size) }
+  if not (0 <= i < @features.size) { return none }
+  x = try columns[try find_named(columns, @features.key_at(i))].values.get(row)
+  treatment = @features.value_at(i).treatment
+  if at < @features.size { return plain.cleaned(treatment, x) }
+  if plain.is_filled(treatment, x) { 1.0 } else { 0.0 }
 }
 
 // Does what `apply` does, but puts the values in one array, row after row, with any indicators.
 pub fn Recipe.matrix(self, columns: [Column], tolerance: Tolerance = default_tolerance) -> Matrix
     fails Problem {
+  claim succeeds == @fits(columns)
+  claim if succeeds {
+    result.names == @matrix_names() and result.masks.keys() == @features.keys()
+  }
+
+  claim if succeeds { result.values.size == result.rows * result.names.size }
+  claim if succeeds {
+    every row in 0..result.rows {
+      every at in 0..result.names.size {
+        identical(
+          some(result.values[row * result.names.size + at]),
+          @cell(columns, @indicated(), row, at),
+        )
+      }
+    }
+  }
+
+  claim if succeeds {
+    every column in columns {
+      column.values.size == result.rows
+        and result.masks.get(column.name) is some(masks)
+        and masks.are_right(@features[column.name].treatment, column.values)
+    }
+  }
+
+  claim if succeeds {
+    identical(result.warnings, @warnings_up_to(@features.size, columns, tolerance))
+  }
+
   positions = @positions_in(columns)
-  names = @matrix_names()
-  rows = columns.first()?.values.size else 0
-  var values = List.filled(rows * names.size, 0.0)
-  all_marks = @clean_in_bands(columns, positions, rows, names.size, edit values)
+  prove every i, at in positions { find_named(columns, @features.key_at(i)) == at }
+
+  layout = Layout {
+    columns,
+    positions,
+    indicated: @indicated(),
+    rows: columns.first()?.values.size else 0,
+  }
+
+  var values = List.filled(layout.rows * layout.width(), 0.0)
+  all_marks = @clean_in_bands(layout, edit values)
+  proof cells_by_row(self, layout, values)
 
   var masks = Map<Text, Masks>(), warnings = List<Warning>()
   masks.reserve(columns.size)
+  spec found = all_marks
   for i, marks in take all_marks {
+    invariant identical(warnings, @warnings_up_to(i, columns, tolerance))
+    invariant masks.size == i and every j in 0..i {
+      masks.key_at(j) == @features.key_at(j)
+        and masks.value_at(j).are_right(@features.value_at(j).treatment, layout.values(j))
+    }
+
+    prove @features.value_at(i).has_marks(marks, layout.values(i))
     name = @features.key_at(i)
     warnings.append(@features.value_at(i).baseline.warnings(name, marks.tally, tolerance))
     masks[name] = Masks { filled: marks.filled, clipped: marks.clipped }
   }
 
-  Matrix { values, rows, names, masks, warnings }
+  Matrix { values, rows: layout.rows, names: @matrix_names(), masks, warnings }
 }
 
+// Whether these are the plain version's masks for a column.
+pub spec fn Masks.are_right(self, treatment: Treatment, values: [F64]) -> Bool {
+  @filled.size == values.size
+    and @clipped.size == values.size
+    and plain.has_marked(treatment, values, @filled.words, @clipped.words)
+}
+
+// Where the matrix's columns come from. `positions` says where each feature is among the columns.
+data Layout { columns: [Column], positions: List<Int>, indicated: List<Int>, rows: Size }
+
+inline fn Layout.width(self) -> Int { @positions.size + @indicated.size }
+inline fn Layout.values(self, feature: Int) -> [F64] { @columns[@positions[feature]].values }
+
 // Writes every cell, and returns each feature's marks.
-fn Recipe.clean_in_bands(
-  self,
-  columns: [Column],
-  positions: [Int],
-  rows: Size,
-  width: Size,
-  edit out: [F64],
-) -> List<Marks> {
+fn Recipe.clean_in_bands(self, layout: Layout, edit out: [F64]) -> List<Marks> {
+  require out.size == layout.rows * layout.width()
+  proved require @suits(layout)
+
+  claim @has_cells(layout, 0, out)
+  claim @has_marks(layout, 0, layout.rows, result)
+
+  (rows, width) = (layout.rows, layout.width())
   band_rows = max(1, band_cells / 64 / max(1, width)) * 64
-  if rows <= band_rows { return @clean_band(columns, positions, 0, rows, edit out) }
+  if rows <= band_rows { return @clean_band(layout, 0, rows, edit out) }
 
   bounds = kernel.part_bounds(rows, band_rows)
-  bands = parallel.map_parts(edit out, bounds.map(row => row * width), (at, edit cells) => {
-    @clean_band(columns, positions, bounds[at], bounds[at + 1], edit cells)
+  cell_bounds = bounds.map(row => row * width)
+  bands = parallel.map_parts(edit out, cell_bounds, (at, edit cells) => {
+    @clean_band(layout, bounds[at], bounds[at + 1], edit cells)
   })
 
+  prove every at, band in bands { @has_marks(layout, bounds[at], bounds[at + 1], band) }
   parallel.filled_by(
-    positions.size,
-    i => join(bands, i, @features.value_at(i), columns[positions[i]].values, bounds),
+    layout.positions.size,
+    i => join(bands, i, @features.value_at(i), layout.values(i), bounds),
   )
 }
 
 // Joins the marks that each band has for the feature at `i`.
-fn join(bands: [List<Marks>], i: Int, feature: Feature, values: [F64], bounds: [Int]) -> Marks {
+fn join(bands: [List<Marks>], i: Size, feature: Feature, values: [F64], bounds: [Int]) -> Marks {
+  proved require bounds.size == bands.size + 1, bounds[0] == 0, bounds[bands.size] == values.size
+  proved require every at, band in bands {
+    bounds[at] % 64 == 0
+      and 0 <= bounds[at] <= bounds[at + 1] <= values.size
+      and i < band.size
+      and feature.has_marks(band[i], values[bounds[at]..bounds[at + 1]])
+  }
+
+  claim feature.has_marks(result, values)
+
   kernel.join(
     bands.map(band => band[i]),
     values.size,
@@ -82,46 +183,73 @@ fn join(bands: [List<Marks>], i: Int, feature: Feature, values: [F64], bounds: [
   )
 }
 
-fn Recipe.clean_band(
-  self,
-  columns: [Column],
-  positions: [Int],
-  start: Size,
-  end: Size,
-  edit out: [F64],
-) -> List<Marks> {
+fn Recipe.clean_band(self, layout: Layout, start: Size, end: Size, edit out: [F64]) -> List<Marks> {
+  require start <= end <= layout.rows, out.size == (end - start) * layout.width()
+  proved require @suits(layout)
+
+  claim @has_cells(layout, start * layout.width(), out)
+  claim @has_marks(layout, start, end, result)
+
+  count = layout.positions.size
   var strands = List<List<F64>>(), all_marks = List<Marks>()
-  strands.reserve(positions.size)
-  all_marks.reserve(positions.size)
-  for i, at in positions {
+  strands.reserve(layout.width())
+  all_marks.reserve(count)
+  for i in 0..count {
+    invariant strands.size == i and @has_strands(layout, start, end, strands)
+    invariant all_marks.size == i and every j in 0..i {
+      @features.value_at(j).has_marks(all_marks[j], layout.values(j)[start..end])
+    }
+
     feature = @features.value_at(i)
-    next = columns[positions[min(i + columns_ahead, positions.size - 1)]].values[start..end]
+    next = layout.values(min(i + columns_ahead, count - 1))[start..end]
     (values, marks) = kernel.clean_to_list(
       feature.treatment,
       feature.baseline.cuts,
-      columns[at].values[start..end],
+      layout.values(i)[start..end],
       next,
     )
+    proof a_feature_is_a_strand(self, layout, start, end, i, values)
     strands.push(values)
     all_marks.push(marks)
   }
 
-  for i, marks in all_marks {
-    if @features.value_at(i).has_indicator { strands.push(ones_and_zeros(marks.filled)) }
+  for k, i in layout.indicated {
+    invariant strands.size == count + k and @has_strands(layout, start, end, strands)
+
+    indicator = ones_and_zeros(all_marks[i].filled)
+    proof an_indicator_is_a_strand(self, layout, start, end, k, all_marks[i], indicator)
+    strands.push(indicator)
   }
 
   weave(strands, end - start, edit out)
+  proof strands_make_cells(self, layout, start, end, strands, out)
   all_marks
 }
 
 fn ones_and_zeros(mask: Mask) -> List<F64> {
+  claim result.size == mask.size
+  claim every row, x in result {
+    identical(x, if mask.has(row) { 1.0 } else { 0.0 })
+  }
+
   List.filled_by(mask.size, row => if mask.has(row) { 1.0 } else { 0.0 })
 }
 
 // Writes some columns row after row.
 fn weave(strands: [List<F64>], rows: Size, edit out: [F64]) {
+  require out.size == rows * strands.size, every strand in strands { strand.size == rows }
+
+  claim is_woven(strands, out, out.size)
+
+  width = strands.size
   for row in 0..rows {
-    edit cells = out.chunk(row, strands.size)
-    for i, strand in strands { cells[i] = strand[row] }
+    invariant is_woven(strands, out, row * width)
+
+    for i, strand in strands {
+      invariant is_woven(strands, out, row * width + i)
+
+      proof finding_a_cell(row, i, width)
+      out[row * width + i] = strand[row]
+    }
   }
 }

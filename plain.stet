@@ -3,6 +3,7 @@
 
 import ./drift { Cuts, Tally, cut_count }
 import ./mask { Mask }
+import ./scale
 import ./transform
 import ./treatment { Treatment }
 
@@ -142,11 +143,52 @@ pub proof fn valid_values_keep_order(treatment: Treatment, a: F64, b: F64) {
   claim cleaned(treatment, a) <= cleaned(treatment, b)
 
   (smaller, larger) = (repaired(treatment, a), repaired(treatment, b))
-  transform.keeps_order(treatment.transform, smaller, larger, treatment.low, treatment.high)
+  repaired_values_keep_order(treatment, smaller, larger)
 }
 
 pub proof fn every_value_comes_out_finite(treatment: Treatment, x: F64) {
   claim cleaned(treatment, x).is_finite()
 
-  transform.stays_finite(treatment.transform, repaired(treatment, x), treatment.low, treatment.high)
+  repaired_values_keep_order(treatment, repaired(treatment, x), repaired(treatment, x))
+}
+
+pub proof fn stays_between_the_limits(treatment: Treatment, x: F64) {
+  spec (least, most) = (treatment.cleaned_limits().0, treatment.cleaned_limits().1)
+
+  claim least <= cleaned(treatment, x) <= most
+  claim if not is_filled(treatment, x) and x <= treatment.low { cleaned(treatment, x) == least }
+  claim if not is_filled(treatment, x) and x >= treatment.high { cleaned(treatment, x) == most }
+
+  (low, kept, high) = (treatment.low, repaired(treatment, x), treatment.high)
+  repaired_values_keep_order(treatment, low, kept)
+  repaired_values_keep_order(treatment, kept, high)
+  if kept <= low { repaired_values_keep_order(treatment, kept, low) }
+  if kept >= high { repaired_values_keep_order(treatment, high, kept) }
+}
+
+// Returns a value that's between the limits, after it's transformed and scaled.
+pub spec fn reshaped(treatment: Treatment, x: F64) -> F64 {
+  (bottom, top) = treatment.transformed_limits()
+  treatment.scale.apply(treatment.transform.apply(x, treatment.low, treatment.high), bottom, top)
+}
+
+pub proof fn repaired_values_keep_order(treatment: Treatment, a: F64, b: F64) {
+  require treatment.low <= a <= b <= treatment.high
+
+  claim reshaped(treatment, a) <= reshaped(treatment, b) and reshaped(treatment, a).is_finite()
+
+  (low, high, curve) = (treatment.low, treatment.high, treatment.transform)
+  (bottom, top) = treatment.transformed_limits()
+  transform.stays_finite(curve, low, low, high)
+  transform.stays_finite(curve, high, low, high)
+  transform.keeps_order(curve, low, a, low, high)
+  transform.keeps_order(curve, a, b, low, high)
+  transform.keeps_order(curve, b, high, low, high)
+  scale.keeps_order(
+    treatment.scale,
+    curve.apply(a, low, high),
+    curve.apply(b, low, high),
+    bottom,
+    top,
+  )
 }

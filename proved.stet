@@ -8,7 +8,9 @@ import ./drift { Tolerance }
 import ./learning { ClipShare }
 import ./plain
 import ./recipe { Recipe, survives_saving }
+import ./scale { Scaling }
 import ./study { Study }
+import ./transform
 
 // One value in a table, and how the table is cleaned. With a buffer, that's by `apply_into`.
 pub data Request { table: [Column], at: Size, row: Size, tolerance: Tolerance, buffer: List<F64>? }
@@ -91,21 +93,62 @@ pub proof fn the_masks_say_what_was_done(recipe: Recipe, request: Request) {
   claim if outcome(recipe, request) returns cleaned {
     identical(
       cleaned.value,
-      plan.transform.apply(
-        if cleaned.is_filled {
-          plan.fill
-        } else if not cleaned.is_clipped {
-          x
-        } else if x < plan.low {
-          plan.low
-        } else {
-          plan.high
-        },
-        plan.low,
-        plan.high,
+      plan.scale.apply(
+        plan.transform.apply(
+          if cleaned.is_filled {
+            plan.fill
+          } else if not cleaned.is_clipped {
+            x
+          } else if x < plan.low {
+            plan.low
+          } else {
+            plan.high
+          },
+          plan.low,
+          plan.high,
+        ),
+        plan.transform.apply(plan.low, plan.low, plan.high),
+        plan.transform.apply(plan.high, plan.low, plan.high),
       ),
     )
   }
+}
+
+pub proof fn equal_limits_are_scaled_to_zero(recipe: Recipe, request: Request) {
+  require recipe.features.has(request.name())
+
+  spec plan = recipe.features[request.name()].treatment
+
+  claim if plan.scale is not :unscaled and plan.low == plan.high {
+    if outcome(recipe, request) returns cleaned { cleaned.value == 0.0 }
+  }
+
+  if plan.low == plan.high {
+    transform.keeps_order(plan.transform, plan.low, plan.high, plan.low, plan.high)
+    transform.keeps_order(plan.transform, plan.high, plan.low, plan.low, plan.high)
+  }
+}
+
+pub proof fn range_takes_the_limits_to_zero_and_one(recipe: Recipe, request: Request) {
+  require recipe.features.has(request.name())
+
+  spec x = request.given()
+  spec plan = recipe.features[request.name()].treatment
+  spec (bottom, top) = (plan.transformed_limits().0, plan.transformed_limits().1)
+
+  require plan.scale is :range, bottom != top
+
+  claim if outcome(recipe, request) returns cleaned and not cleaned.is_filled {
+    0.0 <= cleaned.value <= 1.0
+      and (if x <= plan.low { cleaned.value == 0.0 })
+      and (if x >= plan.high { cleaned.value == 1.0 })
+  }
+
+  plain.stays_between_the_limits(plan, x)
+  transform.stays_finite(plan.transform, plan.low, plan.low, plan.high)
+  transform.stays_finite(plan.transform, plan.high, plan.low, plan.high)
+  transform.keeps_order(plan.transform, plan.low, plan.high, plan.low, plan.high)
+  scale.range_is_exact(bottom, top)
 }
 
 pub data Approval { feature: Text, code: F64 }
@@ -115,6 +158,8 @@ pub fn only_approved_codes_are_filled(
   training: [Column],
   approvals: [Approval],
   clip_share: ClipShare,
+  scaling: Scaling,
+  indicators: Bool,
   request: Request,
 ) -> Bool fails Problem | json.Error {
   claim if succeeds {
@@ -134,5 +179,5 @@ pub fn only_approved_codes_are_filled(
     study.approve(approval.feature, approval.code)
   }
 
-  outcome(survives_saving(study.fit(clip_share)), request).is_filled
+  outcome(survives_saving(study.fit(clip_share, scaling, indicators)), request).is_filled
 }

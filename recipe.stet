@@ -1,6 +1,6 @@
 // The frozen recipe, and applying it to new data.
 
-part matrix
+part matrix, proofs/matrix
 
 import json { Json }
 import parallel
@@ -34,6 +34,9 @@ pub data Cleaned { values: List<F64>, filled: Mask, clipped: Mask }
 pub data Batch { columns: Map<Text, Cleaned>, warnings: List<Warning> }
 
 pub fn freeze(take features: Map<Text, Feature>) -> Recipe fails Problem {
+  claim fails == any name, _ in old features { is_indicator_name(old features, name) }
+  claim if succeeds { identical(result.features, old features) }
+
   for name, _ in features {
     if is_indicator_name(features, name) { fail :name_taken(name) }
   }
@@ -41,7 +44,7 @@ pub fn freeze(take features: Map<Text, Feature>) -> Recipe fails Problem {
   Recipe { features }
 }
 
-fn is_indicator_name(features: Map<Text, Feature>, name: Str) -> Bool {
+pub fn is_indicator_name(features: Map<Text, Feature>, name: Str) -> Bool {
   name.strip_suffix(indicator_suffix) is some(stem)
     and features.get(stem) is some(feature)
     and feature.has_indicator

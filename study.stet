@@ -8,7 +8,7 @@ import ./learning { ClipShare }
 import ./moments
 import ./plain
 import ./ranking { Ranking, finite_below, finite_rows, finite_up_to }
-import ./recipe { Feature, Recipe, freeze }
+import ./recipe { Feature, Recipe, freeze, indicator_suffix }
 import ./scale { Scale, Scaling }
 import ./suspects { Suspect }
 import ./treatment { Treatment }
@@ -140,9 +140,13 @@ pub fn Study.fit(
   scaling: Scaling = :unscaled,
   indicators: Bool = false,
 ) -> Recipe fails Problem {
-  // It only fails if a feature has nothing to learn from, and otherwise it has them all.
+  // It only fails if a feature has nothing to learn from, or the name of an indicator that's asked
+  // for. Otherwise it has them all.
   claim succeeds == every name in @names() {
-    any x in @column(name) { x.is_finite() and not @is_approved(name, x) }
+    (any x in @column(name) { x.is_finite() and not @is_approved(name, x) })
+      and not (indicators
+        and name.strip_suffix(indicator_suffix) is some(stem)
+        and @has_filled_row(stem))
   }
 
   claim if succeeds { result.features.keys() == @names() }
@@ -159,6 +163,13 @@ pub fn Study.fit(
   // Each feature is learned from its own column, and its baseline counts that as new data would be.
   claim if succeeds {
     every name, feature in result.features { is_fitted(feature, @column(name), clip_share) }
+  }
+
+  claim if succeeds {
+    every name, feature in result.features {
+      feature.treatment.scale.scaling() == scaling
+        and feature.has_indicator == (indicators and @has_filled_row(name))
+    }
   }
 
   fitted = for_each_feature(
@@ -179,7 +190,30 @@ pub fn Study.fit(
     features[name] = feature else fail :no_values(name)
   }
 
+  prove every name, feature in features {
+    feature.has_indicator == (indicators and @has_filled_row(name))
+  }
+
+  prove every name: Text {
+    (features.get(name) is some(feature) and feature.has_indicator)
+      == (indicators and @has_filled_row(name))
+  }
+
   freeze(features)
+}
+
+pub spec fn Study.has_filled_row(self, name: Str) -> Bool {
+  @features.get(name) is some(examined) and has_missing(examined.column, examined.approved)
+}
+
+spec fn has_missing(column: [F64], codes: [F64]) -> Bool {
+  opaque
+
+  any x in column { x.is_nan() or codes.has(x) }
+}
+
+proof fn missing_rows_are_filled(column: [F64], treatment: Treatment) {
+  claim has_missing(column, treatment.codes) == (plain.count_filled(treatment, column) > 0)
 }
 
 pub spec fn is_fitted(feature: Feature, column: [F64], clip_share: ClipShare) -> Bool {
@@ -201,6 +235,11 @@ fn Examined.fit(
     is_fitted(feature, @column, clip_share)
   }
 
+  claim if rows == @column.size and result is some(feature) {
+    feature.treatment.scale.scaling() == scaling
+      and feature.has_indicator == (indicators and has_missing(@column, @approved))
+  }
+
   proof ranking.ranks_are_counts(@ranking, without_codes(@column, @approved))
   if @ranking.size() == 0 { return none }
   var treatment = learning.choose_treatment(
@@ -218,6 +257,7 @@ fn Examined.fit(
   }
 
   proof counting_either_way(@column, treatment, cuts)
+  proof missing_rows_are_filled(@column, treatment)
   Feature {
     treatment,
     baseline: Baseline { cuts, tally: counts },

@@ -1,0 +1,173 @@
+// Why the bands, once they're woven, have every cell in its place.
+
+part of recipe
+
+spec fn Recipe.suits(self, layout: Layout) -> Bool {
+  @is_matched(layout.columns, layout.positions)
+    and (every column in layout.columns { column.values.size == layout.rows })
+    and (layout.columns.size > 0 or layout.rows == 0)
+    and (every i, at in layout.positions { find_named(layout.columns, @features.key_at(i)) == at })
+    and every i in layout.indicated { 0 <= i < @features.size }
+}
+
+spec fn Feature.has_marks(self, marks: Marks, values: [F64]) -> Bool {
+  marks.describe(@treatment, @baseline.cuts, values)
+}
+
+// Whether these are each feature's marks, for the rows from `start` to `end`.
+spec fn Recipe.has_marks(self, layout: Layout, start: Int, end: Int, all_marks: [Marks]) -> Bool {
+  @suits(layout)
+    and 0 <= start <= end <= layout.rows
+    and all_marks.size == @features.size
+    and every i, marks in all_marks {
+      @features.value_at(i).has_marks(marks, layout.columns[layout.positions[i]].values[start..end])
+    }
+}
+
+// Returns what belongs at a place in the flat array.
+spec fn Recipe.flat_cell(self, layout: Layout, at: Int) -> F64? {
+  opaque
+
+  width = layout.positions.size + layout.indicated.size
+  if width == 0 {
+    none
+  } else {
+    @cell(layout.columns, layout.indicated, at / width, at % width)
+  }
+}
+
+// Whether these are the flat array's cells, from the place `first` on.
+spec fn Recipe.has_cells(self, layout: Layout, first: Int, cells: [F64]) -> Bool {
+  every at in 0..cells.size { identical(some(cells[at]), @flat_cell(layout, first + at)) }
+}
+
+// Whether this is the matrix's column `at`, for the rows from `start` to `end`.
+spec fn Recipe.is_strand(
+  self,
+  layout: Layout,
+  start: Int,
+  end: Int,
+  at: Int,
+  strand: [F64],
+) -> Bool {
+  opaque
+
+  strand.size == end - start and every row in 0..strand.size {
+    identical(some(strand[row]), @cell(layout.columns, layout.indicated, start + row, at))
+  }
+}
+
+spec fn Recipe.has_strands(
+  self,
+  layout: Layout,
+  start: Int,
+  end: Int,
+  strands: [List<F64>],
+) -> Bool {
+  every at in 0..strands.size { @is_strand(layout, start, end, at, strands[at]) }
+}
+
+// Whether the first `count` cells are those of some columns, row after row.
+spec fn is_woven(strands: [List<F64>], cells: [F64], count: Int) -> Bool {
+  count <= cells.size and every at in 0..count { identical(some(cells[at]), woven(strands, at)) }
+}
+
+spec fn woven(strands: [List<F64>], at: Int) -> F64? {
+  if strands.size == 0 or at < 0 { return none }
+  try strands[at % strands.size].get(at / strands.size)
+}
+
+proof fn finding_a_cell(row: Int, at: Int, width: Int) {
+  require row >= 0, 0 <= at < width
+
+  claim (row * width + at) / width == row and (row * width + at) % width == at
+}
+
+proof fn a_feature_is_a_strand(
+  recipe: Recipe,
+  layout: Layout,
+  start: Int,
+  end: Int,
+  i: Int,
+  strand: [F64],
+) {
+  require recipe.suits(layout), 0 <= start <= end <= layout.rows, 0 <= i < recipe.features.size
+  require strand.size == end - start
+  require plain.has_cleaned(
+    recipe.features.value_at(i).treatment,
+    layout.values(i)[start..end],
+    strand,
+    end - start,
+  )
+
+  claim recipe.is_strand(layout, start, end, i, strand)
+}
+
+proof fn an_indicator_is_a_strand(
+  recipe: Recipe,
+  layout: Layout,
+  start: Int,
+  end: Int,
+  k: Int,
+  marks: Marks,
+  strand: [F64],
+) {
+  require recipe.suits(layout), 0 <= start <= end <= layout.rows, 0 <= k < layout.indicated.size
+
+  spec i = layout.indicated[k]
+
+  require recipe.features.value_at(i).has_marks(marks, layout.values(i)[start..end])
+  require strand.size == marks.filled.size
+  require every row, x in strand {
+    identical(x, if marks.filled.has(row) { 1.0 } else { 0.0 })
+  }
+
+  claim recipe.is_strand(layout, start, end, recipe.features.size + k, strand)
+
+  prove every row in 0..strand.size {
+    marks.filled.has(row)
+      == plain.is_filled(recipe.features.value_at(i).treatment, layout.values(i)[start + row])
+  }
+}
+
+proof fn strands_make_cells(
+  recipe: Recipe,
+  layout: Layout,
+  start: Int,
+  end: Int,
+  strands: [List<F64>],
+  cells: [F64],
+) {
+  spec width = layout.positions.size + layout.indicated.size
+
+  require 0 <= start <= end, strands.size == width, cells.size == (end - start) * width
+  require recipe.has_strands(layout, start, end, strands), is_woven(strands, cells, cells.size)
+
+  claim recipe.has_cells(layout, start * width, cells)
+
+  prove every at in 0..cells.size {
+    identical(some(cells[at]), recipe.flat_cell(layout, start * width + at))
+  } by {
+    prove identical(some(cells[at]), woven(strands, at))
+    finding_a_cell(start + at / width, at % width, width)
+    prove (start + at / width) * width + at % width == start * width + at
+    prove recipe.is_strand(layout, start, end, at % width, strands[at % width])
+  }
+}
+
+proof fn cells_by_row(recipe: Recipe, layout: Layout, cells: [F64]) {
+  spec width = layout.positions.size + layout.indicated.size
+
+  require cells.size == layout.rows * width, recipe.has_cells(layout, 0, cells)
+
+  claim every row in 0..layout.rows {
+    every at in 0..width {
+      identical(
+        some(cells[row * width + at]),
+        recipe.cell(layout.columns, layout.indicated, row, at),
+      )
+    }
+  } by {
+    finding_a_cell(row, at, width)
+  }
+}
