@@ -5,13 +5,28 @@ pub data Mask { size: Size, words: List<u64> } where words.size == (size + 63) /
 
 // Marks the values that pass a test.
 pub inline fn Mask.of(values: [F64], is_marked: fn(F64) -> Bool) -> Mask {
-  words = List.filled_by((values.size + 63) / 64, at => {
-    var word: u64 = 0
-    for k, x in values[at * 64..min(at * 64 + 64, values.size)] { word |= u64(is_marked(x)) << k }
-    word
-  })
+  claim result.size == values.size
+  claim every row, x in values { result.has(row) == is_marked(x) }
 
+  words = List.filled_by((values.size + 63) / 64, at => word_of(values, at * 64, is_marked))
   Mask { size: values.size, words }
+}
+
+inline fn word_of(values: [F64], start: Size, is_marked: fn(F64) -> Bool) -> u64 {
+  claim every k in 0..64 {
+    has_bit(result, k) == (start + k < values.size and is_marked(values[start + k]))
+  }
+
+  var word: u64 = 0
+  for at in 0..min(64, values.size - start) {
+    invariant every k in 0..64 {
+      has_bit(word, k) == (k < at and is_marked(values[start + k]))
+    }
+
+    word |= u64(is_marked(values[start + at])) << at
+  }
+
+  word
 }
 
 pub fn Mask.has(self, row: Int) -> Bool {

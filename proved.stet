@@ -7,7 +7,8 @@ import ./column { Column, Problem }
 import ./drift { Tolerance }
 import ./learning { ClipShare }
 import ./plain
-import ./recipe { Recipe, survives_saving }
+import ./predictions
+import ./recipe { Feature, Recipe, survives_saving }
 import ./scale { Scaling }
 import ./study { Study }
 import ./transform
@@ -149,6 +150,102 @@ pub proof fn range_takes_the_limits_to_zero_and_one(recipe: Recipe, request: Req
   transform.stays_finite(plan.transform, plan.high, plan.low, plan.high)
   transform.keeps_order(plan.transform, plan.low, plan.high, plan.low, plan.high)
   scale.range_is_exact(bottom, top)
+}
+
+// One prediction among others for a feature.
+pub data Guess { feature: Str, all: [F64], row: Size } where row < all.size
+
+spec fn Guess.given(self) -> F64 { @all[@row] }
+
+fn turned_back(recipe: Recipe, guess: Guess) -> Outcome fails Problem {
+  claim if succeeds {
+    recipe.features.get(guess.feature) is some(Feature { treatment: plan, .. })
+      and identical(
+        result.value,
+        predictions.turned_back(
+          plan,
+          plan.transformed_limits(),
+          plan.cleaned_limits(),
+          guess.given(),
+        ),
+      )
+      and result.is_filled == guess.given().is_nan()
+      and result.is_clipped
+        == (guess.given() < plan.cleaned_limits().0 or guess.given() > plan.cleaned_limits().1)
+  }
+
+  back = recipe.turn_back(guess.feature, guess.all)
+  Outcome {
+    value: back.values[guess.row],
+    is_filled: back.filled.has(guess.row),
+    is_clipped: back.clipped.has(guess.row),
+  }
+}
+
+pub proof fn predictions_keep_order(recipe: Recipe, a: Guess, b: Guess) {
+  require a.feature == b.feature, a.given() <= b.given()
+
+  claim if turned_back(recipe, a) returns first and turned_back(recipe, b) returns second {
+    first.value <= second.value
+  }
+
+  if recipe.features.get(a.feature) is some(feature) {
+    predictions.keeps_order(feature.treatment, a.given(), b.given())
+  }
+}
+
+pub proof fn a_prediction_comes_back_within_the_limits(recipe: Recipe, guess: Guess) {
+  require recipe.features.has(guess.feature)
+
+  spec plan = recipe.features[guess.feature].treatment
+
+  claim if turned_back(recipe, guess) returns back {
+    plan.low <= back.value <= plan.high
+      and back.value.is_finite()
+      and back.is_filled == guess.given().is_nan()
+      and if back.is_filled { identical(back.value, plan.fill) and not back.is_clipped }
+  }
+
+  if not guess.given().is_nan() { predictions.keeps_order(plan, guess.given(), guess.given()) }
+}
+
+// `low` and `high` clean a feature's two limits.
+pub proof fn a_prediction_past_a_cleaned_limit_is_clipped(
+  recipe: Recipe,
+  low: Request,
+  high: Request,
+  guess: Guess,
+) {
+  require recipe.features.has(guess.feature), low.name() == high.name() == guess.feature
+
+  spec p = guess.given()
+  spec plan = recipe.features[guess.feature].treatment
+
+  require low.given() == plan.low, high.given() == plan.high
+  require not plan.codes.has(plan.low), not plan.codes.has(plan.high)
+
+  claim if outcome(recipe, low) returns least
+      and outcome(recipe, high) returns most
+      and turned_back(recipe, guess) returns back {
+    back.is_clipped == (p < least.value or p > most.value)
+      and (if p <= least.value { identical(back.value, plan.low) })
+      and (if p >= most.value and p > least.value { identical(back.value, plan.high) })
+  }
+
+  plain.stays_between_the_limits(plan, low.given())
+  plain.stays_between_the_limits(plan, high.given())
+}
+
+pub proof fn a_cleaned_value_turns_back_unmarked(recipe: Recipe, request: Request, guess: Guess) {
+  require request.name() == guess.feature
+
+  claim if outcome(recipe, request) returns cleaned and turned_back(recipe, guess) returns back {
+    if guess.given() == cleaned.value { not back.is_filled and not back.is_clipped }
+  }
+
+  if recipe.features.get(guess.feature) is some(feature) {
+    plain.stays_between_the_limits(feature.treatment, request.given())
+  }
 }
 
 pub data Approval { feature: Text, code: F64 }

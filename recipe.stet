@@ -260,6 +260,9 @@ pub fn Recipe.apply_into(
 
 // Undoes a feature's scaling and transform, which takes predictions to its own units and limits.
 pub fn Recipe.turn_back(self, feature: Str, predicted: [F64]) -> Predictions fails Problem {
+  claim succeeds == @features.has(feature)
+  claim if succeeds { result.come_from(@features[feature].treatment, predicted) }
+
   treatment = @features.get(feature)?.treatment else fail :unknown(feature)
   predictions.turn_back(treatment, predicted)
 }

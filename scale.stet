@@ -72,6 +72,42 @@ pub proof fn keeps_order(scale: Scale, a: F64, b: F64, bottom: F64, top: F64) {
   }
 }
 
+pub proof fn undoing_keeps_order(scale: Scale, a: F64, b: F64, bottom: F64, top: F64) {
+  require bottom.is_finite(), top.is_finite(), bottom < top, a <= b
+
+  claim scale.undo(a, bottom, top) <= scale.undo(b, bottom, top)
+
+  match scale {
+    :unscaled => {}
+    :standard(moments) => {
+      (mean, deviation) = (moments.mean, moments.deviation)
+      prove mean.is_finite()
+      lines_rise(a, b, deviation, mean)
+      shares_keep_order(a * deviation + mean, b * deviation + mean, bottom, top)
+    }
+    :range => shares_keep_order(a, b, bottom, top)
+  }
+}
+
+proof fn shares_keep_order(a: F64, b: F64, bottom: F64, top: F64) {
+  require bottom.is_finite(), top.is_finite(), bottom < top, a <= b
+
+  claim at_position(a, bottom, top) <= at_position(b, bottom, top)
+
+  span_is_safe(bottom, top)
+  unit = safe_unit(bottom, top)
+  lines_rise(a, b, top * unit - bottom * unit, bottom * unit)
+}
+
+proof fn lines_rise(a: F64, b: F64, slope: F64, start: F64) {
+  require a <= b, 0.0 < slope <= F64.max_value(), start.is_finite()
+
+  claim a * slope + start <= b * slope + start
+  claim start + a * slope <= start + b * slope
+
+  prove a * slope <= b * slope
+}
+
 pub proof fn range_is_exact(bottom: F64, top: F64) {
   require bottom.is_finite(), top.is_finite(), bottom < top
 

@@ -66,6 +66,53 @@ pub proof fn stays_finite(transform: Transform, x: F64, low: F64, high: F64) {
   if transform is :mirrored_log(shift) { logarithm.ln_is_finite(high - x + shift) }
 }
 
+pub proof fn undoing_keeps_order(transform: Transform, a: F64, b: F64, low: F64, high: F64) {
+  require transform.suits(low, high)
+  require transform.apply(low, low, high) <= a <= b <= transform.apply(high, low, high)
+
+  claim transform.undo(a, low, high) <= transform.undo(b, low, high)
+
+  stays_finite(transform, low, low, high)
+  stays_finite(transform, high, low, high)
+  match transform {
+    :identity => {}
+    :root => {
+      squares_keep_order(a, b)
+      offsets_keep_order(low, a * a, b * b)
+    }
+    :log(shift) => {
+      exponential.exp_keeps_order(a, b)
+      offsets_keep_order(shift, exponential.exp(a), exponential.exp(b))
+      offsets_keep_order(low, exponential.exp(a) - shift, exponential.exp(b) - shift)
+    }
+    :mirrored_root => {
+      squares_keep_order(a, b)
+      offsets_keep_order(high, b * b, a * a)
+    }
+    :mirrored_log(shift) => {
+      exponential.exp_keeps_order(-b, -a)
+      offsets_keep_order(shift, exponential.exp(-b), exponential.exp(-a))
+      offsets_keep_order(high, exponential.exp(-b) - shift, exponential.exp(-a) - shift)
+    }
+  }
+}
+
+proof fn squares_keep_order(a: F64, b: F64) {
+  require a.is_finite(), b.is_finite(), a <= b
+
+  claim if a >= 0.0 { a * a <= b * b }
+  claim if b <= 0.0 { b * b <= a * a }
+
+  prove if a >= 0.0 { a * a <= a * b <= b * b }
+  prove if b <= 0.0 { b * b <= a * b <= a * a }
+}
+
+proof fn offsets_keep_order(limit: F64, a: F64, b: F64) {
+  require limit.is_finite(), a <= b
+
+  claim limit + a <= limit + b and limit - b <= limit - a and a - limit <= b - limit
+}
+
 proof fn roots_keep_order(a: F64, b: F64) {
   require 0.0 <= a <= b
 
