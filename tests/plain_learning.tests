@@ -2,7 +2,10 @@
 // package has to give the same answers, bit for bit, so the two must not be merged.
 
 import math
-import numprep { Baseline, Cuts, Feature, Reason, Shift, Suspect, Tally, Transform, Treatment }
+import numprep {
+  Baseline, Cuts, Feature, Moments, Reason, Scale, Scaling, Shift, Suspect, Tally, Transform,
+  Treatment,
+}
 import sorted/numbers
 
 // Returns the values that are learned from, in order.
@@ -12,7 +15,13 @@ pub fn usable(column: [F64], codes: [F64]) -> List<F64> {
   sorted.filter(x => x.is_finite() and not codes.has(x))
 }
 
-pub fn fit(column: [F64], codes: [F64], clip_share: F64) -> Feature? {
+pub fn fit(
+  column: [F64],
+  codes: [F64],
+  clip_share: F64,
+  scaling: Scaling = :unscaled,
+  indicators: Bool = false,
+) -> Feature? {
   sorted = usable(column, codes)
   if sorted.is_empty() { return none }
   (treatment, cuts) = (choose_treatment(sorted, codes, clip_share), choose_cuts(sorted))
@@ -21,7 +30,32 @@ pub fn fit(column: [F64], codes: [F64], clip_share: F64) -> Feature? {
   for i, cut in cuts { below[i] = present.count(x => x < cut) }
   clipped = present.count(x => x < treatment.low or x > treatment.high)
   tally = Tally { rows: column.size, filled: column.size - present.size, clipped, below }
-  Feature { treatment, baseline: Baseline { cuts, tally } }
+  scale: Scale = match scaling {
+    :unscaled => :unscaled
+    :standard => :standard(measure(column, treatment))
+    :range => :range
+  }
+
+  Feature {
+    treatment: Treatment { ..treatment, scale },
+    baseline: Baseline { cuts, tally },
+    has_indicator: indicators and present.size < column.size,
+  }
+}
+
+// Goes through every row of the column, as it's filled, clipped and transformed.
+fn measure(column: [F64], treatment: Treatment) -> Moments {
+  Treatment { codes, fill, low, high, transform, .. } = treatment
+  if low == high { return Moments { mean: 0.0, deviation: 1.0 } }
+  (bottom, top) = (transform.apply(low, low, high), transform.apply(high, low, high))
+  positions = column.map(x => {
+    repaired = if x.is_nan() or codes.has(x) { fill } else { x.clamp(low, high) }
+    Scale.range.apply(transform.apply(repaired, low, high), bottom, top)
+  })
+
+  mean = math.exact_sum(positions) / F64(column.size)
+  variance = math.exact_sum(positions.map(p => (p - mean) * (p - mean))) / F64(column.size)
+  Moments { mean, deviation: variance.sqrt() }
 }
 
 const smallest_pile = 3

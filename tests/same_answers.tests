@@ -16,6 +16,8 @@ fn expect_plain_answers(values: [F64], codes: [F64], clip_share: F64) {
 
   if plain_learning.fit(values, approved, clip_share) is some(feature) {
     expect "{study.fit(clip_share).features["x"]}" == "{feature}"
+    expect some(study.fit(clip_share, :standard, indicators: true).features["x"])
+      == plain_learning.fit(values, approved, clip_share, :standard, indicators: true)
   } else {
     expect study.fit(clip_share) fails Problem.no_values("x")
   }
