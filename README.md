@@ -32,18 +32,68 @@ filled [1, 2], clipped [3]
 
 demo/main.stet is a longer example, with skewed features and drift: `stet build demo/main.stet -o tmp/demo && tmp/demo`.
 
+## From training columns to predictions
+```stet
+import local/numprep { Column, Recipe, Study }
+import math
+
+// Stands in for your model: it predicts the target of the nearest training row.
+fn nearest(inputs: [F64], targets: [F64], row: [F64]) -> F64 {
+  distances =
+    inputs.chunks(row.size).map(seen => math.sum_of_pairs(seen, row, (a, b) => (a - b).powi(2)))
+  targets[distances.find_min_by(distance => distance) else panic("no training rows")]
+}
+
+fn main() {
+  ages = [5.0, 999.0, 30.0, 12.0, 50.0, 41.0]
+  areas = [120.0, 80.0, 60.0, 200.0, 75.0, 140.0]
+  prices = [410.0, 250.0, 180.0, 900.0, 200.0, 380.0]
+  houses = [Column { name: "age", values: ages }, Column { name: "area", values: areas }]
+  sales = [Column { name: "price", values: prices }]
+
+  // The features get one recipe, and the target another.
+  var study = Study.new(houses)
+  study.approve("age", 999.0)
+  saved = study.fit(scaling: :standard, indicators: true).to_json()
+  saved_target = Study.new(sales).fit(scaling: :range).to_json()
+
+  (recipe, target) = (Recipe.from_json(saved), Recipe.from_json(saved_target))
+  inputs = recipe.matrix(houses)
+  targets = target.matrix(sales)
+
+  (new_ages, new_areas) = ([F64.nan(), 10.0], [85.0, 180.0])
+  new = recipe.matrix([
+    Column { name: "age", values: new_ages },
+    Column { name: "area", values: new_areas },
+  ])
+  Console.print("{new.rows} rows of {new.names}")
+
+  predicted =
+    new.values.chunks(new.names.size).map(row => nearest(inputs.values, targets.values, row))
+  back = target.turn_back("price", predicted)
+  Console.print("{predicted.map(x => x.to_fixed(2))} are {back.values.map(x => x.to_fixed(0))}")
+}
+```
+```text
+2 rows of ["age", "area", "age_missing"]
+["0.40", "1.00"] are ["250", "900"]
+```
+
 ## Calls
 | Call | What it does |
 |-|-|
 | `Study.new(columns)` | Examines training data, and keeps each column's different values, with how often they occur. |
 | `study.suspects()` | Lists the likely missing codes that you haven't approved, each with a count and a reason. These are guesses: a real value can be listed, and a code can be missed. |
 | `study.approve(feature, code)` | Treats a code as missing in that feature, whether or not it was suspected. |
-| `study.fit(clip_share = 0.01)` | Makes a recipe. You can read what it chose in `recipe.features`. |
+| `study.fit(clip_share = 0.01, scaling = :unscaled, indicators = false)` | Makes a recipe. You can read what it chose in `recipe.features`. |
 | `recipe.apply(columns, tolerance = 0.2)` | Returns each column's clean values and two masks, and any drift warnings. |
 | `recipe.apply_into(column, edit out, tolerance = 0.2)` | Cleans one column into your own buffer, which has to be the same length. |
+| `recipe.matrix(columns, tolerance = 0.2)` | Cleans a table into one flat array, `values`, row after row. It also has `rows`, the column `names`, each feature's two `masks` and the `warnings`. |
+| `recipe.matrix_names()` | Lists the matrix's columns. |
+| `recipe.turn_back(feature, predictions)` | Returns predictions in the feature's own units, and two masks. |
 | `recipe.to_json()`, `Recipe.from_json(text)` | Save and load a recipe. |
 
-A mask has `has(row)`, `count()` and `rows()`, and its packed bits are in `words`. A table is refused with a `Problem` if its columns are repeated, uneven, absent or unknown, or if one has nothing to learn from.
+A mask has `has(row)`, `count()` and `rows()`, and its packed bits are in `words`. A table is refused with a `Problem` if its columns are repeated, uneven, absent or unknown, if one has nothing to learn from, or if one has an indicator's name.
 
 A column's *usable* values are the finite ones that aren't approved codes. Suspects and recipes both come from those.
 
@@ -60,16 +110,36 @@ A code that's just the next step of a scale can be missed, such as 6 beside answ
 1. **Fills** each NaN and approved code with the training median.
 2. **Clips** other values to limits that cut off at most `clip_share` of the usable values at each end. If one value is more than half of those, the share is of the others alone, and the limits are widened to take it in. So a mostly zero feature keeps its amounts.
 3. **Transforms** a feature whose skew is still over 0.5, by the gentlest of these curves that does nearly as well as the best. If none helps, the values are left as they are. Skew is estimated from quantiles, so a few far values can escape the estimate when little is clipped.
+4. **Scales** every feature, if you chose a scaling.
 
 | Long tail | Gentle | Stronger, as the learned shift gets smaller |
 |-|-|-|
 | High | `sqrt(x - low)` | `ln(x - low + shift)` |
 | Low | `-sqrt(high - x)` | `-ln(high - x + shift)` |
 
+| Scaling | What it does to the transformed values |
+|-|-|
+| `:unscaled` | Nothing. |
+| `:standard` | Gives the whole training column, with its filled and clipped rows, mean 0 and deviation 1. The deviation is over n rows, not n - 1. |
+| `:range` | Takes the low limit to exactly 0 and the high limit to exactly 1, in a straight line. |
+
+With standard or range, a feature whose limits are equal comes out as 0. Codes, fill values, limits, masks and warnings are in the feature's own units under every scaling. A standard scale's saved `mean` and `deviation` aren't: they're of what range would give, so that they're accurate for numbers of any size.
+
 It **warns of drift** in three shares: values that are missing, values that are clipped, and values below each of five training quantiles. A change has to be too large for chance, and larger than `tolerance`, which is Cohen's h. The default is about a move from 50% to 60%, or from 2% to 6%. A change in under 1% of the rows needs a lower `tolerance`.
 
+## The matrix
+The features come first, in training order. If you fit with `indicators: true`, each feature that had a filled training row also gets an *indicator*, after all the features and in the same order. It's named like `age_missing`, holds 1 where the row was filled and 0 elsewhere, and is never scaled. Only the matrix has indicators.
+
+## Turning predictions back
+`turn_back` undoes the scaling and the transform. A prediction past what a limit is cleaned to gives that limit, and is marked as clipped. A NaN gives the fill value, and is marked as filled. Codes mean nothing among predictions.
+
+## Saving
+A recipe that was saved before there were scalings and indicators loads with neither. But an older version of this package ignores them without an error, so load a recipe with a version that's as new as the one that saved it.
+
+Loading refuses a recipe that was edited so that it could reverse two values, or give a NaN or an infinity.
+
 ## Speed
-One pass of vector code does all of that. Large tables are studied and cleaned on all cores, and the answers are the same on any number of them. `STET_CORES` sets a limit.
+One pass of vector code cleans a column. Large tables are studied and cleaned on all cores, and the answers are the same on any number of them. `STET_CORES` sets a limit.
 
 These times are for a table of 100 mixed features, on four cores of a busy Xeon with AVX-512. To time your own: `stet build bench/load.stet -o tmp/load && tmp/load`.
 
@@ -79,27 +149,41 @@ These times are for a table of 100 mixed features, on four cores of a busy Xeon 
 | The same from 5,000 rows | 1.7 ms |
 | Apply to 1,000,000 rows | 63 ms |
 | Apply to 100 rows | 40 µs |
+| Learn standard scaling from 1,000,000 rows | 50 ms more |
+| Apply with standard scaling to 1,000,000 rows | 85 ms |
+| Make that a matrix, or one with 100 indicators too | 0.21 s, or 0.36 s |
+| Make a matrix of one row | 25 µs |
+| Turn back 1,000,000 predictions of one feature | 23 ms |
 
-A Study takes about 8 bytes for each value that occurs once in its column, and 24 for one that repeats, however often. So flags, ages and counts take almost nothing, unless a column has both 0.0 and -0.0, which makes it slower to study too. `apply` returns a whole new table, so to save memory, use `apply_into` with one buffer.
+A Study takes about 8 bytes for each value that occurs once in its column, and 24 for one that repeats, however often. So flags, ages and counts take almost nothing, unless a column has both 0.0 and -0.0, which makes it slower to study too. `apply` returns a whole new table, so to save memory, use `apply_into` with one buffer. `matrix` takes little more than its own 8 bytes a cell.
 
 bench/main.stet times the vector code against the plain version. On one core it takes 1.4 to 2.2 ns a value, against 7 to 12 ns.
 
 ## What's proved, and what's tested
 ### Applying a recipe
-These are proved of `apply` and `apply_into` themselves, vector code and threads included, for every recipe and every float. proved.stet states the main ones.
+These are proved of `apply` and `apply_into` themselves, vector code and threads included, for every recipe, every scaling and every float. proved.stet states the main ones.
 - `apply` accepts a table exactly when it has each of the recipe's features once, in any order, no others, and columns of one length. `apply_into` accepts any column whose name it knows, and otherwise leaves your buffer alone. Neither panics, unless the buffer is the wrong length or memory runs out.
 - Each column is cleaned by the feature that has its name. Its values and masks are the plain version's (plain.stet), bit for bit, and the columns come back in training order.
-- A row is marked as filled exactly when it's a NaN or one of the feature's codes, and it gets the fill value. It's marked as clipped exactly when it's any other value past a limit, and it gets that limit. So no row is in both masks, and an unmarked row is only transformed. A mask's `has` and `rows` read just those marks.
+- A row is marked as filled exactly when it's a NaN or one of the feature's codes, and it gets the fill value. It's marked as clipped exactly when it's any other value past a limit, and it gets that limit. So no row is in both masks, and an unmarked row is only transformed and scaled. A mask's `has` and `rows` read just those marks.
 - A value is cleaned the same way in every batch, by either call.
 - Two valid values of a feature never come out in reverse order, even in different batches, though they may come out equal.
 - Every value comes out finite.
+- With standard or range, a feature whose limits are equal comes out as 0. Range takes the limits to exactly 0 and 1, if the transform keeps them apart. That a fitted transform does is only tested.
 - A warning names its own feature and gives the true shares, which differ. A feature gets at most one of each kind, and none if its counts are the training data's. When a change is large enough for a warning is only tested.
 
-That a transform follows its formula in the table above is only tested, since the plain version and the vector code share it.
+That a transform or a scaling follows its formula in the tables above is only tested, since the plain version and the vector code share them.
+
+### The matrix and turning back
+These cover the calls that return, so that they never panic is only tested.
+- `matrix` accepts exactly the tables that `apply` does, and gives the same masks and warnings.
+- Its columns are `matrix_names()` for every batch: the features, and then their indicators, in order. Each cell is that row's cleaned value, bit for bit, or 1 or 0 for whether it was filled.
+- `turn_back` accepts exactly the recipe's features. It never reverses two predictions, and each comes back finite and within the limits.
+- A prediction is marked as filled exactly when it's a NaN, and it gets the fill value. It's marked as clipped exactly when it's past what a limit is cleaned to, and it gets that limit. So a cleaned value turns back unmarked.
+- The limits turn back exactly, unless both are cleaned to one number, which gives the low limit. How close any other value comes is only tested.
 
 ### Learning
 These are proved of the tuned code, whether it counts a column or sorts it. They cover the calls that return, so that learning never panics is only tested.
-- `Study.new` accepts a table exactly when its columns have different names and one length. `fit` succeeds exactly when each column has a finite value that isn't approved, and the recipe then has every column's feature, in order.
+- `Study.new` accepts a table exactly when its columns have different names and one length. `fit` succeeds exactly when each column has a finite value that isn't approved and none has an indicator's name, and the recipe then has every column's feature, in order.
 - A new study has no approved codes, an approval adds only that code to that feature, and each feature of a fitted recipe has exactly its approved codes. So from training, through saving and loading, to cleaning, a number is filled exactly when it was approved for that feature.
 - The fill value is the lower median of the column's usable values.
 - If one value is more than half of them, the limits cut off `clip_share` of the others at each end, rounded down to a whole row, and are widened to take in that value. With no others, both are that value. 0.0 and -0.0 count as one value.
@@ -108,19 +192,23 @@ These are proved of the tuned code, whether it counts a column or sorts it. They
 - The training counts that drift is judged against are the column's true counts.
 - Each suspect isn't approved yet, and is in as many rows as it says, which is at least three. Which piles are suspected is only tested.
 - However wrong an estimate of skew is, the chosen transform can't overflow between the limits. Which one is chosen is only tested.
+- Every feature has the scaling that was chosen. It has an indicator exactly when they were asked for and one of its training rows was filled.
 - A saved recipe always loads, and is identical to the original.
 
 ### Checked in other ways
-The compiler sees to it that applying a recipe can't change it. That a recipe's limits, fill value and transform fit together is checked at run time, whenever one is made or loaded. The proofs take the claims of Stet's own libraries as given, such as those of its sort, its Maps and its parallel loops.
+The compiler sees to it that applying a recipe can't change it. That a recipe's limits, fill value, transform and scale fit together, and that no indicator has a feature's name, is checked at run time, whenever one is made or loaded. The proofs take the claims of Stet's own libraries as given, such as those of its sort, its Maps and its parallel loops.
 
 These are only tested:
-- The suspects, transforms and drift cuts, and the sign of a zero fill value or limit, are those of a plain version that sorts every value and works out every skew exactly (tests/plain_learning.tests).
+- The suspects, transforms, means, deviations and drift cuts, and the sign of a zero fill value or limit, are those of a plain version that sorts every value and works out every skew exactly (tests/plain_learning.tests).
+- Standard scaling gives the training column mean 0 and deviation 1, to within 1e-9, and a scaling changes nothing else that's learned.
+- With a fitted recipe, a value turns back to within a billionth of the distance between the limits.
+- A recipe that an older version saved still loads.
 - Each estimate of skew is within its error bound.
 - The drift warnings are those of an independent model (tests/plain_drift.tests), and the quick test that rules out drift hides none. That's the one `tested claim`, since the prover can't follow how `ln` rounds.
 - A customary code that's far from the real values is suspected, even with a few strays or other codes beside it, or after single precision has rounded it.
 - A survey's small codes are suspected by the rule above.
-- A study takes about the memory that's given above (test/memory.stet).
+- A study takes about the memory that's given above (test/memory.stet), and so does a matrix of a million rows of 100 features (test/wide.stet).
 - Which `Problem` a refused table gets, the wording of messages, and a mask's `count`.
-- The package's own logarithm is accurate to about 1e-15.
-- The built package agrees with an independent model on a million rows of each transform (test/large.stet).
+- The package's own logarithm is accurate to about 1e-15, and its exponential to 1e-12.
+- The built package agrees with an independent model on a million rows of each transform and scaling (test/large.stet).
 - The choices of suspects and transforms, and the drift warnings, are sensible.

@@ -6,6 +6,8 @@
 //     study.approve("age", 999.0)
 //     recipe = study.fit()
 //     batch = recipe.apply(new_columns)
+//
+// For a model, fit with `scaling` and `indicators`, and use `recipe.matrix` and `recipe.turn_back`.
 
 pub module
 
