@@ -18,13 +18,7 @@ inline fn word_of(values: [F64], start: Size, is_marked: fn(F64) -> Bool) -> u64
   }
 
   var word: u64 = 0
-  for at in 0..min(64, values.size - start) {
-    invariant every k in 0..64 {
-      has_bit(word, k) == (k < at and is_marked(values[start + k]))
-    }
-
-    word |= u64(is_marked(values[start + at])) << at
-  }
+  for at in 0..min(64, values.size - start) { word |= u64(is_marked(values[start + at])) << at }
 
   word
 }

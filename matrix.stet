@@ -208,7 +208,6 @@ fn Recipe.clean_band(self, layout: Layout, start: Size, end: Size, edit out: [F6
       layout.values(i)[start..end],
       next,
     )
-    proof a_feature_is_a_strand(self, layout, start, end, i, values)
     strands.push(values)
     all_marks.push(marks)
   }
@@ -243,13 +242,6 @@ fn weave(strands: [List<F64>], rows: Size, edit out: [F64]) {
 
   width = strands.size
   for row in 0..rows {
-    invariant is_woven(strands, out, row * width)
-
-    for i, strand in strands {
-      invariant is_woven(strands, out, row * width + i)
-
-      proof finding_a_cell(row, i, width)
-      out[row * width + i] = strand[row]
-    }
+    for i, strand in strands { out[row * width + i] = strand[row] }
   }
 }

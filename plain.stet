@@ -179,6 +179,8 @@ pub proof fn repaired_values_keep_order(treatment: Treatment, a: F64, b: F64) {
 
   (low, high, curve) = (treatment.low, treatment.high, treatment.transform)
   (bottom, top) = treatment.transformed_limits()
+
+  // The transformed limits are finite, and the two values are in order between them.
   transform.stays_finite(curve, low, low, high)
   transform.stays_finite(curve, high, low, high)
   transform.keeps_order(curve, low, a, low, high)

@@ -81,9 +81,7 @@ proof fn inner_ones_keep_order(treatment: Treatment, a: F64, b: F64) {
   (low, high, curve) = (treatment.low, treatment.high, treatment.transform)
   (bottom, top) = ends
   transform.stays_finite(curve, low, low, high)
-  transform.stays_finite(curve, high, low, high)
   transform.keeps_order(curve, low, high, low, high)
-  prove bottom < top
   scale.undoing_keeps_order(treatment.scale, a, b, bottom, top)
   transform.undoing_keeps_order(
     curve,

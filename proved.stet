@@ -126,7 +126,6 @@ pub proof fn equal_limits_are_scaled_to_zero(recipe: Recipe, request: Request) {
 
   if plan.low == plan.high {
     transform.keeps_order(plan.transform, plan.low, plan.high, plan.low, plan.high)
-    transform.keeps_order(plan.transform, plan.high, plan.low, plan.low, plan.high)
   }
 }
 

@@ -81,7 +81,6 @@ pub proof fn undoing_keeps_order(scale: Scale, a: F64, b: F64, bottom: F64, top:
     :unscaled => {}
     :standard(moments) => {
       (mean, deviation) = (moments.mean, moments.deviation)
-      prove mean.is_finite()
       lines_rise(a, b, deviation, mean)
       shares_keep_order(a * deviation + mean, b * deviation + mean, bottom, top)
     }

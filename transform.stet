@@ -72,6 +72,7 @@ pub proof fn undoing_keeps_order(transform: Transform, a: F64, b: F64, low: F64,
 
   claim transform.undo(a, low, high) <= transform.undo(b, low, high)
 
+  // Both values are finite, since the transformed limits are.
   stays_finite(transform, low, low, high)
   stays_finite(transform, high, low, high)
   match transform {
@@ -90,6 +91,7 @@ pub proof fn undoing_keeps_order(transform: Transform, a: F64, b: F64, low: F64,
       offsets_keep_order(high, b * b, a * a)
     }
     :mirrored_log(shift) => {
+      // The order flips twice: here, and when the distance is taken from `high`.
       exponential.exp_keeps_order(-b, -a)
       offsets_keep_order(shift, exponential.exp(-b), exponential.exp(-a))
       offsets_keep_order(high, exponential.exp(-b) - shift, exponential.exp(-a) - shift)

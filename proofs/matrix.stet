@@ -83,26 +83,6 @@ proof fn finding_a_cell(row: Int, at: Int, width: Int) {
   claim (row * width + at) / width == row and (row * width + at) % width == at
 }
 
-proof fn a_feature_is_a_strand(
-  recipe: Recipe,
-  layout: Layout,
-  start: Int,
-  end: Int,
-  i: Int,
-  strand: [F64],
-) {
-  require recipe.suits(layout), 0 <= start <= end <= layout.rows, 0 <= i < recipe.features.size
-  require strand.size == end - start
-  require plain.has_cleaned(
-    recipe.features.value_at(i).treatment,
-    layout.values(i)[start..end],
-    strand,
-    end - start,
-  )
-
-  claim recipe.is_strand(layout, start, end, i, strand)
-}
-
 proof fn an_indicator_is_a_strand(
   recipe: Recipe,
   layout: Layout,
@@ -123,11 +103,6 @@ proof fn an_indicator_is_a_strand(
   }
 
   claim recipe.is_strand(layout, start, end, recipe.features.size + k, strand)
-
-  prove every row in 0..strand.size {
-    marks.filled.has(row)
-      == plain.is_filled(recipe.features.value_at(i).treatment, layout.values(i)[start + row])
-  }
 }
 
 proof fn strands_make_cells(
@@ -144,15 +119,6 @@ proof fn strands_make_cells(
   require recipe.has_strands(layout, start, end, strands), is_woven(strands, cells, cells.size)
 
   claim recipe.has_cells(layout, start * width, cells)
-
-  prove every at in 0..cells.size {
-    identical(some(cells[at]), recipe.flat_cell(layout, start * width + at))
-  } by {
-    prove identical(some(cells[at]), woven(strands, at))
-    finding_a_cell(start + at / width, at % width, width)
-    prove (start + at / width) * width + at % width == start * width + at
-    prove recipe.is_strand(layout, start, end, at % width, strands[at % width])
-  }
 }
 
 proof fn cells_by_row(recipe: Recipe, layout: Layout, cells: [F64]) {
