@@ -1,7 +1,10 @@
 # Notes
 
+## Open question
+What should the single-precision matrix hold for a cell that's too large for single precision, past about 3.4e38? The usual rounding gives an infinity, which rule 5 forbids. For now it's the largest single-precision number, with the cell's sign, and its row isn't marked for that, since the masks have to be the ordinary matrix's. The other choice is to refuse the table.
+
 ## Rules that always hold
-These hold under every scaling.
+These hold under every scaling, and in both precisions.
 1. Applying my recipe never changes it, so a value is cleaned the same way in every batch.
 2. A suspected missing code is an ordinary number until I approve it, for that feature.
 3. Every value that was filled or clipped is marked, and no other is. The masks are exactly the plain version's.
@@ -9,11 +12,12 @@ These hold under every scaling.
 5. My model never gets a NaN or an infinity.
 6. A recipe that I save and load is the same recipe.
 7. The limits never cut off more than `clip_share` of a feature's usable training values at either end.
-8. A recipe's matrix has the same columns in the same order for every batch, and each cell is exactly that row's cleaned value or its filled mark.
+8. A recipe's matrix has the same columns in the same order for every batch, and each cell is exactly that row's cleaned value or its filled mark. In single precision, it's the finite number that's nearest to that, and a tie goes to the even one.
 9. Turning predictions back never reverses two of them, and always gives a value within the feature's limits, so never a NaN or an infinity.
+10. The single-precision matrix has the same columns, masks and warnings as the ordinary one.
 
 ## Other rules
-- A row is marked as filled or as clipped, and never both. A transform alone marks nothing.
+- A row is marked as filled or as clipped, and never both. A transform alone marks nothing, and nor does rounding to single precision.
 - An infinity is clipped, unless it's approved as a code.
 - NaNs, infinities and approved codes play no part in choosing a fill value, limits or a transform.
 - They do count toward standard scaling's mean and deviation, as the values that they're cleaned to.
@@ -34,5 +38,6 @@ These hold under every scaling.
 - An indicator's name only clashes with a training column's if that indicator is made. So `a` and `a_missing` can be fitted with indicators if no row of `a` was filled.
 - A table that has both a clashing name and a column with nothing to learn from is refused for the second.
 - Loading refuses a recipe that was edited so that an indicator has a feature's name.
+- A cell that's too small for single precision becomes a zero with its sign.
 - An indicator isn't a feature, so turning back refuses its name.
 - Scaling follows a recipe's limits, so editing a limit by hand moves the scaled values too. If an edit makes the transform take both limits to one number, the feature is scaled to 0, and a prediction of exactly 0 turns back to the low limit.
