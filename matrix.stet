@@ -9,8 +9,8 @@ const band_cells = 1 << 16
 pub data Masks { filled: Mask, clipped: Mask }
 
 // The cell in row r and column c is `values[r * names.size + c]`. The masks are in training order.
-pub data Matrix {
-  values: List<F64>,
+pub data Matrix<C = F64> {
+  values: List<C>,
   rows: Size,
   names: List<Text>,
   masks: Map<Text, Masks>,
@@ -58,36 +58,50 @@ pub spec fn Recipe.cell(self, columns: [Column], indicated: [Int], row: Int, at:
   if plain.is_filled(treatment, x) { 1.0 } else { 0.0 }
 }
 
+pub spec fn stored<C: Cell>(cleaned: F64?) -> C? { C.from_cleaned(try cleaned) }
+
+// Whether these are the plain version's cells, masks and warnings for a table.
+pub spec fn Recipe.makes<C: Cell>(
+  self,
+  columns: [Column],
+  tolerance: Tolerance,
+  matrix: Matrix<C>,
+) -> Bool {
+  matrix.values.size == matrix.rows * matrix.names.size
+    and (every row in 0..matrix.rows {
+      every at in 0..matrix.names.size {
+        identical(
+          some(matrix.values[row * matrix.names.size + at]),
+          stored<C>(@cell(columns, @indicated(), row, at)),
+        )
+      }
+    })
+    and matrix.masks.keys() == @features.keys()
+    and (every column in columns {
+      column.values.size == matrix.rows
+        and matrix.masks.get(column.name) is some(masks)
+        and @features.get(column.name) is some(feature)
+        and masks.are_right(feature.treatment, column.values)
+    })
+    and identical(matrix.warnings, @warnings_up_to(@features.size, columns, tolerance))
+}
+
 // Does what `apply` does, but puts the values in one array, row after row, with any indicators.
 pub fn Recipe.matrix(self, columns: [Column], tolerance: Tolerance = default_tolerance) -> Matrix
     fails Problem {
   claim succeeds == @fits(columns)
   claim if succeeds {
-    result.names == @matrix_names() and result.masks.keys() == @features.keys()
+    result.names == @matrix_names() and @makes(columns, tolerance, result)
   }
 
-  claim if succeeds { result.values.size == result.rows * result.names.size }
-  claim if succeeds {
-    every row in 0..result.rows {
-      every at in 0..result.names.size {
-        identical(
-          some(result.values[row * result.names.size + at]),
-          @cell(columns, @indicated(), row, at),
-        )
-      }
-    }
-  }
+  @matrix_of<F64>(columns, tolerance)
+}
 
+fn Recipe.matrix_of<C: Cell>(self, columns: [Column], tolerance: Tolerance) -> Matrix<C>
+    fails Problem {
+  claim succeeds == @fits(columns)
   claim if succeeds {
-    every column in columns {
-      column.values.size == result.rows
-        and result.masks.get(column.name) is some(masks)
-        and masks.are_right(@features[column.name].treatment, column.values)
-    }
-  }
-
-  claim if succeeds {
-    identical(result.warnings, @warnings_up_to(@features.size, columns, tolerance))
+    result.names == @matrix_names() and @makes(columns, tolerance, result)
   }
 
   positions = @positions_in(columns)
@@ -100,7 +114,7 @@ pub fn Recipe.matrix(self, columns: [Column], tolerance: Tolerance = default_tol
     rows: columns.first()?.values.size else 0,
   }
 
-  var values = List.filled(layout.rows * layout.width(), 0.0)
+  var values = List.filled(layout.rows * layout.width(), C.from_cleaned(0.0))
   all_marks = @clean_in_bands(layout, edit values)
   proof cells_by_row(self, layout, values)
 
@@ -137,7 +151,7 @@ inline fn Layout.width(self) -> Int { @positions.size + @indicated.size }
 inline fn Layout.values(self, feature: Int) -> [F64] { @columns[@positions[feature]].values }
 
 // Writes every cell, and returns each feature's marks.
-fn Recipe.clean_in_bands(self, layout: Layout, edit out: [F64]) -> List<Marks> {
+fn Recipe.clean_in_bands<C: Cell>(self, layout: Layout, edit out: [C]) -> List<Marks> {
   require out.size == layout.rows * layout.width()
   proved require @suits(layout)
 
@@ -183,7 +197,13 @@ fn join(bands: [List<Marks>], i: Size, feature: Feature, values: [F64], bounds: 
   )
 }
 
-fn Recipe.clean_band(self, layout: Layout, start: Size, end: Size, edit out: [F64]) -> List<Marks> {
+fn Recipe.clean_band<C: Cell>(
+  self,
+  layout: Layout,
+  start: Size,
+  end: Size,
+  edit out: [C],
+) -> List<Marks> {
   require start <= end <= layout.rows, out.size == (end - start) * layout.width()
   proved require @suits(layout)
 
@@ -235,13 +255,13 @@ fn ones_and_zeros(mask: Mask) -> List<F64> {
 }
 
 // Writes some columns row after row.
-fn weave(strands: [List<F64>], rows: Size, edit out: [F64]) {
+fn weave<C: Cell>(strands: [List<F64>], rows: Size, edit out: [C]) {
   require out.size == rows * strands.size, every strand in strands { strand.size == rows }
 
   claim is_woven(strands, out, out.size)
 
   width = strands.size
   for row in 0..rows {
-    for i, strand in strands { out[row * width + i] = strand[row] }
+    for i, strand in strands { out[row * width + i] = C.from_cleaned(strand[row]) }
   }
 }

@@ -4,6 +4,7 @@ part matrix, proofs/matrix
 
 import json { Json }
 import parallel
+import ./cell { Cell }
 import ./column { Column, Problem, check_table, is_table }
 import ./drift { Baseline, Tolerance, Warning, default_tolerance }
 import ./kernel { Marks }

@@ -37,8 +37,10 @@ spec fn Recipe.flat_cell(self, layout: Layout, at: Int) -> F64? {
 }
 
 // Whether these are the flat array's cells, from the place `first` on.
-spec fn Recipe.has_cells(self, layout: Layout, first: Int, cells: [F64]) -> Bool {
-  every at in 0..cells.size { identical(some(cells[at]), @flat_cell(layout, first + at)) }
+spec fn Recipe.has_cells<C: Cell>(self, layout: Layout, first: Int, cells: [C]) -> Bool {
+  every at in 0..cells.size {
+    identical(some(cells[at]), stored<C>(@flat_cell(layout, first + at)))
+  }
 }
 
 // Whether this is the matrix's column `at`, for the rows from `start` to `end`.
@@ -68,8 +70,9 @@ spec fn Recipe.has_strands(
 }
 
 // Whether the first `count` cells are those of some columns, row after row.
-spec fn is_woven(strands: [List<F64>], cells: [F64], count: Int) -> Bool {
-  count <= cells.size and every at in 0..count { identical(some(cells[at]), woven(strands, at)) }
+spec fn is_woven<C: Cell>(strands: [List<F64>], cells: [C], count: Int) -> Bool {
+  count <= cells.size
+    and every at in 0..count { identical(some(cells[at]), stored<C>(woven(strands, at))) }
 }
 
 spec fn woven(strands: [List<F64>], at: Int) -> F64? {
@@ -105,13 +108,13 @@ proof fn an_indicator_is_a_strand(
   claim recipe.is_strand(layout, start, end, recipe.features.size + k, strand)
 }
 
-proof fn strands_make_cells(
+proof fn strands_make_cells<C: Cell>(
   recipe: Recipe,
   layout: Layout,
   start: Int,
   end: Int,
   strands: [List<F64>],
-  cells: [F64],
+  cells: [C],
 ) {
   spec width = layout.positions.size + layout.indicated.size
 
@@ -121,7 +124,7 @@ proof fn strands_make_cells(
   claim recipe.has_cells(layout, start * width, cells)
 }
 
-proof fn cells_by_row(recipe: Recipe, layout: Layout, cells: [F64]) {
+proof fn cells_by_row<C: Cell>(recipe: Recipe, layout: Layout, cells: [C]) {
   spec width = layout.positions.size + layout.indicated.size
 
   require cells.size == layout.rows * width, recipe.has_cells(layout, 0, cells)
@@ -130,7 +133,7 @@ proof fn cells_by_row(recipe: Recipe, layout: Layout, cells: [F64]) {
     every at in 0..width {
       identical(
         some(cells[row * width + at]),
-        recipe.cell(layout.columns, layout.indicated, row, at),
+        stored<C>(recipe.cell(layout.columns, layout.indicated, row, at)),
       )
     }
   } by {
