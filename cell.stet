@@ -10,3 +10,8 @@ pub F64 is Cell {
     x
   }
 }
+
+// A plain conversion would round the largest values to an infinity, which a model must never get.
+pub F32 is Cell {
+  fn from_cleaned(x: F64) -> F32 { F32(x).clamp(-F32.max_value(), F32.max_value()) }
+}

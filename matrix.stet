@@ -97,6 +97,20 @@ pub fn Recipe.matrix(self, columns: [Column], tolerance: Tolerance = default_tol
   @matrix_of<F64>(columns, tolerance)
 }
 
+// Does what `matrix` does, but stores each cell as the nearest finite single-precision number.
+pub fn Recipe.matrix_f32(
+  self,
+  columns: [Column],
+  tolerance: Tolerance = default_tolerance,
+) -> Matrix<F32> fails Problem {
+  claim succeeds == @fits(columns)
+  claim if succeeds {
+    result.names == @matrix_names() and @makes(columns, tolerance, result)
+  }
+
+  @matrix_of<F32>(columns, tolerance)
+}
+
 fn Recipe.matrix_of<C: Cell>(self, columns: [Column], tolerance: Tolerance) -> Matrix<C>
     fails Problem {
   claim succeeds == @fits(columns)

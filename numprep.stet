@@ -49,6 +49,7 @@ pub type Batch = recipe.Batch
 pub type Cleaned = recipe.Cleaned
 pub type Report = recipe.Report
 pub type Matrix = recipe.Matrix
+pub type MatrixF32 = recipe.Matrix<F32>
 pub type Masks = recipe.Masks
 pub type Predictions = predictions.Predictions
 pub type Mask = mask.Mask

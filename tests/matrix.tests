@@ -2,12 +2,13 @@ import numprep { Column, Masks, Matrix, Recipe, Scaling, Study }
 import parallel
 import random
 import ./scaling { are_near }
+import ./single { expect_rounded }
 
-fn a(values: [F64]) -> Column { Column { name: "a", values } }
-fn b(values: [F64]) -> Column { Column { name: "b", values } }
-fn c(values: [F64]) -> Column { Column { name: "c", values } }
+pub fn a(values: [F64]) -> Column { Column { name: "a", values } }
+pub fn b(values: [F64]) -> Column { Column { name: "b", values } }
+pub fn c(values: [F64]) -> Column { Column { name: "c", values } }
 
-const nan = F64.nan()
+pub const nan = F64.nan()
 
 test "a matrix has the cleaned values row after row, with the features in training order" {
   recipe = Study.new([a([10.0, 30.0, 20.0]), b([1.0, 3.0, 5.0])]).fit(scaling: :range)
@@ -50,6 +51,8 @@ fn expect_same_as_cleaning(recipe: Recipe, columns: [Column], tolerance: F64 = 0
   for name, cleaned in batch.columns {
     expect matrix.masks[name] == Masks { filled: cleaned.filled, clipped: cleaned.clipped }
   }
+
+  expect_rounded(recipe.matrix_f32(columns, tolerance), matrix)
 }
 
 test "any values make the matrix that cleaning would" (
@@ -97,6 +100,9 @@ test "callers that share a recipe at the same time get the matrix that each woul
   batches = List.filled_by(8, caller => List.filled_by(150, row => F64(caller * row)))
   alone = batches.map(values => recipe.matrix([a(values)]))
   expect parallel.map(batches, values => recipe.matrix([a(values)])) == alone
+
+  singles = parallel.map(batches, values => recipe.matrix_f32([a(values)]))
+  for i, single in singles { expect_rounded(single, alone[i]) }
 }
 
 pub fn study_with_gaps(second_name: Str = "b") -> Study {

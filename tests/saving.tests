@@ -1,6 +1,6 @@
 import json
 import numprep { Column, Recipe, Scaling, Study }
-import ./matrix { matrix_with_gaps, recipe_with_indicators }
+import ./matrix { a, b, c, matrix_with_gaps, recipe_with_indicators }
 import ./scaling { clean, fitted, squares }
 
 const saved = `
@@ -148,6 +148,11 @@ const saved_before_scaling = `
 test "an older recipe loads with no scaling and no indicators" {
   matrix = matrix_with_gaps(Recipe.from_json(saved_before_scaling))
   expect matrix.names == ["a", "b", "c"] and matrix.values == [20.0, 2.0, 1.0, 30.0, 4.0, 1.0]
+}
+
+test "an older recipe makes a single-precision matrix" {
+  matrix = Recipe.from_json(saved_before_scaling).matrix_f32([a([10.1]), b([9.0]), c([999.0])])
+  expect matrix.values == [F32(10.1), F32(4), F32(1)]
 }
 
 test "a recipe that was edited to give an indicator a feature's name is refused" {
