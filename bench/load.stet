@@ -120,6 +120,10 @@ fn time_model_input(table: Table) {
     weaving = time_each(turns, _ => { _ = recipe.matrix(columns) })
     both = time_each(turns, _ => { _ = indicated.matrix(columns) })
     Log.line("scale {rows} rows: apply {applying}, matrix {weaving}, with indicators {both}")
+
+    single = time_each(turns, _ => { _ = recipe.matrix_f32(columns) })
+    single_both = time_each(turns, _ => { _ = indicated.matrix_f32(columns) })
+    Log.line("  in single precision: matrix {single}, with indicators {single_both}")
   }
 
   predicted = recipe.apply(table.rows(0, long_rows)).columns["feature_1"].values
