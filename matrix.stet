@@ -6,6 +6,10 @@ part of recipe
 // A band has about this many cells, unless that's under one word of a mask for each feature.
 const band_cells = 1 << 16
 
+// Rows are split into at most this many parts at a time. A band's marks can take over half as much
+// memory as its cells, so each part joins its own, and they're never all kept at once.
+const max_parts = 64
+
 pub data Masks { filled: Mask, clipped: Mask }
 
 // The cell in row r and column c is `values[r * names.size + c]`. The masks are in training order.
@@ -129,7 +133,7 @@ fn Recipe.matrix_of<C: Cell>(self, columns: [Column], tolerance: Tolerance) -> M
   }
 
   var values = List.filled(layout.rows * layout.width(), C.from_cleaned(0.0))
-  all_marks = @clean_in_bands(layout, edit values)
+  all_marks = @clean_in_bands(layout, 0, layout.rows, edit values)
   proof cells_by_row(self, layout, values)
 
   var masks = Map<Text, Masks>(), warnings = List<Warning>()
@@ -164,45 +168,55 @@ data Layout { columns: [Column], positions: List<Int>, indicated: List<Int>, row
 inline fn Layout.width(self) -> Int { @positions.size + @indicated.size }
 inline fn Layout.values(self, feature: Int) -> [F64] { @columns[@positions[feature]].values }
 
-// Writes every cell, and returns each feature's marks.
-fn Recipe.clean_in_bands<C: Cell>(self, layout: Layout, edit out: [C]) -> List<Marks> {
-  require out.size == layout.rows * layout.width()
+// Writes the cells of the rows from `start` to `end`, and returns each feature's marks for them.
+fn Recipe.clean_in_bands<C: Cell>(
+  self,
+  layout: Layout,
+  start: Size,
+  end: Size,
+  edit out: [C],
+) -> List<Marks> {
+  require start <= end <= layout.rows, out.size == (end - start) * layout.width()
   proved require @suits(layout)
 
-  claim @has_cells(layout, 0, out)
-  claim @has_marks(layout, 0, layout.rows, result)
+  claim @has_cells(layout, start * layout.width(), out)
+  claim @has_marks(layout, start, end, result)
 
-  (rows, width) = (layout.rows, layout.width())
+  (rows, width) = (end - start, layout.width())
   band_rows = max(1, band_cells / 64 / max(1, width)) * 64
-  if rows <= band_rows { return @clean_band(layout, 0, rows, edit out) }
+  if rows <= band_rows { return @clean_band(layout, start, end, edit out) }
 
-  bounds = kernel.part_bounds(rows, band_rows)
+  bounds = kernel.part_bounds(rows, rows.ceil_div(max_parts).round_up(band_rows))
   cell_bounds = bounds.map(row => row * width)
-  bands = parallel.map_parts(edit out, cell_bounds, (at, edit cells) => {
-    @clean_band(layout, bounds[at], bounds[at + 1], edit cells)
+  parts = parallel.map_parts(edit out, cell_bounds, (at, edit cells) => {
+    // allow(may-not-terminate): A part is one band, or else at most about a 32nd of these rows.
+    @clean_in_bands(layout, start + bounds[at], start + bounds[at + 1], edit cells)
   })
 
-  prove every at, band in bands { @has_marks(layout, bounds[at], bounds[at + 1], band) }
+  prove every at, part in parts {
+    @has_marks(layout, start + bounds[at], start + bounds[at + 1], part)
+  }
+
   parallel.filled_by(
     layout.positions.size,
-    i => join(bands, i, @features.value_at(i), layout.values(i), bounds),
+    i => join(parts, i, @features.value_at(i), layout.values(i)[start..end], bounds),
   )
 }
 
-// Joins the marks that each band has for the feature at `i`.
-fn join(bands: [List<Marks>], i: Size, feature: Feature, values: [F64], bounds: [Int]) -> Marks {
-  proved require bounds.size == bands.size + 1, bounds[0] == 0, bounds[bands.size] == values.size
-  proved require every at, band in bands {
+// Joins the marks that each part has for the feature at `i`.
+fn join(parts: [List<Marks>], i: Size, feature: Feature, values: [F64], bounds: [Int]) -> Marks {
+  proved require bounds.size == parts.size + 1, bounds[0] == 0, bounds[parts.size] == values.size
+  proved require every at, part in parts {
     bounds[at] % 64 == 0
       and 0 <= bounds[at] <= bounds[at + 1] <= values.size
-      and i < band.size
-      and feature.has_marks(band[i], values[bounds[at]..bounds[at + 1]])
+      and i < part.size
+      and feature.has_marks(part[i], values[bounds[at]..bounds[at + 1]])
   }
 
   claim feature.has_marks(result, values)
 
   kernel.join(
-    bands.map(band => band[i]),
+    parts.map(part => part[i]),
     values.size,
     proof_only(feature.treatment),
     proof_only(feature.baseline.cuts),
