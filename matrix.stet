@@ -6,7 +6,7 @@ part of recipe
 // A band has about this many cells, unless that's under one word of a mask for each feature.
 const band_cells = 1 << 16
 
-// Rows are split into at most this many parts at a time. A band's marks can take over half as much
+// The bands are grouped into at most this many parts. A band's marks can take over half as much
 // memory as its cells, so each part joins its own, and they're never all kept at once.
 const max_parts = 64
 
@@ -72,6 +72,7 @@ pub spec fn Recipe.makes<C: Cell>(
   matrix: Matrix<C>,
 ) -> Bool {
   matrix.values.size == matrix.rows * matrix.names.size
+    and (columns.size > 0 or matrix.rows == 0)
     and (every row in 0..matrix.rows {
       every at in 0..matrix.names.size {
         identical(
@@ -94,9 +95,8 @@ pub spec fn Recipe.makes<C: Cell>(
 pub fn Recipe.matrix(self, columns: [Column], tolerance: Tolerance = default_tolerance) -> Matrix
     fails Problem {
   claim succeeds == @fits(columns)
-  claim if succeeds {
-    result.names == @matrix_names() and @makes(columns, tolerance, result)
-  }
+  claim if succeeds { result.names == @matrix_names() }
+  claim if succeeds { @makes(columns, tolerance, result) }
 
   @matrix_of<F64>(columns, tolerance)
 }
@@ -108,9 +108,8 @@ pub fn Recipe.matrix_f32(
   tolerance: Tolerance = default_tolerance,
 ) -> Matrix<F32> fails Problem {
   claim succeeds == @fits(columns)
-  claim if succeeds {
-    result.names == @matrix_names() and @makes(columns, tolerance, result)
-  }
+  claim if succeeds { result.names == @matrix_names() }
+  claim if succeeds { @makes(columns, tolerance, result) }
 
   @matrix_of<F32>(columns, tolerance)
 }
@@ -118,9 +117,8 @@ pub fn Recipe.matrix_f32(
 fn Recipe.matrix_of<C: Cell>(self, columns: [Column], tolerance: Tolerance) -> Matrix<C>
     fails Problem {
   claim succeeds == @fits(columns)
-  claim if succeeds {
-    result.names == @matrix_names() and @makes(columns, tolerance, result)
-  }
+  claim if succeeds { result.names == @matrix_names() }
+  claim if succeeds { @makes(columns, tolerance, result) }
 
   positions = @positions_in(columns)
   prove every i, at in positions { find_named(columns, @features.key_at(i)) == at }
@@ -133,7 +131,7 @@ fn Recipe.matrix_of<C: Cell>(self, columns: [Column], tolerance: Tolerance) -> M
   }
 
   var values = List.filled(layout.rows * layout.width(), C.from_cleaned(0.0))
-  all_marks = @clean_in_bands(layout, 0, layout.rows, edit values)
+  all_marks = @clean_in_parts(layout, edit values)
   proof cells_by_row(self, layout, values)
 
   var masks = Map<Text, Masks>(), warnings = List<Warning>()
@@ -168,7 +166,33 @@ data Layout { columns: [Column], positions: List<Int>, indicated: List<Int>, row
 inline fn Layout.width(self) -> Int { @positions.size + @indicated.size }
 inline fn Layout.values(self, feature: Int) -> [F64] { @columns[@positions[feature]].values }
 
-// Writes the cells of the rows from `start` to `end`, and returns each feature's marks for them.
+fn Layout.band_rows(self) -> Int {
+  claim result > 0 and result % 64 == 0
+
+  max(1, band_cells / 64 / max(1, @width())) * 64
+}
+
+// Writes every cell, and returns each feature's marks.
+fn Recipe.clean_in_parts<C: Cell>(self, layout: Layout, edit out: [C]) -> List<Marks> {
+  require out.size == layout.rows * layout.width()
+  proved require @suits(layout)
+
+  claim @has_cells(layout, 0, out)
+  claim @has_marks(layout, 0, layout.rows, result)
+
+  (rows, width, band_rows) = (layout.rows, layout.width(), layout.band_rows())
+  if rows <= max_parts * band_rows { return @clean_in_bands(layout, 0, rows, edit out) }
+
+  bounds = kernel.part_bounds(rows, rows.ceil_div(max_parts).round_up(band_rows))
+  cell_bounds = bounds.map(row => row * width)
+  parts = parallel.map_parts(edit out, cell_bounds, (at, edit cells) => {
+    @clean_in_bands(layout, bounds[at], bounds[at + 1], edit cells)
+  })
+
+  @join_parts(layout, 0, rows, parts, bounds)
+}
+
+// Does the same for the rows from `start` to `end`.
 fn Recipe.clean_in_bands<C: Cell>(
   self,
   layout: Layout,
@@ -182,20 +206,36 @@ fn Recipe.clean_in_bands<C: Cell>(
   claim @has_cells(layout, start * layout.width(), out)
   claim @has_marks(layout, start, end, result)
 
-  (rows, width) = (end - start, layout.width())
-  band_rows = max(1, band_cells / 64 / max(1, width)) * 64
+  (rows, width, band_rows) = (end - start, layout.width(), layout.band_rows())
   if rows <= band_rows { return @clean_band(layout, start, end, edit out) }
 
-  bounds = kernel.part_bounds(rows, rows.ceil_div(max_parts).round_up(band_rows))
+  bounds = kernel.part_bounds(rows, band_rows)
   cell_bounds = bounds.map(row => row * width)
-  parts = parallel.map_parts(edit out, cell_bounds, (at, edit cells) => {
-    // allow(may-not-terminate): A part is one band, or else at most about a 32nd of these rows.
-    @clean_in_bands(layout, start + bounds[at], start + bounds[at + 1], edit cells)
+  bands = parallel.map_parts(edit out, cell_bounds, (at, edit cells) => {
+    @clean_band(layout, start + bounds[at], start + bounds[at + 1], edit cells)
   })
 
-  prove every at, part in parts {
-    @has_marks(layout, start + bounds[at], start + bounds[at + 1], part)
+  @join_parts(layout, start, end, bands, bounds)
+}
+
+// Joins every feature's marks. The parts' bounds count from `start`.
+fn Recipe.join_parts(
+  self,
+  layout: Layout,
+  start: Size,
+  end: Size,
+  parts: [List<Marks>],
+  bounds: [Int],
+) -> List<Marks> {
+  proved require @suits(layout), start <= end <= layout.rows
+  proved require bounds.size == parts.size + 1, bounds[0] == 0, bounds[parts.size] == end - start
+  proved require every at, part in parts {
+    bounds[at] % 64 == 0
+      and 0 <= bounds[at] <= bounds[at + 1] <= end - start
+      and @has_marks(layout, start + bounds[at], start + bounds[at + 1], part)
   }
+
+  claim @has_marks(layout, start, end, result)
 
   parallel.filled_by(
     layout.positions.size,

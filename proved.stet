@@ -3,12 +3,16 @@
 // them. This file is only here for its proofs.
 
 import json
+import ./cell { Cell }
 import ./column { Column, Problem }
 import ./drift { Tolerance }
 import ./learning { ClipShare }
 import ./plain
 import ./predictions
-import ./recipe { Feature, Recipe, survives_saving }
+import ./recipe {
+  Feature, Recipe, a_feature_has_its_cells, right_masks_are_equal, single_cells_are_finite,
+  survives_saving,
+}
 import ./scale { Scaling }
 import ./study { Study }
 import ./transform
@@ -149,6 +153,100 @@ pub proof fn range_takes_the_limits_to_zero_and_one(recipe: Recipe, request: Req
   transform.stays_finite(plan.transform, plan.high, plan.low, plan.high)
   transform.keeps_order(plan.transform, plan.low, plan.high, plan.low, plan.high)
   scale.range_is_exact(bottom, top)
+}
+
+pub proof fn single_precision_only_rounds_the_cells(
+  recipe: Recipe,
+  table: [Column],
+  tolerance: Tolerance,
+) {
+  claim if recipe.matrix(table, tolerance) returns ordinary
+      and recipe.matrix_f32(table, tolerance) returns single {
+    single.rows == ordinary.rows
+      and single.names == ordinary.names
+      and single.masks.keys() == ordinary.masks.keys()
+      and identical(single.warnings, ordinary.warnings)
+      and single.values.size == ordinary.values.size
+  }
+
+  claim if recipe.matrix(table, tolerance) returns ordinary
+      and recipe.matrix_f32(table, tolerance) returns single {
+    every column in table { single.masks[column.name] == ordinary.masks[column.name] }
+  }
+
+  claim if recipe.matrix(table, tolerance) returns ordinary
+      and recipe.matrix_f32(table, tolerance) returns single {
+    every row in 0..single.rows {
+      every at in 0..single.names.size {
+        cell.is_rounded(
+          ordinary.values[row * single.names.size + at],
+          single.values[row * single.names.size + at],
+        )
+      }
+    }
+  }
+
+  if recipe.matrix(table, tolerance) returns ordinary
+      and recipe.matrix_f32(table, tolerance) returns single {
+    prove every column in table { single.masks[column.name] == ordinary.masks[column.name] } by {
+      right_masks_are_equal(
+        single.masks[column.name],
+        ordinary.masks[column.name],
+        recipe.features[column.name].treatment,
+        column.values,
+      )
+    }
+  }
+}
+
+// Returns the single-precision cell that's in a value's row, under its column's name.
+fn single_cell(recipe: Recipe, request: Request) -> F32 fails Problem {
+  claim if succeeds {
+    recipe.features.get(request.name()) is some(feature)
+      and identical(result, F32.from_cleaned(plain.cleaned(feature.treatment, request.given())))
+  }
+
+  matrix = recipe.matrix_f32(request.table, request.tolerance)
+  at = matrix.names.find(request.table[request.at].name) else panic("each feature is a column")
+  prove recipe.features.position(request.name()) is some(i)
+    and matrix.names[i] == request.name()
+    and at <= i
+  prove recipe.features.key_at(at) == request.name()
+  proof a_feature_has_its_cells(
+    recipe, request.table, request.tolerance, matrix, request.at, request.row, at,
+  )
+  matrix.values[request.row * matrix.names.size + at]
+}
+
+pub proof fn single_precision_keeps_order(recipe: Recipe, a: Request, b: Request) {
+  require recipe.features.has(a.name()), a.name() == b.name(), a.given() <= b.given()
+
+  spec plan = recipe.features[a.name()].treatment
+
+  require not plan.codes.has(a.given()), not plan.codes.has(b.given())
+
+  claim if single_cell(recipe, a) returns first and single_cell(recipe, b) returns second {
+    first <= second
+  }
+
+  plain.valid_values_keep_order(plan, a.given(), b.given())
+  cell.rounding_keeps_order(plain.cleaned(plan, a.given()), plain.cleaned(plan, b.given()))
+}
+
+pub proof fn every_single_precision_cell_is_finite(
+  recipe: Recipe,
+  table: [Column],
+  tolerance: Tolerance,
+) {
+  claim if recipe.matrix_f32(table, tolerance) returns single {
+    every row in 0..single.rows {
+      every at in 0..single.names.size { single.values[row * single.names.size + at].is_finite() }
+    }
+  }
+
+  if recipe.matrix_f32(table, tolerance) returns single {
+    single_cells_are_finite(recipe, table, tolerance, single)
+  }
 }
 
 // One prediction among others for a feature.

@@ -140,3 +140,74 @@ proof fn cells_by_row<C: Cell>(recipe: Recipe, layout: Layout, cells: [C]) {
     finding_a_cell(row, at, width)
   }
 }
+
+pub proof fn right_masks_are_equal(a: Masks, b: Masks, treatment: Treatment, values: [F64]) {
+  require a.are_right(treatment, values), b.are_right(treatment, values)
+
+  claim a == b
+
+  prove every at in 0..a.filled.words.size { a.filled.words[at] == b.filled.words[at] } by {
+    same_bits(a.filled.words[at], b.filled.words[at])
+  }
+
+  prove every at in 0..a.clipped.words.size { a.clipped.words[at] == b.clipped.words[at] } by {
+    same_bits(a.clipped.words[at], b.clipped.words[at])
+  }
+}
+
+proof fn same_bits(a: u64, b: u64) {
+  require every k in 0..64 { has_bit(a, k) == has_bit(b, k) }
+
+  claim a == b
+}
+
+proof fn a_cell_is_finite(recipe: Recipe, columns: [Column], indicated: [Int], row: Int, at: Int) {
+  claim if recipe.cell(columns, indicated, row, at) is some(x) { x.is_finite() }
+  claim if stored<F32>(recipe.cell(columns, indicated, row, at)) is some(x) { x.is_finite() }
+
+  if 0 <= at < recipe.features.size
+      and find_named(columns, recipe.features.key_at(at)) is some(i)
+      and columns[i].values.get(row) is some(x) {
+    plain.every_value_comes_out_finite(recipe.features.value_at(at).treatment, x)
+  }
+}
+
+pub proof fn single_cells_are_finite(
+  recipe: Recipe,
+  columns: [Column],
+  tolerance: Tolerance,
+  matrix: Matrix<F32>,
+) {
+  require recipe.makes(columns, tolerance, matrix)
+
+  claim every row in 0..matrix.rows {
+    every at in 0..matrix.names.size { matrix.values[row * matrix.names.size + at].is_finite() }
+  } by {
+    a_cell_is_finite(recipe, columns, recipe.indicated(), row, at)
+  }
+}
+
+pub proof fn a_feature_has_its_cells(
+  recipe: Recipe,
+  columns: [Column],
+  tolerance: Tolerance,
+  matrix: Matrix<F32>,
+  column: Int,
+  row: Int,
+  at: Int,
+) {
+  require recipe.fits(columns), recipe.makes(columns, tolerance, matrix)
+  require 0 <= column < columns.size,
+    0 <= row < matrix.rows,
+    0 <= at < recipe.features.size <= matrix.names.size
+  require recipe.features.key_at(at) == columns[column].name
+
+  claim identical(
+    matrix.values[row * matrix.names.size + at],
+    F32.from_cleaned(
+      plain.cleaned(recipe.features.value_at(at).treatment, columns[column].values[row])
+    ),
+  )
+
+  prove find_named(columns, recipe.features.key_at(at)) == column
+}
