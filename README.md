@@ -89,6 +89,7 @@ fn main() {
 | `recipe.apply(columns, tolerance = 0.2)` | Returns each column's clean values and two masks, and any drift warnings. |
 | `recipe.apply_into(column, edit out, tolerance = 0.2)` | Cleans one column into your own buffer, which has to be the same length. |
 | `recipe.matrix(columns, tolerance = 0.2)` | Cleans a table into one flat array, `values`, row after row. It also has `rows`, the column `names`, each feature's two `masks` and the `warnings`. |
+| `recipe.matrix_f32(columns, tolerance = 0.2)` | Gives the same matrix in single precision, as a `MatrixF32`, whose `values` are F32s. |
 | `recipe.matrix_names()` | Lists the matrix's columns. |
 | `recipe.turn_back(feature, predictions)` | Returns predictions in the feature's own units, and two masks. |
 | `recipe.to_json()`, `Recipe.from_json(text)` | Save and load a recipe. |
@@ -130,6 +131,12 @@ It **warns of drift** in three shares: values that are missing, values that are 
 ## The matrix
 The features come first, in training order. If you fit with `indicators: true`, each feature that had a filled training row also gets an *indicator*, after all the features and in the same order. It's named like `age_missing`, holds 1 where the row was filled and 0 elsewhere, and is never scaled. Only the matrix has indicators.
 
+`matrix_f32` works with any recipe, and rounds each of those cells to the nearest single-precision number, with a tie going to the even one. That's the last step, so your columns are still in double precision, and the masks and warnings don't change. Two different values may come out equal.
+
+A cell past about ±3.4e38 is too large for single precision. It becomes the largest single-precision number, with its sign, and never an infinity. Its row isn't marked for that, so fit with a scaling if you have such values.
+
+A cleaned limit can round to just past itself. If you give that cell to `turn_back`, you get the limit, marked as clipped.
+
 ## Turning predictions back
 `turn_back` undoes the scaling and the transform. A prediction past what a limit is cleaned to gives that limit, and is marked as clipped. A NaN gives the fill value, and is marked as filled. Codes mean nothing among predictions.
 
@@ -153,9 +160,10 @@ These times are for a table of 100 mixed features, on four cores of a busy Xeon 
 | Apply with standard scaling to 1,000,000 rows | 85 ms |
 | Make that a matrix, or one with 100 indicators too | 0.21 s, or 0.36 s |
 | Make a matrix of one row | 25 µs |
+| Make any of those matrices in single precision | The same, or a little less |
 | Turn back 1,000,000 predictions of one feature | 23 ms |
 
-A Study takes about 8 bytes for each value that occurs once in its column, and 24 for one that repeats, however often. So flags, ages and counts take almost nothing, unless a column has both 0.0 and -0.0, which makes it slower to study too. `apply` returns a whole new table, so to save memory, use `apply_into` with one buffer. `matrix` takes little more than its own 8 bytes a cell.
+A Study takes about 8 bytes for each value that occurs once in its column, and 24 for one that repeats, however often. So flags, ages and counts take almost nothing, unless a column has both 0.0 and -0.0, which makes it slower to study too. `apply` returns a whole new table, so to save memory, use `apply_into` with one buffer. `matrix` takes little more than its own 8 bytes a cell, and `matrix_f32` than its own 4. That's 0.86 GB at the peak for a million rows of 100 features and their indicators. Each core also works on at least 64 rows in double precision, which shows in a table that's short and very wide.
 
 bench/main.stet times the vector code against the plain version. On one core it takes 1.4 to 2.2 ns a value, against 7 to 12 ns.
 
@@ -177,6 +185,8 @@ That a transform or a scaling follows its formula in the tables above is only te
 These cover the calls that return, so that they never panic is only tested.
 - `matrix` accepts exactly the tables that `apply` does, and gives the same masks and warnings.
 - Its columns are `matrix_names()` for every batch: the features, and then their indicators, in order. Each cell is that row's cleaned value, bit for bit, or 1 or 0 for whether it was filled.
+- `matrix_f32` accepts the same tables, and has the ordinary matrix's row count, columns, masks and warnings. Each cell is the ordinary one as Stet's own conversion rounds it, or the largest single-precision number, with its sign, if it's past that.
+- Every single-precision cell is finite, and two valid values of a feature never come out in reverse order, even in different batches.
 - `turn_back` accepts exactly the recipe's features. It never reverses two predictions, and each comes back finite and within the limits.
 - A prediction is marked as filled exactly when it's a NaN, and it gets the fill value. It's marked as clipped exactly when it's past what a limit is cleaned to, and it gets that limit. So a cleaned value turns back unmarked.
 - The limits turn back exactly, unless both are cleaned to one number, which gives the low limit. How close any other value comes is only tested.
@@ -207,7 +217,8 @@ These are only tested:
 - The drift warnings are those of an independent model (tests/plain_drift.tests), and the quick test that rules out drift hides none. That's the one `tested claim`, since the prover can't follow how `ln` rounds.
 - A customary code that's far from the real values is suspected, even with a few strays or other codes beside it, or after single precision has rounded it.
 - A survey's small codes are suspected by the rule above.
-- A study takes about the memory that's given above (test/memory.stet), and so does a matrix of a million rows of 100 features (test/wide.stet).
+- A study takes about the memory that's given above (test/memory.stet), and so does a matrix of a million rows of 100 features (test/wide.stet). In single precision, that's tested with 100 features and with 1,000 (test/single.stet, test/many_features.stet).
+- Single precision rounds to the nearest number, and a tie to the even one, as an independent model does (tests/single.tests).
 - Which `Problem` a refused table gets, the wording of messages, and a mask's `count`.
 - The package's own logarithm is accurate to about 1e-15, and its exponential to 1e-12.
 - The built package agrees with an independent model on a million rows of each transform and scaling (test/large.stet).

@@ -8,6 +8,7 @@
 //     batch = recipe.apply(new_columns)
 //
 // For a model, fit with `scaling` and `indicators`, and use `recipe.matrix` and `recipe.turn_back`.
+// If it takes 32-bit floats, use `recipe.matrix_f32`.
 
 pub module
 

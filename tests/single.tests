@@ -101,3 +101,9 @@ test "a value of any size is rounded to the nearest single" (bits: List<u64>) {
   recipe = Study.new([a([F64.min_value(), 0.0, F64.max_value()])]).fit()
   expect_rounded(recipe.matrix_f32([a(values)]), recipe.matrix([a(values)]))
 }
+
+test "a limit that's rounded outward turns back to that limit, and is marked as clipped" {
+  recipe = Study.new([a([0.0, 0.05, 0.1])]).fit()
+  back = recipe.turn_back("a", widened(recipe.matrix_f32([a([0.1])])))
+  expect back.values == [0.1] and back.clipped.rows() == [0]
+}
