@@ -171,7 +171,7 @@ bench/main.stet times the vector code against the plain version. On one core it 
 ### Applying a recipe
 These are proved of `apply` and `apply_into` themselves, vector code and threads included, for every recipe, every scaling and every float. proved.stet states the main ones.
 - `apply` accepts a table exactly when it has each of the recipe's features once, in any order, no others, and columns of one length. `apply_into` accepts any column whose name it knows, and otherwise leaves your buffer alone. Neither panics, unless the buffer is the wrong length or memory runs out.
-- Each column is cleaned by the feature that has its name. Its values and masks are the plain version's (plain.stet), bit for bit, and the columns come back in training order.
+- Each column is cleaned by the feature that has its name, and the columns come back in training order. The values and masks are, bit for bit, those of the *plain version* (plain.stet), which cleans one value at a time.
 - A row is marked as filled exactly when it's a NaN or one of the feature's codes, and it gets the fill value. It's marked as clipped exactly when it's any other value past a limit, and it gets that limit. So no row is in both masks, and an unmarked row is only transformed and scaled. A mask's `has` and `rows` read just those marks.
 - A value is cleaned the same way in every batch, by either call.
 - Two valid values of a feature never come out in reverse order, even in different batches, though they may come out equal.
@@ -181,27 +181,29 @@ These are proved of `apply` and `apply_into` themselves, vector code and threads
 
 That a transform or a scaling follows its formula in the tables above is only tested, since the plain version and the vector code share them.
 
+Nothing proves that different values stay different. If a limit is very far from the real values, such as an unapproved -1e20 that wasn't clipped, they can all come out as one number, with no mark or warning (bug 1 in REVIEWS.md). So look at the limits in `recipe.features`.
+
 ### The matrix and turning back
-These cover the calls that return, so that they never panic is only tested.
+These are proved of every call that returns. That the calls never panic is only tested.
 - `matrix` accepts exactly the tables that `apply` does, and gives the same masks and warnings.
 - Its columns are `matrix_names()` for every batch: the features, and then their indicators, in order. Each cell is that row's cleaned value, bit for bit, or 1 or 0 for whether it was filled.
-- `matrix_f32` accepts the same tables, and has the ordinary matrix's row count, columns, masks and warnings. Each cell is the ordinary one as Stet's own conversion rounds it, or the largest single-precision number, with its sign, if it's past that.
+- `matrix_f32` accepts the same tables, and has the ordinary matrix's row count, columns, masks and warnings. Each cell is the ordinary one, rounded by Stet's own conversion. One that's too large becomes the largest single-precision number, with its sign.
 - Every single-precision cell is finite, and two valid values of a feature never come out in reverse order, even in different batches.
 - `turn_back` accepts exactly the recipe's features. It never reverses two predictions, and each comes back finite and within the limits.
-- A prediction is marked as filled exactly when it's a NaN, and it gets the fill value. It's marked as clipped exactly when it's past what a limit is cleaned to, and it gets that limit. So a cleaned value turns back unmarked.
+- A prediction is marked as filled exactly when it's a NaN, and it gets the fill value. It's marked as clipped exactly when it's past what a limit is cleaned to, and it gets that limit. So a cleaned value turns back unmarked, unless it was rounded to single precision.
 - The limits turn back exactly, unless both are cleaned to one number, which gives the low limit. How close any other value comes is only tested.
 
 ### Learning
-These are proved of the tuned code, whether it counts a column or sorts it. They cover the calls that return, so that learning never panics is only tested.
-- `Study.new` accepts a table exactly when its columns have different names and one length. `fit` succeeds exactly when each column has a finite value that isn't approved and none has an indicator's name, and the recipe then has every column's feature, in order.
+These are proved of every call that returns. That learning never panics is only tested.
+- `Study.new` accepts a table exactly when its columns have different names and one length. `fit` succeeds exactly when each column has a usable value, and no column has an indicator's name. The recipe then has every column's feature, in order.
 - A new study has no approved codes, an approval adds only that code to that feature, and each feature of a fitted recipe has exactly its approved codes. So from training, through saving and loading, to cleaning, a number is filled exactly when it was approved for that feature.
 - The fill value is the lower median of the column's usable values.
 - If one value is more than half of them, the limits cut off `clip_share` of the others at each end, rounded down to a whole row, and are widened to take in that value. With no others, both are that value. 0.0 and -0.0 count as one value.
 - In any other column, the limits cut off `clip_share` of all the usable values at each end, rounded down. If they would meet, they're the minimum and the maximum.
-- Either way, no more than `clip_share` of the usable values are past each limit.
+- Either way, no more than `clip_share` of the usable values are past each limit. Values that equal a limit are kept, so ties can make it fewer.
 - The training counts that drift is judged against are the column's true counts.
 - Each suspect isn't approved yet, and is in as many rows as it says, which is at least three. Which piles are suspected is only tested.
-- However wrong an estimate of skew is, the chosen transform can't overflow between the limits. Which one is chosen is only tested.
+- The chosen transform can't overflow between the limits. Which one is chosen, and that it reduces skew, is only tested.
 - Every feature has the scaling that was chosen. It has an indicator exactly when they were asked for and one of its training rows was filled.
 - A saved recipe always loads, and is identical to the original.
 
@@ -214,8 +216,8 @@ These are only tested:
 - With a fitted recipe, a value turns back to within a billionth of the distance between the limits.
 - A recipe that an older version saved still loads.
 - Each estimate of skew is within its error bound.
-- The drift warnings are those of an independent model (tests/plain_drift.tests), and the quick test that rules out drift hides none. That's the one `tested claim`, since the prover can't follow how `ln` rounds.
-- A customary code that's far from the real values is suspected, even with a few strays or other codes beside it, or after single precision has rounded it.
+- The drift warnings are those of an independent model (tests/plain_drift.tests), and the shortcut that skips a batch with no sign of drift hides none.
+- A customary code that's far from the real values is suspected, even after single precision has rounded it, or with a few strays or other codes beside it. But if those are as many as the column's different real values, they can hide it (bug 2 in REVIEWS.md).
 - A survey's small codes are suspected by the rule above.
 - A study takes about the memory that's given above (test/memory.stet), and so does a matrix of a million rows of 100 features (test/wide.stet). In single precision, that's tested with 100 features and with 1,000 (test/single.stet, test/many_features.stet).
 - Single precision rounds to the nearest number, and a tie to the even one, as an independent model does (tests/single.tests).
