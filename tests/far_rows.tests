@@ -1,6 +1,7 @@
 // A few far rows never make a transform merge the ordinary values.
 
 import numprep { Recipe, Scaling }
+import random
 import ./limits { once_each, pile, study_of }
 import ./scaling { clean, fitted }
 
@@ -26,4 +27,37 @@ test "a skewed feature survives a far row at its short end, when nothing is clip
   expect_apart(study_of(squares + [-1e20]).fit(0.0), [0.0, 100.0, 9801.0])
   mirrored = squares.map(square => 100.0 - square / 100.0)
   expect_apart(study_of(mirrored + [9.96921e36]).fit(0.0), [2.0, 50.0, 100.0])
+}
+
+// Returns a flag, a scale, counts, prices or amounts, in some unit and from some origin.
+fn any_ordinary_values(rows: Size, edit rng: random.Rng) -> List<F64> {
+  kind = rng.below(5)
+  (unit, origin) = ([1.0, -1.0, 0.01, -1e-30][rng.below(4)], [0.0, 0.0, 1e12][rng.below(3)])
+  List.filled_by(rows, row => {
+    z = rng.normal()
+    value = match kind {
+      0 => F64(Int(row % 20 == 0))
+      1 => F64(row % 7)
+      2 => z.exp().floor()
+      3 => (6.0 + z).exp().round()
+      else => if row % 10 == 0 { F64(row + 1) } else { 0.0 }
+    }
+
+    unit * (origin + value)
+  })
+}
+
+// This knows which values are ordinary, and nothing of how a transform is chosen.
+test "ordinary values stay apart, whichever few far rows are at either end" (seed: u32) {
+  var rng = random.new(seed)
+  ordinary = any_ordinary_values(if rng.chance(0.2) { 9000 } else { 20 + rng.below(300) }, edit rng)
+  far = List.filled_by(1 + rng.below(6), _ => {
+    [1.0, -1.0][rng.below(2)] * 10.0.powi(rng.between(5, [20, 40, 300][rng.below(3)]))
+  })
+
+  recipe = study_of(ordinary + far).fit([0.0, 0.01][rng.below(2)])
+  plan = recipe.features["x"].treatment
+  var kept = ordinary.filter(x => plan.low <= x <= plan.high).sorted()
+  kept.dedup()
+  expect_apart(recipe, kept)
 }
