@@ -15,6 +15,7 @@ These hold under every scaling, and in both precisions.
 8. A recipe's matrix has the same columns in the same order for every batch, and each cell is exactly that row's cleaned value or its filled mark. In single precision, it's the finite number that's nearest to that, and a tie goes to the even one.
 9. Turning predictions back never reverses two of them, and always gives a value within the feature's limits, so never a NaN or an infinity.
 10. The single-precision matrix has the same columns, masks and warnings as the ordinary one.
+11. A few far training rows, at either end or both, never make a transform merge the ordinary values. A scaling alone still can.
 
 ## Other rules
 - A row is marked as filled or as clipped, and never both. A transform alone marks nothing, and nor does rounding to single precision.

@@ -124,6 +124,12 @@ A code that's just the next step of a scale can be missed, such as 6 beside answ
 | `:standard` | Gives the whole training column, with its filled and clipped rows, mean 0 and deviation 1. The deviation is over n rows, not n - 1. |
 | `:range` | Takes the low limit to exactly 0 and the high limit to exactly 1, in a straight line. |
 
+A curve that the estimate picks is then tried on all the clipped training values. If it merges two of them, the choice is made again by their true skew, and a curve that merges any is passed over. That second choice tries no shift over 1,000 times the ordinary values' distance from the curve's limit, since that would leave them barely apart.
+
+So a few far rows, at either end or both, never make a transform merge the ordinary values. *Far rows* can have up to 100 different values, and be up to nine tenths of the rows that aren't the median. Values that only differ by rounding may still be merged: those whose gap is under a trillionth of the ordinary values' spread, or of their own distance from the median.
+
+**A scaling alone can still merge the ordinary values,** with no mark or warning, if a limit is some 1e16 times as far away as they are apart. That happens when no curve pulls the far rows in, as in a short column that gets no transform, one with far rows at both ends, or one whose quantiles show no skew. So look at the limits in `recipe.features`, and approve such a value as a code.
+
 With standard or range, a feature whose limits are equal comes out as 0. Codes, fill values, limits, masks and warnings are in the feature's own units under every scaling. A standard scale's saved `mean` and `deviation` aren't: they're of what range would give, so that they're accurate for numbers of any size.
 
 It **warns of drift** in three shares: values that are missing, values that are clipped, and values below each of five training quantiles. A change has to be too large for chance, and larger than `tolerance`, which is Cohen's h. The default is about a move from 50% to 60%, or from 2% to 6%. A change in under 1% of the rows needs a lower `tolerance`.
@@ -181,7 +187,7 @@ These are proved of `apply` and `apply_into` themselves, vector code and threads
 
 That a transform or a scaling follows its formula in the tables above is only tested, since the plain version and the vector code share them.
 
-Nothing proves that different values stay different. If a limit is very far from the real values, such as an unapproved -1e20 that wasn't clipped, they can all come out as one number, with no mark or warning (bug 1 in REVIEWS.md). So look at the limits in `recipe.features`.
+Nothing proves that different values stay different. That far rows don't make a transform merge them is only tested (tests/far_rows.tests), and a scaling still can.
 
 ### The matrix and turning back
 These are proved of every call that returns. That the calls never panic is only tested.

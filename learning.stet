@@ -4,6 +4,7 @@ part proofs/learning
 
 import math
 import ./census { rows_with }
+import ./clipped { Clipped }
 import ./estimate { Distances, Estimate }
 import ./ranking { Ranking, finite_below, finite_rows, finite_up_to, has_rank, ranks_are_counts }
 import ./sample { Sample }
@@ -18,6 +19,10 @@ const acceptable_skew = 0.5
 
 // A gentler transform is preferred, unless a stronger one leaves this much less skew.
 const worthwhile_gain = 0.1
+
+// A logarithm that's shifted by more than this many times the ordinary values' distance from its
+// limit leaves them so close together that a scaling, or single precision, could merge them.
+const largest_shift_ratio = 1000.0
 
 // Returns how many of some rows may be clipped at each end.
 pub spec fn most_clipped(rows: Int, clip_share: ClipShare) -> Int {
@@ -111,9 +116,15 @@ pub fn choose_treatment(
   fill = ranking.at((ranking.size() - 1) / 2)
   proof if ranking.holds(column) { ranks_are_counts(ranking, column) }
   sample = Sample.of(ranking, low, high)
-  transform =
+  proposed =
     estimate_transform(sample, fill, low, high) else choose_transform(sample.quantiles(), low, high)
+  clipped = Clipped.of(ranking, low, fill, high)
+  transform = if is_harmless(proposed, clipped) { proposed } else { choose_by_true_skew(clipped) }
   Treatment { codes, fill, low, high, transform }
+}
+
+fn is_harmless(transform: Transform, clipped: Clipped) -> Bool {
+  transform is :identity or not clipped.is_merged_by(transform)
 }
 
 fn choose_limits(ranking: Ranking, clip_share: ClipShare, column: ProofOnly<[F64]>) -> (F64, F64) {
@@ -235,6 +246,41 @@ fn estimate_transform(sample: Sample, median: F64, low: F64, high: F64) -> Trans
   (first, left) = trials[0]
   if left.most_size() < least + worthwhile_gain { return first }
   gentlest_good(trials.map(((transform, _)) => transform), sample.quantiles(), low, high)
+}
+
+// Returns the first harmless transform that does nearly as well as the best, going by every row.
+// The distance between the limits has to be finite, as it is if any curve suits them.
+fn choose_by_true_skew(clipped: Clipped) -> Transform {
+  claim if Transform.identity.suits(clipped.low, clipped.high) {
+    result.suits(clipped.low, clipped.high)
+  }
+
+  (low, high, skew) = (clipped.low, clipped.high, clipped.skew_after(:identity))
+  if skew.abs() <= acceptable_skew { return :identity }
+
+  is_mirrored = skew < 0.0
+  to_median = if is_mirrored { high - clipped.median } else { clipped.median - low }
+  largest_shift = largest_shift_ratio * (to_median + clipped.ordinary_spread())
+  var curves = candidates(clipped.values(), low, high, is_mirrored)
+  curves.retain(
+    curve => curve.suits(low, high) and match curve {
+      :identity | :root | :mirrored_root => true
+      :log(shift) | :mirrored_log(shift) => shift <= largest_shift
+    }
+  )
+
+  // Trying a curve takes a pass over the values, so the logarithms are searched. Each leaves less
+  // of the tail than the one before, so the best is beside the first that bends too far.
+  (gentle, logs) = (curves[..2], curves[2..])
+  turn = logs.partition_point(curve => skew.sign() * clipped.skew_after(curve) > 0.0)
+  finalists = gentle + logs[max(turn - 1, 0)..].first_items(2)
+  least = finalists.map(curve => clipped.skew_after(curve).abs()).min() else panic("no identity")
+  enough = least + worthwhile_gain
+
+  start = logs[..turn].partition_point(curve => clipped.skew_after(curve).abs() > enough)
+  end = turn + logs[turn..].partition_point(curve => clipped.skew_after(curve).abs() <= enough)
+  good = gentle.filter(curve => clipped.skew_after(curve).abs() <= enough) + logs[start..end]
+  good.first_where(curve => is_harmless(curve, clipped)) else :identity
 }
 
 // Lists the transforms to try, with the simplest and gentlest first.

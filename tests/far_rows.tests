@@ -3,6 +3,7 @@
 import numprep { Recipe, Scaling }
 import random
 import ./limits { once_each, pile, study_of }
+import ./same_answers { expect_plain_answers }
 import ./scaling { clean, fitted }
 
 const no_data = -3.4028234663852886e38
@@ -47,17 +48,48 @@ fn any_ordinary_values(rows: Size, edit rng: random.Rng) -> List<F64> {
   })
 }
 
+fn any_far_rows(edit rng: random.Rng) -> List<F64> {
+  List.filled_by(1 + rng.below(6), _ => {
+    [1.0, -1.0][rng.below(2)] * 10.0.powi(rng.between(5, [20, 40, 300][rng.below(3)]))
+  })
+}
+
 // This knows which values are ordinary, and nothing of how a transform is chosen.
 test "ordinary values stay apart, whichever few far rows are at either end" (seed: u32) {
   var rng = random.new(seed)
   ordinary = any_ordinary_values(if rng.chance(0.2) { 9000 } else { 20 + rng.below(300) }, edit rng)
-  far = List.filled_by(1 + rng.below(6), _ => {
-    [1.0, -1.0][rng.below(2)] * 10.0.powi(rng.between(5, [20, 40, 300][rng.below(3)]))
-  })
-
-  recipe = study_of(ordinary + far).fit([0.0, 0.01][rng.below(2)])
+  recipe = study_of(ordinary + any_far_rows(edit rng)).fit([0.0, 0.01][rng.below(2)])
   plan = recipe.features["x"].treatment
   var kept = ordinary.filter(x => plan.low <= x <= plan.high).sorted()
   kept.dedup()
   expect_apart(recipe, kept)
+}
+
+test "columns with far rows are learned from as the plain version would" (seed: u32) {
+  var rng = random.new(seed)
+  values = any_ordinary_values(20 + rng.below(100), edit rng) + any_far_rows(edit rng)
+  expect_plain_answers(values, [], 0.0)
+}
+
+test "a short column's values stay well apart beside two far rows, under every scaling" {
+  recipe = fitted(once_each(0, 19) + [no_data, -9.96921e36], each(Scaling.all))
+  cleaned = clean(recipe, [0.0, 1.0, 18.0, 19.0]).values
+  expect cleaned[1] - cleaned[0] > 1e-7 and cleaned[3] - cleaned[2] > 1e-7
+}
+
+test "with far rows at both ends there's no transform, and only a scaling merges the values" {
+  training = pile(9950, 0.0) + once_each(1, 49) + [no_data, 9.96921e36]
+  expect clean(fitted(training, :unscaled), [0.0, 49.0]).values == [0.0, 49.0]
+  scaled = clean(fitted(training, :range), [0.0, 49.0]).values
+  expect scaled[0] == scaled[1]
+}
+
+test "values that only differ by rounding may be merged, and don't cost a feature its transform" {
+  (common, twin, twins, amounts) =
+    each((0.0, 0.1 + 0.2 - 0.3, 1, 20), (0.0, 0.1 + 0.2 - 0.3, 200, 300), (0.3, 0.1 + 0.2, 200, 20))
+
+  others = [-4.0] + once_each(1, amounts).map(x => x.powi(3))
+  recipe = study_of(pile(500, common) + pile(twins, twin) + others).fit(0.0)
+  cleaned = clean(recipe, [common, twin]).values
+  expect recipe.features["x"].treatment.transform is :log(_) and cleaned[0] == cleaned[1]
 }

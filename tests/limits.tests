@@ -4,7 +4,11 @@ import numprep { Column, Study, Treatment }
 import random
 
 pub fn pile(count: Size, value: F64) -> List<F64> { List.filled(count, value) }
-pub fn once_each(low: Int, high: Int) -> List<F64> { List.filled_by(high - low + 1, i => F64(low + i)) }
+
+pub fn once_each(low: Int, high: Int) -> List<F64> {
+  List.filled_by(high - low + 1, i => F64(low + i))
+}
+
 pub fn study_of(values: [F64]) -> Study { Study.new([Column { name: "x", values }]) }
 
 // Returns the low limit, the fill value and the high limit.

@@ -195,7 +195,72 @@ fn choose_treatment(sorted: [F64], codes: [F64], clip_share: F64) -> Treatment {
     List.filled_by(count, i => sorted[(2 * i + 1) * sorted.size / (2 * count)].clamp(low, high))
 
   fill = sorted[(sorted.size - 1) / 2]
-  Treatment { codes, fill, low, high, transform: choose_transform(sample, low, high) }
+  (proposed, clipped) = (choose_transform(sample, low, high), sorted.map(x => x.clamp(low, high)))
+  transform = if merges(proposed, clipped) { choose_again(clipped) } else { proposed }
+  Treatment { codes, fill, low, high, transform }
+}
+
+// Goes by every clipped row, and tries every transform.
+fn choose_again(clipped: [F64]) -> Transform {
+  (low, median, high) = (clipped[0], clipped[(clipped.size - 1) / 2], clipped[clipped.size - 1])
+  skew = true_skew(clipped)
+  if skew.abs() <= acceptable_skew { return :identity }
+
+  reach = (median - if skew < 0.0 { high } else { low }).abs() + ordinary_spread(clipped)
+  trials = candidates(clipped, low, high, is_mirrored: skew < 0.0)
+    .filter(transform => transform.suits(low, high))
+    .filter(transform => {
+      not (transform is :log(shift) | :mirrored_log(shift) and shift > 1000.0 * reach)
+    })
+    .map(transform => (transform, true_skew(clipped.map(x => transform.apply(x, low, high))).abs()))
+
+  least = trials.map(((_, left)) => left).min() else panic("the identity is among the trials")
+  for (transform, left) in trials {
+    if left <= least + worthwhile_gain and not merges(transform, clipped) { return transform }
+  }
+
+  :identity
+}
+
+fn merges(transform: Transform, clipped: [F64]) -> Bool {
+  (low, median, high) = (clipped[0], clipped[(clipped.size - 1) / 2], clipped[clipped.size - 1])
+  spread = ordinary_spread(clipped)
+  for i in 1..clipped.size {
+    (a, b) = (clipped[i - 1], clipped[i])
+    if b - a > 1e-12 * max(spread, (b - median).abs())
+        and transform.apply(a, low, high) == transform.apply(b, low, high) {
+      return true
+    }
+  }
+
+  false
+}
+
+fn ordinary_spread(clipped: [F64]) -> F64 {
+  median = clipped[(clipped.size - 1) / 2]
+  slack = 1e-15 * median.abs()
+  others = clipped.count(x => x < median - slack or x > median + slack)
+  nearest_first = clipped.sorted_by(x => (x - median).abs())
+  var far_values = 0
+  for far_rows, x in nearest_first.reversed() {
+    far_values += Int(far_rows == 0 or x != nearest_first[clipped.size - far_rows])
+    if far_values > 100 or 10 * (far_rows + 1) > 9 * others { return (x - median).abs() }
+  }
+
+  panic("some rows aren't far")
+}
+
+// Returns the skew of values that are in order, with exact sums.
+pub fn true_skew(sorted: [F64]) -> F64 {
+  (first, middle, last) = (sorted[0], sorted[sorted.size / 2], sorted[sorted.size - 1])
+  if first == last { return 0.0 }
+
+  unit = if (last - first).is_finite() { 1.0 } else { 0.5 }
+  shares = sorted.map(x => (x * unit - middle * unit) / (last * unit - first * unit))
+  count = F64(sorted.size)
+  mean = math.exact_sum(shares) / count
+  variance = math.exact_sum(shares.map(x => (x - mean).powi(2))) / count
+  math.exact_sum(shares.map(x => (x - mean).powi(3))) / count / variance.pow(1.5)
 }
 
 fn choose_limits(sorted: [F64], clip_share: F64) -> (F64, F64) {

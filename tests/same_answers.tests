@@ -5,7 +5,7 @@ import random
 import ./plain_learning
 
 // Answers are compared as text, which tells 0.0 from -0.0.
-fn expect_plain_answers(values: [F64], codes: [F64], clip_share: F64) {
+pub fn expect_plain_answers(values: [F64], codes: [F64], clip_share: F64) {
   var study = Study.new([Column { name: "x", values }]), approved = List<F64>()
   for code in [F64.nan()] + codes {
     study.approve("x", code)
