@@ -16,6 +16,7 @@ These hold under every scaling, and in both precisions.
 9. Turning predictions back never reverses two of them, and always gives a value within the feature's limits, so never a NaN or an infinity.
 10. The single-precision matrix has the same columns, masks and warnings as the ordinary one.
 11. A few far training rows, at either end or both, never make a transform merge the ordinary values. A scaling alone still can.
+12. A transform never leaves my clipped training values more skewed than they were, beyond rounding.
 
 ## Other rules
 - A row is marked as filled or as clipped, and never both. A transform alone marks nothing, and nor does rounding to single precision.
@@ -24,7 +25,8 @@ These hold under every scaling, and in both precisions.
 - They do count toward standard scaling's mean and deviation, as the values that they're cleaned to.
 - With an even number of values, the median is the lower of the middle two.
 - If no value is more than half of a column, but a large `clip_share` would make both limits the same number, they're the training minimum and maximum instead.
-- Skew is estimated from 4,096 evenly spaced quantiles of a longer column.
+- Skew is estimated from 4,096 evenly spaced quantiles of a longer column. If the estimate picks no curve, the true skew isn't looked at.
+- A curve only counts as reducing the true skew if it takes off more than a billionth of it.
 - A suspect fills at least three rows. A customary code, such as 999, -1 or 65535, is suspected if it's set apart from the other values, alone or with up to five strays or other codes, or if it's a spike among them. A negative one is also suspected among up to three negative values, if those are all customary codes or strays of a row or two. Any other number has to be both a spike and far from the rest, in a column with at least ten different values that aren't customary codes.
 - Single precision rounds some customary codes to round numbers, such as 999999.99 to a million. So 1e6, 1e7, 1e8, 1e9 and 1e10 are customary too, in any column.
 - A scale of whole numbers that's centered on zero, from -1..1 up to -5..5, has no suspects, even if some of its inner points never occur, unless README.md's rule for a survey's negative codes gives it some.

@@ -110,7 +110,7 @@ A code that's just the next step of a scale can be missed, such as 6 beside answ
 ## What a recipe does
 1. **Fills** each NaN and approved code with the training median.
 2. **Clips** other values to limits that cut off at most `clip_share` of the usable values at each end. If one value is more than half of those, the share is of the others alone, and the limits are widened to take it in. So a mostly zero feature keeps its amounts.
-3. **Transforms** a feature whose skew is still over 0.5, by the gentlest of these curves that does nearly as well as the best. If none helps, the values are left as they are. Skew is estimated from quantiles, so a few far values can escape the estimate when little is clipped.
+3. **Transforms** a feature whose skew is still over 0.5, by the gentlest of these curves that does nearly as well as the best. If none helps, the values are left as they are. Skew is estimated from quantiles, which a few far values can escape, so the estimate may miss the best curve.
 4. **Scales** every feature, if you chose a scaling.
 
 | Long tail | Gentle | Stronger, as the learned shift gets smaller |
@@ -124,9 +124,9 @@ A code that's just the next step of a scale can be missed, such as 6 beside answ
 | `:standard` | Gives the whole training column, with its filled and clipped rows, mean 0 and deviation 1. The deviation is over n rows, not n - 1. |
 | `:range` | Takes the low limit to exactly 0 and the high limit to exactly 1, in a straight line. |
 
-A curve that the estimate picks is then tried on all the clipped training values. If it merges two of them, the choice is made again by their true skew, and a curve that merges any is passed over. That second choice tries no shift over 1,000 times the ordinary values' distance from the curve's limit, since that would leave them barely apart.
+A curve that the estimate picks is then tried on all the clipped training values. If it doesn't reduce their true skew, or it merges two of them, the choice is made again by the true skew, and a curve with either fault is passed over. That second choice tries no shift over 1,000 times the ordinary values' distance from the curve's limit, since that would leave them barely apart.
 
-So a few far rows, at either end or both, never make a transform merge the ordinary values. *Far rows* can have up to 100 different values, and be up to nine tenths of the rows that aren't the median. Values that only differ by rounding may still be merged: those whose gap is under a trillionth of the ordinary values' spread, or of their own distance from the median.
+So a transform never leaves the clipped training values more skewed than they were, beyond rounding. And a few far rows, at either end or both, never make one merge the ordinary values. *Far rows* can have up to 100 different values, and be up to nine tenths of the rows that aren't the median. Values that only differ by rounding may still be merged: those whose gap is under a trillionth of the ordinary values' spread, or of their own distance from the median.
 
 **A scaling alone can still merge the ordinary values,** with no mark or warning, if a limit is some 1e16 times as far away as they are apart. That happens when no curve pulls the far rows in, as in a short column that gets no transform, one with far rows at both ends, or one whose quantiles show no skew. So look at the limits in `recipe.features`, and approve such a value as a code.
 

@@ -20,6 +20,9 @@ const acceptable_skew = 0.5
 // A gentler transform is preferred, unless a stronger one leaves this much less skew.
 const worthwhile_gain = 0.1
 
+// A gain of under this share of the skew may just be rounding.
+const skew_rounding = 1e-9
+
 // A logarithm that's shifted by more than this many times the ordinary values' distance from its
 // limit leaves them so close together that a scaling, or single precision, could merge them.
 const largest_shift_ratio = 1000.0
@@ -118,13 +121,8 @@ pub fn choose_treatment(
   sample = Sample.of(ranking, low, high)
   proposed =
     estimate_transform(sample, fill, low, high) else choose_transform(sample.quantiles(), low, high)
-  clipped = Clipped.of(ranking, low, fill, high)
-  transform = if is_harmless(proposed, clipped) { proposed } else { choose_by_true_skew(clipped) }
+  transform = settle_transform(proposed, Clipped.of(ranking, low, fill, high))
   Treatment { codes, fill, low, high, transform }
-}
-
-fn is_harmless(transform: Transform, clipped: Clipped) -> Bool {
-  transform is :identity or not clipped.is_merged_by(transform)
 }
 
 fn choose_limits(ranking: Ranking, clip_share: ClipShare, column: ProofOnly<[F64]>) -> (F64, F64) {
@@ -248,9 +246,26 @@ fn estimate_transform(sample: Sample, median: F64, low: F64, high: F64) -> Trans
   gentlest_good(trials.map(((transform, _)) => transform), sample.quantiles(), low, high)
 }
 
+// Returns the transform that the quantiles proposed, unless the whole column shows that it's
+// harmful.
+fn settle_transform(proposed: Transform, clipped: Clipped) -> Transform {
+  claim is_harmless(result, clipped)
+  claim if proposed.suits(clipped.low, clipped.high) { result.suits(clipped.low, clipped.high) }
+
+  if is_harmless(proposed, clipped) { proposed } else { choose_by_true_skew(clipped) }
+}
+
+// A curve has to reduce the true skew, and keep the values apart.
+fn is_harmless(transform: Transform, clipped: Clipped) -> Bool {
+  if transform is :identity { return true }
+  clipped.skew_after(transform).abs() < (1.0 - skew_rounding) * clipped.skew_after(:identity).abs()
+    and not clipped.is_merged_by(transform)
+}
+
 // Returns the first harmless transform that does nearly as well as the best, going by every row.
 // The distance between the limits has to be finite, as it is if any curve suits them.
 fn choose_by_true_skew(clipped: Clipped) -> Transform {
+  claim is_harmless(result, clipped)
   claim if Transform.identity.suits(clipped.low, clipped.high) {
     result.suits(clipped.low, clipped.high)
   }

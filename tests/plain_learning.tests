@@ -196,7 +196,7 @@ fn choose_treatment(sorted: [F64], codes: [F64], clip_share: F64) -> Treatment {
 
   fill = sorted[(sorted.size - 1) / 2]
   (proposed, clipped) = (choose_transform(sample, low, high), sorted.map(x => x.clamp(low, high)))
-  transform = if merges(proposed, clipped) { choose_again(clipped) } else { proposed }
+  transform = if does_harm(proposed, clipped) { choose_again(clipped) } else { proposed }
   Treatment { codes, fill, low, high, transform }
 }
 
@@ -216,10 +216,16 @@ fn choose_again(clipped: [F64]) -> Transform {
 
   least = trials.map(((_, left)) => left).min() else panic("the identity is among the trials")
   for (transform, left) in trials {
-    if left <= least + worthwhile_gain and not merges(transform, clipped) { return transform }
+    if left <= least + worthwhile_gain and not does_harm(transform, clipped) { return transform }
   }
 
   :identity
+}
+
+fn does_harm(transform: Transform, clipped: [F64]) -> Bool {
+  if transform is :identity { return false }
+  after = clipped.map(x => transform.apply(x, clipped[0], clipped[clipped.size - 1]))
+  true_skew(after).abs() >= 0.999_999_999 * true_skew(clipped).abs() or merges(transform, clipped)
 }
 
 fn merges(transform: Transform, clipped: [F64]) -> Bool {

@@ -4,7 +4,7 @@ import numprep { Treatment }
 import random
 import ./limits { once_each, pile, study_of }
 import ./plain_learning { true_skew, usable }
-import ./same_answers { any_column, shape_count }
+import ./same_answers { any_column, expect_plain_answers, shape_count }
 import ./scaling { clean }
 
 // The skews are of every usable row, once it's clipped and once it's cleaned.
@@ -77,4 +77,10 @@ test "no transform adds skew to a few neighboring floats" (first: F64, counts: [
   }
 
   expect_no_more_skew(values, 0.0)
+}
+
+test "long columns with two tails are learned from as the plain version would" {
+  set_time_limit(120s)
+  var rng = random.new(1)
+  for _ in 0..12 { expect_plain_answers(any_two_tails(edit rng), [], 0.0) }
 }
