@@ -1,6 +1,6 @@
 import json
 import numprep { Column, Recipe, Scaling, Study }
-import ./matrix { a, b, c, matrix_with_gaps, recipe_with_indicators }
+import ./matrix { a, b, c, matrix_with_gaps, nan, recipe_with_indicators }
 import ./scaling { clean, fitted, squares }
 
 const saved = `
@@ -159,4 +159,19 @@ test "a recipe that was edited to give an indicator a feature's name is refused"
   text = recipe_with_indicators().to_json()
   expect Recipe.from_json(text.replace(`"b"`, `"b_missing"`)) succeeds
   expect Recipe.from_json(text.replace(`"b"`, `"a_missing"`)) fails json.Error { .. }
+}
+
+fn b_then_a() -> Recipe {
+  Study.new([b([0.0, 0.0, nan]), a([1.0, 1.0, nan])]).fit(indicators: true)
+}
+
+fn expect_b_then_a(loaded: Recipe) {
+  matrix = loaded.matrix([a([1.0]), b([nan])])
+  expect loaded == b_then_a()
+  expect matrix.names == ["b", "a", "b_missing", "a_missing"]
+  expect matrix.values == [0.0, 1.0, 1.0, 0.0]
+}
+
+test "a recipe keeps its columns' order in a store that sorts its keys" {
+  expect_b_then_a(Recipe.from_json(json.sort_keys(b_then_a().to_json()) else panic("not JSON")))
 }
