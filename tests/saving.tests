@@ -1,5 +1,6 @@
 import json
 import numprep { Column, Recipe, Scaling, Study }
+import random
 import ./matrix { a, b, c, matrix_with_gaps, nan, recipe_with_indicators }
 import ./scaling { clean, fitted, squares }
 
@@ -174,4 +175,33 @@ fn expect_b_then_a(loaded: Recipe) {
 
 test "a recipe keeps its columns' order in a store that sorts its keys" {
   expect_b_then_a(Recipe.from_json(json.sort_keys(b_then_a().to_json()) else panic("not JSON")))
+}
+
+// Returns the same JSON, with the keys of every object in a random order, or else in reverse.
+fn reordered(node: json.Node, edit rng: random.Rng?) -> Text {
+  if node.as_list() is some(items) {
+    return json.raw_list(items.map(item => reordered(item, edit rng)))
+  }
+
+  members = node.as_object() else return node.json()
+  var pairs =
+    members.map(member => "{json.quote(member.name)}: {reordered(member.value, edit rng)}")
+  if edit rng is some(shuffler) { shuffler.shuffle(edit pairs) } else { pairs.reverse() }
+  "\{{pairs.join(", ")}}"
+}
+
+test "a recipe keeps its columns' order with its keys in reverse" {
+  var rng: random.Rng? = none
+  expect_b_then_a(Recipe.from_json(reordered(json.parse(b_then_a().to_json()).root(), edit rng)))
+}
+
+// Recipes are compared as text too, since == ignores the order of their features.
+test "any recipe loads as itself, however its keys are ordered" (recipe: Recipe, seed: u32) {
+  var rng: random.Rng? = random.new(seed)
+  loaded = Recipe.from_json(reordered(json.parse(recipe.to_json()).root(), edit rng))
+  expect "{loaded.features}" == "{recipe.features}"
+
+  // A caller can also save a recipe inside its own JSON.
+  [inner] = json.decode<[Recipe; 1]>(reordered(json.parse(json.encode([recipe])).root(), edit rng))
+  expect "{inner.features}" == "{recipe.features}"
 }
