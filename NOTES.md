@@ -10,7 +10,7 @@ These hold under every scaling, and in both precisions.
 3. Every value that was filled or clipped is marked, and no other is. The masks are exactly the plain version's.
 4. If one valid value is smaller than another, it never comes out larger.
 5. My model never gets a NaN or an infinity.
-6. A recipe that I save and load is the same recipe.
+6. A recipe that I save and load is the same recipe, with its columns in the same order, however its JSON keys are ordered.
 7. The limits never cut off more than `clip_share` of a feature's usable training values at either end.
 8. A recipe's matrix has the same columns in the same order for every batch, and each cell is exactly that row's cleaned value or its filled mark. In single precision, it's the finite number that's nearest to that, and a tie goes to the even one.
 9. Turning predictions back never reverses two of them, and always gives a value within the feature's limits, so never a NaN or an infinity.

@@ -147,9 +147,11 @@ A cleaned limit can round to just past itself. If you give that cell to `turn_ba
 `turn_back` undoes the scaling and the transform. A prediction past what a limit is cleaned to gives that limit, and is marked as clipped. A NaN gives the fill value, and is marked as filled. Codes mean nothing among predictions.
 
 ## Saving
-A recipe that was saved before there were scalings and indicators loads with neither. But an older version of this package ignores them without an error, so load a recipe with a version that's as new as the one that saved it.
+Each feature is saved with its `position`, so a recipe loads with its columns in the same order, however a store orders its JSON keys.
 
-Loading refuses a recipe that was edited so that it could reverse two values, or give a NaN or an infinity.
+A recipe that was saved without positions loads in its written order. **Load it and save it again before anything sorts its keys,** since nothing can tell afterward that they've moved. One that was saved before there were scalings and indicators loads with neither. Load a recipe with a version of this package that's as new as the one that saved it.
+
+Loading refuses a recipe that was edited so that it could reverse two values, or give a NaN or an infinity. It also refuses one whose order is in doubt: the positions have to count from 0, with none left out or repeated. So renumber them if you remove a feature by hand.
 
 ## Speed
 One pass of vector code cleans a column. Large tables are studied and cleaned on all cores, and the answers are the same on any number of them. `STET_CORES` sets a limit.
@@ -211,7 +213,7 @@ These are proved of every call that returns. That learning never panics is only 
 - Each suspect isn't approved yet, and is in as many rows as it says, which is at least three. Which piles are suspected is only tested.
 - The chosen transform can't overflow between the limits. Which one is chosen, and that it reduces skew, is only tested.
 - Every feature has the scaling that was chosen. It has an indicator exactly when they were asked for and one of its training rows was filled.
-- A saved recipe always loads, and is identical to the original.
+- A recipe that `to_json` saved always loads, and is identical to the original, with its columns in the same order.
 
 ### Checked in other ways
 The compiler sees to it that applying a recipe can't change it. That a recipe's limits, fill value, transform and scale fit together, and that no indicator has a feature's name, is checked at run time, whenever one is made or loaded. The proofs take the claims of Stet's own libraries as given, such as those of its sort, its Maps and its parallel loops.
@@ -220,7 +222,8 @@ These are only tested:
 - The suspects, transforms, means, deviations and drift cuts, and the sign of a zero fill value or limit, are those of a plain version that sorts every value and works out every skew exactly (tests/plain_learning.tests).
 - Standard scaling gives the training column mean 0 and deviation 1, to within 1e-9, and a scaling changes nothing else that's learned.
 - With a fitted recipe, a value turns back to within a billionth of the distance between the limits.
-- A recipe that an older version saved still loads.
+- A saved recipe loads the same with its keys in any order, or inside your own JSON, and is refused if its order is in doubt.
+- A recipe that an older version saved still loads, in its written order.
 - Each estimate of skew is within its error bound.
 - The drift warnings are those of an independent model (tests/plain_drift.tests), and the shortcut that skips a batch with no sign of drift hides none.
 - A customary code that's far from the real values is suspected, even after single precision has rounded it, or with a few strays or other codes beside it. But if those are as many as the column's different real values, they can hide it (bug 2 in REVIEWS.md).

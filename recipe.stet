@@ -1,6 +1,6 @@
 // The frozen recipe, and applying it to new data.
 
-part matrix, proofs/matrix
+part matrix, saving, proofs/matrix
 
 import json { Json }
 import parallel
@@ -266,19 +266,4 @@ pub fn Recipe.turn_back(self, feature: Str, predicted: [F64]) -> Predictions fai
 
   treatment = @features.get(feature)?.treatment else fail :unknown(feature)
   predictions.turn_back(treatment, predicted)
-}
-
-// Returns the recipe as text that can be saved, and read by a person.
-pub fn Recipe.to_json(self) -> Text { json.pretty(json.encode(self)) }
-
-// Reads a saved recipe. It refuses one that could reverse two values or give a NaN, such as one
-// whose limits were swapped by hand. The codes in it count as approved.
-pub fn Recipe.from_json(text: [u8]) -> Recipe fails json.Error { json.decode_saved<Recipe>(text) }
-
-// This is only here for its claim.
-pub fn survives_saving(recipe: Recipe) -> Recipe fails json.Error {
-  claim succeeds and identical(result, recipe)
-
-  proof maps_go_by_entries()
-  Recipe.from_json(recipe.to_json())
 }

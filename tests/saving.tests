@@ -205,3 +205,53 @@ test "any recipe loads as itself, however its keys are ordered" (recipe: Recipe,
   [inner] = json.decode<[Recipe; 1]>(reordered(json.parse(json.encode([recipe])).root(), edit rng))
   expect "{inner.features}" == "{recipe.features}"
 }
+
+test "a recipe whose order was edited into doubt is refused, alone or inside other JSON" {
+  text = b_then_a().to_json()
+  (good, bad) = each(
+    (`"position": 1`, `"position": 0`),
+    (`"position": 0`, `"position": 1`),
+    (`"position": 1`, `"position": 2`),
+    (`"position": 0`, `"position": -1`),
+    (`"position": 0`, `"position": null`),
+    (`"position": 0,`, ""),
+    (`"position": 1,`, ""),
+  )
+
+  expect text.contains(good)
+  expect Recipe.from_json(text.replace(good, bad)) fails json.Error { .. }
+  expect json.decode<List<Recipe>>("[{text.replace(good, bad)}]") fails json.Error { .. }
+}
+
+// The package wrote this before it saved positions. Only its white space has changed.
+const saved_before_positions = `
+  {"features": {
+    "b": {
+      "treatment": {
+        "codes": [], "fill": 0, "low": 0, "high": 0, "transform": "identity", "scale": "unscaled"
+      },
+      "baseline": {
+        "cuts": [0, 0, 0, 0, 0],
+        "tally": {"rows": 3, "filled": 1, "clipped": 0, "below": [0, 0, 0, 0, 0]}
+      },
+      "has_indicator": true
+    },
+    "a": {
+      "treatment": {
+        "codes": [], "fill": 1, "low": 1, "high": 1, "transform": "identity", "scale": "unscaled"
+      },
+      "baseline": {
+        "cuts": [1, 1, 1, 1, 1],
+        "tally": {"rows": 3, "filled": 1, "clipped": 0, "below": [0, 0, 0, 0, 0]}
+      },
+      "has_indicator": true
+    }
+  }}
+  `
+
+test "an older recipe loads in its written order, and can be sorted once it's saved again" {
+  loaded = Recipe.from_json(saved_before_positions)
+  expect_b_then_a(loaded)
+  expect_b_then_a(json.decode<Recipe>(saved_before_positions))
+  expect_b_then_a(Recipe.from_json(json.sort_keys(loaded.to_json()) else panic("not JSON")))
+}
