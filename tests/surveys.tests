@@ -4,16 +4,16 @@ import numprep { Column, Reason, Study }
 import random
 
 // Studies a column that's given as pairs of a count and a value.
-fn survey(piles: [(Int, F64)]) -> Study {
+pub fn survey(piles: [(Int, F64)]) -> Study {
   values = piles.flat_map(((count, value)) => List.filled(count, value))
   Study.new([Column { name: "x", values }])
 }
 
-fn scale(count: Int, low: Int, high: Int) -> List<(Int, F64)> {
+pub fn scale(count: Int, low: Int, high: Int) -> List<(Int, F64)> {
   List.filled_by(high - low + 1, i => (count, F64(low + i)))
 }
 
-fn found(study: Study) -> List<(F64, Reason)> {
+pub fn found(study: Study) -> List<(F64, Reason)> {
   study.suspects().map(suspect => (suspect.code, suspect.reason))
 }
 

@@ -1,0 +1,51 @@
+// A customary code that's over ten times the size of the answers is suspected.
+
+import numprep { Column }
+import ./surveys { found, scale, survey }
+
+fn codes(piles: [(Int, F64)]) -> List<F64> { found(survey(piles)).map(((code, _)) => code) }
+
+const yes_or_no: List<(Int, F64)> = [(500, 1.0), (450, 2.0)]
+
+test "a few strays don't hide a code" {
+  piles = each(
+    yes_or_no + [(30, 999.0), (1, 995.0), (1, 996.0)],
+    scale(300, 8, 10) + [(30, 999.0), (1, 995.0)],
+  )
+
+  expect survey(piles).suspects().map(suspect => (suspect.code, suspect.count, suspect.reason))
+    == [(999.0, 30, :set_apart)]
+}
+
+test "a run of up to six large values doesn't hide its codes, but one of seven does" {
+  expect codes(yes_or_no + scale(10, 95, 99)) == [97.0, 98.0, 99.0]
+  expect codes(scale(300, 1, 3) + scale(10, 994, 999)) == [997.0, 998.0, 999.0]
+  expect codes(scale(300, 1, 3) + scale(10, 993, 999)) == []
+}
+
+test "codes are suspected in a question that most people skipped" {
+  (skipped, first) = (each(4000, 5000), each(97, 997))
+  expect codes(scale(100, 1, 5) + [(skipped, F64(first - 1))] + scale(30, first, first + 2))
+    == [F64(first), F64(first + 1), F64(first + 2)]
+}
+
+test "a code that's nearly half of the rows is suspected, and isn't filled until it's approved" {
+  piles = scale(100, 1, 5) + [(2500, 996.0), (2500, 999.0)]
+  var study = survey(piles), out = [0.0]
+  code = Column { name: "x", values: [999.0] }
+  expect codes(piles) == [999.0]
+  expect study.fit().apply_into(code, edit out).filled.rows() == []
+  study.approve("x", 999.0)
+  expect study.fit().apply_into(code, edit out).filled.rows() == [0]
+}
+
+test "answers that look like codes don't hide a large one" {
+  expect found(survey(scale(100, 8, 9) + [(30, 999.0)])) == [(999.0, :set_apart)]
+  expect found(survey(scale(100, -5, -1) + [(30, -999.0)])) == [(-999.0, :set_apart)]
+}
+
+test "real values near a code still aren't suspected" {
+  expect codes(scale(200, 96, 100) + [(30, 0.0), (2, 1.0)]) == []
+  expect codes(scale(40, 96, 100) + scale(1, 60, 62) + [(1, 70.0)]) == []
+  expect codes(scale(10, 0, 20) + scale(10, 990, 1010)) == []
+}
