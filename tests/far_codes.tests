@@ -1,6 +1,7 @@
 // A customary code that's over ten times the size of the answers is suspected.
 
 import numprep { Column }
+import random
 import ./surveys { found, scale, survey }
 
 fn codes(piles: [(Int, F64)]) -> List<F64> { found(survey(piles)).map(((code, _)) => code) }
@@ -48,4 +49,20 @@ test "real values near a code still aren't suspected" {
   expect codes(scale(200, 96, 100) + [(30, 0.0), (2, 1.0)]) == []
   expect codes(scale(40, 96, 100) + scale(1, 60, 62) + [(1, 70.0)]) == []
   expect codes(scale(10, 0, 20) + scale(10, 990, 1010)) == []
+}
+
+// This knows which values are real, and nothing of how suspects are found.
+test "a large code is suspected beside any answers and five other values, in any numbers" (
+  seed: u32,
+) {
+  var rng = random.new(seed)
+  code = [999.0, 997.0, -999.0, 888.0, 9999.0, 999.9, 65_535.0][rng.below(7)]
+  low = rng.between(-9, 9)
+  var piles = scale(3 + rng.below(100), low, low + 1 + rng.below(1 << rng.below(5)))
+  piles.push((3 + rng.below(1 << rng.below(13)), code))
+  for _ in 0..5 {
+    other = if rng.chance(0.7) { code + F64(rng.between(-9, 9)) } else { code * 9.0 * rng.normal() }
+    piles.push((1 + rng.below(1 << rng.below(13)), other))
+    expect codes(piles).count(suspect => suspect == code) == 1
+  }
 }
