@@ -27,12 +27,12 @@ These hold under every scaling, and in both precisions.
 - If no value is more than half of a column, but a large `clip_share` would make both limits the same number, they're the training minimum and maximum instead.
 - Skew is estimated from 4,096 evenly spaced quantiles of a longer column. If the estimate picks no curve, the true skew isn't looked at.
 - A curve only counts as reducing the true skew if it takes off more than a billionth of it.
-- A suspect fills at least three rows. A customary code, such as 999, -1 or 65535, is suspected if it's set apart from the other values, alone or with up to five strays or other codes, or if it's a spike among them. A negative one is also suspected among up to three negative values, if those are all customary codes or strays of a row or two. Any other number has to be both a spike and far from the rest, in a column with at least ten different values that aren't customary codes.
+- A suspect fills at least three rows. A customary code, such as 999, -1 or 65535, is suspected if it's set apart from the other values, or if it's a spike among them. Strays or other codes beside it may hide it, unless it fits README.md's rule of a tenth. A negative one is also suspected among up to three negative values, if those are all customary codes or strays of a row or two. Any other number has to be both a spike and far from the rest, in a column with at least ten different values that aren't customary codes.
 - Single precision rounds some customary codes to round numbers, such as 999999.99 to a million. So 1e6, 1e7, 1e8, 1e9 and 1e10 are customary too, in any column.
-- A scale of whole numbers that's centered on zero, from -1..1 up to -5..5, has no suspects, even if some of its inner points never occur, unless README.md's rule for a survey's negative codes gives it some.
-- A pile that the rules above suspect keeps that reason, even if the rule for surveys fits it too.
+- A scale of whole numbers that's centered on zero, from -1..1 up to -5..5, has no suspects, unless README.md's rule for a survey's negative codes gives it some. From -2..2 up, it has to have the point just above its lowest, such as -2 in -3..3, but other inner points may be absent.
+- A pile that the rules above suspect keeps that reason, even if the rule for surveys or the rule of a tenth fits it too. The rule of a tenth comes last.
 - The rule for surveys looks only at usable values. So an unapproved 999 turns it off, and once 6 is approved, the column has no 6.
-- A column that has nothing but customary codes, such as 8, 9 and 999, has no suspects.
+- In a column that has nothing but customary codes, only the rule of a tenth gives suspects. So 8, 9 and 999 have one, and 9 and 999 have none.
 - The codes in a loaded recipe count as approved.
 - Cleaned columns come back in the training data's order.
 - Each batch is judged for drift by itself, so a batch of a few rows seldom gets a warning.

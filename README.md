@@ -101,6 +101,12 @@ A column's *usable* values are the finite ones that aren't approved codes. Suspe
 ## Which codes are suspected
 A pile of at least three rows is suspected if it stands out from the other values. That takes less evidence for a customary code, such as 999, -1 or 65535, or for one as single precision rounds it, such as 999.9000244140625 for 999.9. A suspect gives the number that's in the column, and an approval matches only that exact number. List the suspects again after you approve some, since one code can hide another.
 
+Strays and other codes can keep a pile from standing out. So by the *rule of a tenth*, a pile of a customary code is also suspected, as set apart, if both of these are true, ignoring signs:
+- At most six different usable values, itself included, are over a tenth of its size.
+- At least two piles are no more than a tenth of its size.
+
+Rows don't otherwise matter, so that finds 999 in a question that nearly everyone skipped. But it misses a code that has six other large values, as in a run from 993 to 999, or that isn't ten times two of the piles, such as 99 beside answers of 10 to 20. It never lists a code that isn't customary, such as 996. And it lists a real 99 if the only other values are, say, piles of 0 and 1.
+
 A survey's small codes hardly stand out, so there's one more rule, for a column whose usable values are all whole numbers from -9 to 9. Its *answers* are its different values from 0 to 5.
 - A pile of 7, 8 or 9 is suspected if the column has an answer and no 6.
 - A negative pile is suspected if the column has exactly two answers, and under a fifth of its usable values are negative.
@@ -226,7 +232,7 @@ These are only tested:
 - A recipe that an older version saved still loads, in its written order.
 - Each estimate of skew is within its error bound.
 - The drift warnings are those of an independent model (tests/plain_drift.tests), and the shortcut that skips a batch with no sign of drift hides none.
-- A customary code that's far from the real values is suspected, even after single precision has rounded it, or with a few strays or other codes beside it. But if those are as many as the column's different real values, they can hide it (bug 2 in REVIEWS.md).
+- A customary code that's far from the real values is suspected, even after single precision has rounded it. Strays and other codes can't hide one that fits the rule of a tenth, above.
 - A survey's small codes are suspected by the rule above.
 - A study takes about the memory that's given above (test/memory.stet), and so does a matrix of a million rows of 100 features (test/wide.stet). In single precision, that's tested with 100 features and with 1,000 (test/single.stet, test/many_features.stet).
 - Single precision rounds to the nearest number, and a tie to the even one, as an independent model does (tests/single.tests).

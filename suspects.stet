@@ -37,6 +37,11 @@ const most_values_on_island = 6
 const largest_island_share = 0.9
 const gaps_to_sample = 32
 
+// A value is *small* beside a code if it's no more than a tenth of its size, and otherwise *large*.
+const size_ratio = 10.0
+const most_large_values = 6
+const fewest_small_piles = 2
+
 const customary_codes: List<F64> = list_customary_codes()
 
 // Returns the codes that surveys, instruments and file formats use, in order.
@@ -112,17 +117,26 @@ pub fn find(feature: Str, ranking: Ranking) -> List<Suspect> {
   values = ranking.values()
   if ranking.repeats.is_empty() { return [] }
   ordinary = Ordinary { ranking, skipped: find_customary(values) }
-  if ordinary.size() == 0 { return [] }
+  spacing = if ordinary.size() == 0 or is_centered_scale(values) {
+    none
+  } else {
+    some(ordinary.width_and_step())
+  }
 
-  (width, step) = ordinary.width_and_step()
-  (is_centered, survey) = (is_centered_scale(values), Survey.of(ranking))
+  survey = Survey.of(ranking)
   var found = List<Suspect>()
   for i, repeat in ranking.repeats {
     pile = Pile { index: repeat.index, count: ranking.rows_in_repeat(i) }
     if pile.count < smallest_pile { continue }
     code = values[pile.index]
-    usual = if is_centered { none } else { reason_to_suspect(pile, ordinary, width, step) }
-    if (usual else survey?.reason_to_suspect(code)) is some(reason) {
+    usual = if spacing is some((width, step)) {
+      reason_to_suspect(pile, ordinary, width, step)
+    } else {
+      none
+    }
+
+    if (usual else survey?.reason_to_suspect(code) else reason_by_size(pile, ordinary))
+        is some(reason) {
       found.push(Suspect { feature, code, count: pile.count, reason })
     }
   }
@@ -185,6 +199,24 @@ inline fn reason_to_suspect(pile: Pile, ordinary: Ordinary, width: F64, step: F6
   if gap > 1.5 * step { return :set_apart }
   if is_spike(pile, ordinary) { return :spike }
   if is_on_island(value, ordinary) { :set_apart } else { none }
+}
+
+// A customary code is set apart if it dwarfs the answers, and few other values come near its size.
+// Strays and skipped rows can outnumber the answers, so this weighs neither against them.
+inline fn reason_by_size(pile: Pile, ordinary: Ordinary) -> Reason? {
+  if not ordinary.skipped.has(pile.index) { return none }
+  (ranking, values) = (ordinary.ranking, ordinary.ranking.values())
+  small = values[pile.index].abs() / size_ratio
+  (start, end) = (values.partition_point(x => x < -small), values.partition_point(x => x <= small))
+  if values.size - (end - start) > most_large_values { return none }
+
+  var small_piles = 0
+  for i, repeat in ranking.repeats {
+    small_piles += Int(start <= repeat.index < end and ranking.rows_in_repeat(i) >= smallest_pile)
+    if small_piles == fewest_small_piles { return :set_apart }
+  }
+
+  none
 }
 
 // Whether the negative values are just a few codes and stray rows.

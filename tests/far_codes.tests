@@ -2,6 +2,7 @@
 
 import numprep { Column }
 import random
+import ./same_answers { expect_plain_answers }
 import ./surveys { found, scale, survey }
 
 fn codes(piles: [(Int, F64)]) -> List<F64> { found(survey(piles)).map(((code, _)) => code) }
@@ -65,4 +66,26 @@ test "a large code is suspected beside any answers and five other values, in any
     piles.push((1 + rng.below(1 << rng.below(13)), other))
     expect codes(piles).count(suspect => suspect == code) == 1
   }
+}
+
+test "a small value is at most a tenth of the code in size, and needs three rows to count" {
+  skipped = [(5000, 996.0), (30, 999.0), (100, 1.0)]
+  sign = each(1.0, -1.0)
+  expect codes(skipped + [(3, sign * 99.9)]).has(999.0)
+  expect not codes(skipped + [(3, sign * 99.91)]).has(999.0)
+  expect not codes(skipped + [(2, sign * 99.9)]).has(999.0)
+}
+
+test "a large code that's suspected for another reason keeps it" {
+  expect found(survey(yes_or_no + [(30, -999.0)])) == [(-999.0, :only_negative)]
+}
+
+test "columns of small and large piles are learned from as the plain version would" (seed: u32) {
+  var rng = random.new(seed), values = List<F64>()
+  for _ in 0..1 + rng.below(12) {
+    size = [0.0, 5.0, 96.0, 996.0][rng.below(4)] + F64(rng.below(5))
+    values.grow_by(1 + rng.below(1 << rng.below(8)), if rng.chance(0.2) { -size } else { size })
+  }
+
+  expect_plain_answers(values, values.first_items(1), 0.01)
 }

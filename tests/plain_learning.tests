@@ -105,13 +105,18 @@ pub fn suspects(feature: Str, sorted: [F64]) -> List<Suspect> {
   is_centered = is_centered_scale(sorted)
   runs.filter(run => run.count >= smallest_pile).filter_map(pile => {
     usual = if is_centered { none } else { reason_to_suspect(pile, ordinary, runs) }
-    (usual else reason_in_survey(pile.value, sorted)).map(reason => Suspect {
-      feature,
-      code: pile.value,
-      count: pile.count,
-      reason,
-    })
+    (usual else reason_in_survey(pile.value, sorted) else reason_by_size(pile.value, runs)).map(
+      reason => Suspect { feature, code: pile.value, count: pile.count, reason }
+    )
   })
+}
+
+fn reason_by_size(value: F64, runs: [Run]) -> Reason? {
+  tenth = value.abs() / 10.0
+  is_apart = looks_like_code(value)
+    and runs.count(run => run.value.abs() > tenth) <= 6
+    and runs.count(run => run.value.abs() <= tenth and run.count >= smallest_pile) >= 2
+  if is_apart { :set_apart } else { none }
 }
 
 fn reason_in_survey(value: F64, sorted: [F64]) -> Reason? {
