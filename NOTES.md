@@ -1,8 +1,5 @@
 # Notes
 
-## Open question
-What should the single-precision matrix hold for a cell that's too large for single precision, past about 3.4e38? The usual rounding gives an infinity, which rule 5 forbids. For now it's the largest single-precision number, with the cell's sign, and its row isn't marked for that, since the masks have to be the ordinary matrix's. The other choice is to refuse the table.
-
 ## Rules that always hold
 These hold under every scaling, and in both precisions.
 1. Applying my recipe never changes it, so a value is cleaned the same way in every batch.
