@@ -177,6 +177,8 @@ These times are for a table of 100 mixed features, on four cores of a busy Xeon 
 | Make any of those matrices in single precision | The same, or a little less |
 | Turn back 1,000,000 predictions of one feature | 23 ms |
 
+Trying a curve on a million different values takes about 3 ms of one core. If the choice has to be made again, that takes up to about 0.1 s.
+
 A Study takes about 8 bytes for each value that occurs once in its column, and 24 for one that repeats, however often. So flags, ages and counts take almost nothing, unless a column has both 0.0 and -0.0, which makes it slower to study too. `apply` returns a whole new table, so to save memory, use `apply_into` with one buffer. `matrix` takes little more than its own 8 bytes a cell, and `matrix_f32` than its own 4. That's 0.86 GB at the peak for a million rows of 100 features and their indicators. Each core also works on at least 64 rows in double precision, which shows in a table that's short and very wide.
 
 bench/main.stet times the vector code against the plain version. On one core it takes 1.4 to 2.2 ns a value, against 7 to 12 ns.
@@ -217,7 +219,7 @@ These are proved of every call that returns. That learning never panics is only 
 - Either way, no more than `clip_share` of the usable values are past each limit. Values that equal a limit are kept, so ties can make it fewer.
 - The training counts that drift is judged against are the column's true counts.
 - Each suspect isn't approved yet, and is in as many rows as it says, which is at least three. Which piles are suspected is only tested.
-- The chosen transform can't overflow between the limits. Which one is chosen, and that it reduces skew, is only tested.
+- The chosen transform can't overflow between the limits. That a curve reduces the true skew and keeps the training values apart is checked on every fit. How those are measured, and which curve is chosen, is only tested.
 - Every feature has the scaling that was chosen. It has an indicator exactly when they were asked for and one of its training rows was filled.
 - A recipe that `to_json` saved always loads, and is identical to the original, with its columns in the same order.
 
@@ -230,7 +232,7 @@ These are only tested:
 - With a fitted recipe, a value turns back to within a billionth of the distance between the limits.
 - A saved recipe loads the same with its keys in any order, or inside your own JSON, and is refused if its order is in doubt.
 - A recipe that an older version saved still loads, in its written order.
-- Each estimate of skew is within its error bound.
+- Each estimate of skew is within its error bound, and no transform adds to the skew that exact sums give (tests/skew.tests).
 - The drift warnings are those of an independent model (tests/plain_drift.tests), and the shortcut that skips a batch with no sign of drift hides none.
 - A customary code that's far from the real values is suspected, even after single precision has rounded it. Strays and other codes can't hide one that fits the rule of a tenth, above.
 - A survey's small codes are suspected by the rule above.

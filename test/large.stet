@@ -132,7 +132,24 @@ fn check_mostly_zero() {
   }
 }
 
+// The quantiles show a high tail and miss the one far row, which isn't clipped.
+fn check_far_row() {
+  var values = List.filled_by(rows, row => F64(row).powi(2))
+  values[0] = F64.min_value()
+  columns = [Column { name: "x", values }]
+  cleaned = Study.new(columns).fit(0.0).apply(columns).columns["x"].values
+  for row in 1..rows {
+    if cleaned[row - 1] >= cleaned[row] { panic("a far row merged the other values") }
+  }
+
+  // One far row among n gives the most skew that there can be, which is about the root of n.
+  (mean, deviation) = mean_and_deviation(cleaned)
+  skew = math.exact_sum(cleaned.map(y => ((y - mean) / deviation).powi(3))) / F64(rows)
+  if skew.abs() >= 0.99 * F64(rows).sqrt() { panic("the far row wasn't pulled in") }
+}
+
 fn main() {
+  check_far_row()
   check_mostly_zero()
   check_small_deviation()
   check_shape("identity", z => z)
