@@ -177,7 +177,7 @@ These times are for a table of 100 mixed features, on four cores of a busy Xeon 
 | Make any of those matrices in single precision | The same, or a little less |
 | Turn back 1,000,000 predictions of one feature | 23 ms |
 
-Trying a curve on a million different values takes about 3 ms of one core. If the choice has to be made again, that takes up to about 0.1 s.
+Trying a curve on a million different values takes about 8 ms of one core. If the choice has to be made again, that takes up to about 0.1 s.
 
 A Study takes about 8 bytes for each value that occurs once in its column, and 24 for one that repeats, however often. So flags, ages and counts take almost nothing, unless a column has both 0.0 and -0.0, which makes it slower to study too. `apply` returns a whole new table, so to save memory, use `apply_into` with one buffer. `matrix` takes little more than its own 8 bytes a cell, and `matrix_f32` than its own 4. That's 0.86 GB at the peak for a million rows of 100 features and their indicators. Each core also works on at least 64 rows in double precision, which shows in a table that's short and very wide.
 
