@@ -1,5 +1,6 @@
 import numprep { Column, Measure, Study, Warning }
 import random
+import ./limits { once_each }
 
 // Returns normal noise that has been bent by a function.
 fn shaped(seed: Int, size: Size, bend: fn(F64) -> F64) -> List<F64> {
@@ -7,9 +8,14 @@ fn shaped(seed: Int, size: Size, bend: fn(F64) -> F64) -> List<F64> {
   List.filled_by(size, _ => bend(rng.normal()))
 }
 
-fn warnings(training: [F64], values: [F64], tolerance: F64 = 0.2) -> List<Warning> {
+fn warnings(
+  training: [F64],
+  values: [F64],
+  tolerance: F64 = 0.2,
+  codes: [F64] = [999.0],
+) -> List<Warning> {
   var study = Study.new([Column { name: "x", values: training }])
-  study.approve("x", 999.0)
+  for code in codes { study.approve("x", code) }
   study.fit().apply([Column { name: "x", values }], tolerance).warnings
 }
 
@@ -61,6 +67,16 @@ test "a flag's rate is watched, however lopsided it was" {
 test "a slight change is reported only if the tolerance is lowered" {
   (training, batch) = (pile(5000, 0.0) + pile(5000, 1.0), pile(5500, 0.0) + pile(4500, 1.0))
   expect warnings(training, batch) == [] and warnings(training, batch, 0.05).size == 1
+}
+
+test "five cuts miss a mostly zero feature's amounts changing within its limits" {
+  zeros = pile(9100, 0.0)
+  expect warnings(zeros + once_each(100, 999), zeros + pile(900, 100.0), 0.0, codes: []) == []
+}
+
+test "five cuts miss a feature's zeros becoming another small number" {
+  amounts = once_each(100, 3099)
+  expect warnings(pile(7000, 0.0) + amounts, pile(7000, 50.0) + amounts, 0.0, codes: []) == []
 }
 
 test "a column that has gone missing gives just that warning" {

@@ -46,6 +46,10 @@ test "answers that look like codes don't hide a large one" {
   expect found(survey(scale(100, -5, -1) + [(30, -999.0)])) == [(-999.0, :set_apart)]
 }
 
+test "one pile of an answer that looks like a code isn't enough to show a large one" {
+  expect codes([(100, 9.0), (30, 999.0)]) == []
+}
+
 test "real values near a code still aren't suspected" {
   expect codes(scale(200, 96, 100) + [(30, 0.0), (2, 1.0)]) == []
   expect codes(scale(40, 96, 100) + scale(1, 60, 62) + [(1, 70.0)]) == []

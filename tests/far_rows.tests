@@ -93,3 +93,11 @@ test "values that only differ by rounding may be merged, and don't cost a featur
   cleaned = clean(recipe, [common, twin]).values
   expect recipe.features["x"].treatment.transform is :log(_) and cleaned[0] == cleaned[1]
 }
+
+test "a few rounding residues among zeros can make real amounts pass for far rows" {
+  others = [-4.0] + once_each(1, 20).map(x => x.powi(3))
+  rounded = study_of(pile(503, 0.0) + others).fit()
+  computed = study_of(pile(500, 0.0) + pile(3, 0.1 + 0.2 - 0.3) + others).fit()
+  expect rounded.features["x"].treatment.transform is :log(_)
+  expect computed.features["x"].treatment.transform is :identity
+}

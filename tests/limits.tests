@@ -1,4 +1,4 @@
-// The limits of a feature in which one value is more than half of the usable values.
+// A feature's limits, mainly where one value is more than half of the usable values.
 
 import numprep { Column, Study, Treatment }
 import random
@@ -48,6 +48,12 @@ test "NaNs and approved codes don't count toward the half" {
 test "a rare flag keeps both of its values, and a constant is both of its limits" {
   expect learned(study_of(pile(995, 0.0) + pile(5, 1.0))) == (0.0, 0.0, 1.0)
   expect learned(study_of(pile(10, 7.0))) == (7.0, 7.0, 7.0)
+}
+
+test "a share that's a little under its decimal clips one row fewer" {
+  (clip_share, low, high) = each((0.25, 25.0, 74.0), (0.29, 28.0, 71.0))
+  plan = study_of(once_each(0, 99)).fit(clip_share).features["x"].treatment
+  expect (plan.low, plan.high) == (low, high)
 }
 
 // This looks only at what comes out, and knows nothing of how the limits are found.

@@ -103,6 +103,18 @@ test "a transform that was edited to make the limits meet is scaled to 0" {
   expect out == [0.0, 0.0]
 }
 
+test "range scaling follows a limit or a transform that was edited by hand" {
+  text =
+    fitted([1.0, 2.0, 3.0, 4.0, 5.0, 6.0, 7.0], :range).to_json().replace(`"high": 7`, `"high": 13`)
+  (transform, scaled, prediction, wanted) =
+    each((`"identity"`, [0.0, 0.5, 1.0], 0.5, 7.0), (`{"log": 1e300}`, [0.0, 0.0, 0.0], 0.0, 1.0))
+
+  recipe = Recipe.from_json(text.replace(`"identity"`, transform))
+  (cleaned, back) = (clean(recipe, [1.0, 7.0, 13.0]), recipe.turn_back("x", [prediction]))
+  expect cleaned.values == scaled and cleaned.filled.count() + cleaned.clipped.count() == 0
+  expect back.values == [wanted] and back.filled.count() + back.clipped.count() == 0
+}
+
 // Answers are compared as text, which tells any two floats apart.
 test "a loaded recipe gives the same values, matrix and predictions, bit for bit" {
   predictions = [-1.0, 0.25, -4.0, F64.infinity(), F64.nan()]
@@ -221,6 +233,29 @@ test "a recipe whose order was edited into doubt is refused, alone or inside oth
   expect text.contains(good)
   expect Recipe.from_json(text.replace(good, bad)) fails json.Error { .. }
   expect json.decode<List<Recipe>>("[{text.replace(good, bad)}]") fails json.Error { .. }
+}
+
+fn saved_a_b_c() -> Text { Study.new([a([1.0]), b([2.0]), c([3.0])]).fit().to_json() }
+
+test "swapping two positions by hand swaps those columns" {
+  swapped = saved_a_b_c()
+    .replace(`"position": 0`, `"position": last`)
+    .replace(`"position": 2`, `"position": 0`)
+    .replace(`"position": last`, `"position": 2`)
+  matrix = Recipe.from_json(swapped).matrix([a([1.0]), b([2.0]), c([3.0])])
+  expect matrix.names == ["c", "b", "a"] and matrix.values == [3.0, 2.0, 1.0]
+}
+
+test "a recipe with a feature removed by hand is refused until the rest are renumbered" {
+  text = saved_a_b_c()
+  start = text.find_bytes(`"b":`) else panic("no feature b")
+  end = text.find_bytes(`"c":`) else panic("no feature c")
+  without_b = "{text[..start]}{text[end..]}"
+  expect Recipe.from_json(without_b) fails json.Error { .. }
+
+  renumbered = Recipe.from_json(without_b.replace(`"position": 2`, `"position": 1`))
+  matrix = renumbered.matrix([a([1.0]), c([3.0])])
+  expect matrix.names == ["a", "c"] and matrix.values == [1.0, 3.0]
 }
 
 // The package wrote this before it saved positions. Only its white space has changed.

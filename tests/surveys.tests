@@ -67,3 +67,35 @@ test "a code that's just the next step of a scale is missed, as the README says"
   top = each(5, 7)
   expect found(survey(scale(190, 1, top) + [(20, F64(top + 1))])) == []
 }
+
+test "a centered scale that skips the point above its lowest has its negative answers suspected" {
+  expect found(survey([(100, -3.0), (100, -1.0), (100, 1.0), (100, 3.0)]))
+    == [(-3.0, :only_negative), (-1.0, :only_negative)]
+}
+
+test "-5 is suspected beside answers of 1 to 5, until -4 makes them pass for a centered scale" {
+  piles = scale(100, 1, 5) + [(50, -5.0)]
+  expect found(survey(piles)) == [(-5.0, :only_negative)]
+  expect found(survey(piles + [(50, -4.0)])) == []
+}
+
+test "a code makes a centered scale's negative answers suspects, until it's approved" {
+  var study = survey(scale(100, -3, 3) + [(30, 999.0)])
+  expect study.suspects().map(suspect => suspect.code) == [-3.0, -2.0, -1.0, 999.0]
+  study.approve("x", 999.0)
+  expect found(study) == []
+}
+
+test "three negative codes are suspected, and a fourth hides them all" {
+  piles = scale(100, 0, 20) + scale(30, -3, -1)
+  expect found(survey(piles))
+    == [(-3.0, :only_negative), (-2.0, :only_negative), (-1.0, :only_negative)]
+  expect found(survey(piles + [(30, -4.0)])) == []
+}
+
+test "7 is suspected once the 6 before it is approved" {
+  var study = survey(scale(100, 1, 5) + scale(20, 6, 7))
+  expect found(study) == []
+  study.approve("x", 6.0)
+  expect found(study) == [(7.0, :set_apart)]
+}
