@@ -14,7 +14,7 @@ pub module
 
 import ./column
 import ./drift
-import ./learning
+import ./limits
 import ./mask
 import ./predictions
 import ./recipe
@@ -34,7 +34,7 @@ pub type Problem = column.Problem
 pub type Study = study.Study
 pub type Suspect = suspects.Suspect
 pub type Reason = suspects.Reason
-pub type ClipShare = learning.ClipShare
+pub type ClipShare = limits.ClipShare
 pub type Scaling = scale.Scaling
 
 // What's learned.

@@ -6,7 +6,7 @@ import json
 import ./cell { Cell }
 import ./column { Column, Problem }
 import ./drift { Tolerance }
-import ./learning { ClipShare }
+import ./limits { ClipShare }
 import ./plain
 import ./predictions
 import ./recipe {

@@ -4,7 +4,8 @@ import parallel
 import ./census { rows_with }
 import ./column { Column, Problem, check_table, is_table }
 import ./drift { Baseline, Cuts, Tally, choose_cuts, cut_count }
-import ./learning { ClipShare }
+import ./learning
+import ./limits { ClipShare }
 import ./moments
 import ./plain
 import ./ranking { Ranking, finite_below, finite_rows, finite_up_to }

@@ -1,6 +1,6 @@
 // Why the ranks that `choose_limits` reads are the limits.
 
-part of learning
+part of limits
 
 proof fn counts_keep_order(column: [F64], a: F64, b: F64) {
   claim finite_below(column, a) <= finite_up_to(column, a)
