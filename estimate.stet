@@ -12,7 +12,7 @@ pub fn Estimate.least_size(self) -> F64 { @skew.abs() - @error }
 pub fn Estimate.most_size(self) -> F64 { @skew.abs() + @error }
 
 // Past these, scaling a distance or adding a shift to it could leave the range of normal floats.
-const widest_span = 1e200
+pub const widest_span = 1e200
 const smallest_shift = 1e-30
 
 // How far a value can be off after each curve, by rounding and by `rough_log2`.
@@ -37,7 +37,7 @@ pub type Distances {
 
 // Returns none if the limits are too close or too far apart for an estimate.
 pub simd fn Distances.of(sample: Sample, median: F64, from: F64, to: F64) -> Distances? {
-  claim if result is not none { (to - from).abs() <= 1e200 }
+  claim if result is not none { (to - from).abs() <= widest_span }
 
   simd512.enable()
   span = (to - from).abs()

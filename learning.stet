@@ -1,19 +1,14 @@
 // Chooses a feature's fill value, clipping limits and transform.
 
 import math
+import ./candidates { acceptable_skew, worthwhile_gain }
 import ./clipped { Clipped }
 import ./estimate { Distances, Estimate }
 import ./limits { ClipShare, are_limits, choose_limits, clips_at_most }
 import ./ranking { Ranking, finite_rows, has_rank, ranks_are_counts }
 import ./sample { Sample }
-import ./transform { Shift, Transform }
+import ./transform { Transform }
 import ./treatment { Treatment }
-
-// By the usual rule of thumb, data with no more skew than this is roughly symmetric.
-const acceptable_skew = 0.5
-
-// A gentler transform is preferred, unless a stronger one leaves this much less skew.
-const worthwhile_gain = 0.1
 
 // A gain of under this share of the skew may just be rounding.
 const skew_rounding = 1e-9
@@ -59,7 +54,7 @@ fn choose_transform(sample: [F64], low: F64, high: F64) -> Transform {
   skew = skewness(sample)
   if skew.abs() <= acceptable_skew { return :identity }
 
-  transforms = candidates(sample, low, high, is_mirrored: skew < 0.0)
+  transforms = candidates.all(sample, low, high, is_mirrored: skew < 0.0)
   gentlest_good(transforms.filter(transform => transform.suits(low, high)), sample, low, high)
 }
 
@@ -93,7 +88,7 @@ fn estimate_transform(sample: Sample, median: F64, low: F64, high: F64) -> Trans
   if is_mirrored { distances = try Distances.of(sample, median, high, low) }
   var trials = List<(Transform, Estimate)>()
   var least = F64.infinity(), most = F64.infinity()  // These bound the least skew that's left.
-  for transform in candidates(sample.values, low, high, is_mirrored) {
+  for transform in candidates.all(sample.values, low, high, is_mirrored) {
     invariant if Transform.identity.suits(low, high) {
       every trial in trials { trial.0.suits(low, high) }
     }
@@ -150,17 +145,15 @@ fn choose_by_true_skew(clipped: Clipped) -> Transform {
   is_mirrored = skew < 0.0
   to_median = if is_mirrored { high - clipped.median } else { clipped.median - low }
   largest_shift = largest_shift_ratio * (to_median + clipped.ordinary_spread())
-  var curves = candidates(clipped.values(), low, high, is_mirrored)
-  curves.retain(
-    curve => curve.suits(low, high) and match curve {
-      :identity | :root | :mirrored_root => true
-      :log(shift) | :mirrored_log(shift) => shift <= largest_shift
-    }
-  )
+  gentle = candidates.gentle(is_mirrored).filter(curve => curve.suits(low, high))
+  logs = candidates.logarithms(clipped.values(), low, high, is_mirrored).filter(curve => {
+    curve.suits(low, high)
+      and curve is :log(shift) | :mirrored_log(shift)
+      and shift <= largest_shift
+  })
 
   // Trying a curve takes a pass over the values, so the logarithms are searched. Each leaves less
   // of the tail than the one before, so the best is beside the first that bends too far.
-  (gentle, logs) = (curves[..2], curves[2..])
   turn = logs.partition_point(curve => skew.sign() * clipped.skew_after(curve) > 0.0)
   finalists = gentle + logs[max(turn - 1, 0)..].first_items(2)
   least = finalists.map(curve => clipped.skew_after(curve).abs()).min() else panic("no identity")
@@ -170,49 +163,6 @@ fn choose_by_true_skew(clipped: Clipped) -> Transform {
   end = turn + logs[turn..].partition_point(curve => clipped.skew_after(curve).abs() <= enough)
   good = gentle.filter(curve => clipped.skew_after(curve).abs() <= enough) + logs[start..end]
   good.first_where(curve => is_harmless(curve, clipped)) else :identity
-}
-
-// Lists the transforms to try, with the simplest and gentlest first.
-fn candidates(sample: [F64], low: F64, high: F64, is_mirrored: Bool) -> List<Transform> {
-  claim if Transform.identity.suits(low, high) and (high - low).abs() <= 1e200 {
-    every transform in result { transform.suits(low, high) }
-  }
-
-  var found: List<Transform> = [:identity, if is_mirrored { :mirrored_root } else { :root }]
-
-  // A shift far below the first step from the limit would only split the values that are on the
-  // limit from the rest, and turn a feature with many zeros into a flag.
-  first_step = if is_mirrored {
-    high - (sample.last_where(x => x < high) else return found)
-  } else {
-    (sample.first_where(x => x > low) else return found) - low
-  }
-
-  var next = high - low
-  while next >= first_step / 2.0 and Shift.of(next) is some(shift) {
-    invariant if Transform.identity.suits(low, high) and (high - low).abs() <= 1e200 {
-      next <= 1e200 and every transform in found { transform.suits(low, high) }
-    }
-
-    proof if Transform.identity.suits(low, high) and (high - low).abs() <= 1e200 {
-      small_shifts_are_safe(high - low, next)
-    }
-
-    found.push(if is_mirrored { :mirrored_log(shift) } else { :log(shift) })
-    next /= 2.0
-  }
-
-  found
-}
-
-proof fn small_shifts_are_safe(span: F64, shift: F64) {
-  require 0.0 <= span <= 1e200, 0.0 <= shift <= 1e200
-
-  claim shift / 2.0 <= 1e200
-  claim (span + shift).is_finite()
-
-  prove shift / 2.0 <= 1e200 / 2.0
-  prove 0.0 <= span + shift <= 1e200 + shift <= 1e200 + 1e200
 }
 
 // Returns the third standardized moment of sorted, finite values, or 0 if they're all the same.

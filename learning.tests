@@ -96,7 +96,7 @@ test "each estimate of a skew is within its bound of the exact one" (seed: u32) 
   is_mirrored = rng.chance(0.3)
   (from, to) = if is_mirrored { (high, low) } else { (low, high) }
   distances = Distances.of(sample, ranking.at((ranking.size() - 1) / 2), from, to) else return
-  for transform in candidates(sample.values, low, high, is_mirrored) {
+  for transform in candidates.all(sample.values, low, high, is_mirrored) {
     estimate = match transform {
       :identity => distances.skew()
       :root | :mirrored_root => distances.skew_of_roots()
