@@ -1,11 +1,11 @@
-// Estimates the skew that a transform would leave in a sample, in single precision and with a rough
-// logarithm. Each estimate has a bound on its error, so a caller can tell when it needs the exact
-// figure.
+// Estimates the sample skew that a transform would leave, in single precision and with a rough
+// logarithm. Each estimate has a bound on its error, so a caller can tell when it has to work the
+// sample skew out in full. Nothing here says anything of the true skew.
 
 import cpu/simd512
 import ./sample { Sample }
 
-// The exact skew is within `error` of `skew`.
+// The sample skew is within `error` of `skew`.
 pub data Estimate { skew: F64, error: F64 }
 
 pub fn Estimate.least_size(self) -> F64 { @skew.abs() - @error }
@@ -52,7 +52,7 @@ pub simd fn Distances.of(sample: Sample, median: F64, from: F64, to: F64) -> Dis
   shares.grow_to(size, 0.0)
   weights.grow_to(size, 0.0)
 
-  // The exact skew has errors of its own, where the values are large beside their span.
+  // The sample skew has errors of its own, where the values are large beside their span.
   coarseness = 1e-15 * max(from.abs(), to.abs()) * scale
   Distances { shares, weights, median: F32((median - from).abs() * scale), span, coarseness }
 }

@@ -1,5 +1,7 @@
-// The evenly spaced quantiles on which a feature's transforms are compared.
+// The evenly spaced quantiles on which a feature's transforms are first compared. Their skew is the
+// *sample skew*. It can be far from the *true skew*, which is that of every row (clipped.stet).
 
+import math
 import ./ranking { Ranking }
 
 // There are 4,096 quantiles, however long the column is. A shorter one is taken whole.
@@ -73,6 +75,22 @@ pub fn Sample.quantiles(self) -> List<F64> {
   quantiles
 }
 
+// Returns the third standardized moment of sorted, finite values, or 0 if they're all the same.
+pub fn skewness(sorted: [F64]) -> F64 {
+  require sorted.size > 0
+
+  (first, last) = (sorted[0], sorted[sorted.size - 1])
+  if first == last { return 0.0 }
+
+  // Scaling keeps the cubes from overflowing or vanishing, and doesn't change the skew.
+  scale = max(first.abs(), last.abs())
+  scaled = sorted.map(x => x / scale - first / scale)
+  count = F64(scaled.size)
+  mean = math.sum(scaled) / count
+  variance = math.sum_of(scaled, x => (x - mean).powi(2)) / count
+  math.sum_of(scaled, x => (x - mean).powi(3)) / count / (variance * variance.sqrt())
+}
+
 test "the quantiles are evenly spaced, whichever values repeat" {
   rows = each(1, 100, 4096, 4097, 9000)
   scale = each(0.01, 30.0, 1e6)
@@ -80,4 +98,11 @@ test "the quantiles are evenly spaced, whichever values repeat" {
   count = min(rows, sample_size)
   expect Sample.of(Ranking.of(sorted), 0.0, 80.0 * scale).quantiles()
     == List.filled_by(count, i => min(sorted[(2 * i + 1) * rows / (2 * count)], 80.0 * scale))
+}
+
+test "skewness is right at any scale" {
+  for scale in [1e-300, 1.0, 1e300] {
+    expect skewness([0.0, 0.0, 0.0, 0.0, scale]).is_near(1.5, 1e-12)
+    expect skewness([-scale, 0.0, scale]).is_near(0.0, 1e-12)
+  }
 }
