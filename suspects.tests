@@ -1,4 +1,5 @@
 import random
+import ./customary { customary_codes }
 
 fn found(values: [F64]) -> List<(F64, Reason)> {
   find("x", Ranking.from_sorted(values.sorted())).map(suspect => (suspect.code, suspect.reason))
