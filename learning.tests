@@ -1,14 +1,8 @@
-import random
 import ./sample { skewness }
+import ./tests/helpers/columns { shaped }
 
 fn learned(values: [F64], clip_share: ClipShare = 0.01) -> Treatment {
   choose_treatment(Ranking.from_sorted(values.sorted()), [], clip_share, proof_only(values))
-}
-
-// Returns normal noise that has been bent by a function.
-fn shaped(bend: fn(F64) -> F64) -> List<F64> {
-  var rng = random.new(3)
-  List.filled_by(5000, _ => bend(rng.normal()))
 }
 
 fn skew_left(values: [F64]) -> F64 {
@@ -35,21 +29,21 @@ test "limits that a large share would make meet are the minimum and the maximum"
 }
 
 test "the transform fits the direction and length of the tail" {
-  expect learned(shaped(z => z)).transform is :identity
-  expect learned(shaped(z => z.abs())).transform is :root
-  expect learned(shaped(z => -z.abs())).transform is :mirrored_root
-  expect learned(shaped(z => z.exp())).transform is :log(_)
-  expect learned(shaped(z => 100.0 - z.exp())).transform is :mirrored_log(_)
+  expect learned(shaped(3, 5000, z => z)).transform is :identity
+  expect learned(shaped(3, 5000, z => z.abs())).transform is :root
+  expect learned(shaped(3, 5000, z => -z.abs())).transform is :mirrored_root
+  expect learned(shaped(3, 5000, z => z.exp())).transform is :log(_)
+  expect learned(shaped(3, 5000, z => 100.0 - z.exp())).transform is :mirrored_log(_)
 }
 
 test "little skew is left, whatever the units" {
   unit = each(1e-200, -1.0, 1.0, 1e200)
   spread = each(0.5, 1.0, 4.0)
-  expect skew_left(shaped(z => unit * ((spread * z).exp() - 7.0))) < 0.25
+  expect skew_left(shaped(3, 5000, z => unit * ((spread * z).exp() - 7.0))) < 0.25
 }
 
 test "counts that are mostly zero aren't turned into a flag" {
-  treatment = learned(shaped(z => (z - 0.5).exp().floor()))
+  treatment = learned(shaped(3, 5000, z => (z - 0.5).exp().floor()))
   expect treatment.transform is not :log(_) or (treatment.transform is :log(shift) and shift >= 0.5)
 }
 

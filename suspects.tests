@@ -1,5 +1,6 @@
 import random
 import ./customary { customary_codes }
+import ./tests/helpers/columns { pile, shaped }
 
 fn found(values: [F64]) -> List<(F64, Reason)> {
   find("x", Ranking.from_sorted(values.sorted())).map(suspect => (suspect.code, suspect.reason))
@@ -7,14 +8,9 @@ fn found(values: [F64]) -> List<(F64, Reason)> {
 
 fn codes(values: [F64]) -> List<F64> { found(values).map(((code, _)) => code) }
 
-// Returns normal noise that has been bent by a function.
-fn shaped(bend: fn(F64) -> F64, seed: Int = 4) -> List<F64> {
-  var rng = random.new(seed)
-  List.filled_by(1000, _ => bend(rng.normal()))
+fn ages() -> List<F64> {
+  shaped(4, 1000, z => (45.0 + 12.0 * z).round().clamp(0.0, 90.0))
 }
-
-fn pile(count: Size, value: F64) -> List<F64> { List.filled(count, value) }
-fn ages() -> List<F64> { shaped(z => (45.0 + 12.0 * z).round().clamp(0.0, 90.0)) }
 
 fn ratings(low: Int, high: Int) -> List<F64> {
   List.filled_by(200, i => F64(low + i % (high - low + 1)))
@@ -80,12 +76,14 @@ test "real values that happen to lie far from others aren't an island" {
 }
 
 test "a code is suspected in the midst of the real values" {
-  expect found(shaped(z => (1000.0 + 50.0 * z).round()) + pile(80, 999.0)) == [(999.0, :spike)]
+  expect found(shaped(4, 1000, z => (1000.0 + 50.0 * z).round()) + pile(80, 999.0))
+    == [(999.0, :spike)]
 }
 
 test "zeros are suspected far from the other values, but not at the start of their range" {
-  expect found(shaped(z => (72.0 + 12.0 * z).round()) + pile(35, 0.0)) == [(0.0, :set_apart)]
-  expect found(shaped(z => z.exp()) + pile(700, 0.0)) == []
+  expect found(shaped(4, 1000, z => (72.0 + 12.0 * z).round()) + pile(35, 0.0))
+    == [(0.0, :set_apart)]
+  expect found(shaped(4, 1000, z => z.exp()) + pile(700, 0.0)) == []
 }
 
 test "scales, flags and constants have no suspects" {
@@ -143,10 +141,10 @@ test "a number that's only near a customary code isn't one" {
 
 test "ordinary measurements have no suspects" {
   seed = each(0..10)
-  expect found(shaped(z => (100.0 + 15.0 * z).round(), seed)) == []
-  expect found(shaped(z => (3.0 + 3.0 * z).round(), seed)) == []
-  expect found(shaped(z => (10.0 * z).round(), seed)) == []
-  expect found(shaped(z => z.exp(), seed)) == []
+  expect found(shaped(seed, 1000, z => (100.0 + 15.0 * z).round())) == []
+  expect found(shaped(seed, 1000, z => (3.0 + 3.0 * z).round())) == []
+  expect found(shaped(seed, 1000, z => (10.0 * z).round())) == []
+  expect found(shaped(seed, 1000, z => z.exp())) == []
 }
 
 test "each suspect is a real pile" (values: List<F64>) {

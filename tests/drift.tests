@@ -1,12 +1,7 @@
-import numprep { Column, Measure, Study, Warning }
+import numprep { Column, Measure, Warning }
 import random
-import ./limits { once_each }
-
-// Returns normal noise that has been bent by a function.
-fn shaped(seed: Int, size: Size, bend: fn(F64) -> F64) -> List<F64> {
-  var rng = random.new(seed)
-  List.filled_by(size, _ => bend(rng.normal()))
-}
+import ./helpers/columns { once_each, pile, shaped }
+import ./helpers/one_column { study_of }
 
 fn warnings(
   training: [F64],
@@ -14,13 +9,10 @@ fn warnings(
   tolerance: F64 = 0.2,
   codes: [F64] = [999.0],
 ) -> List<Warning> {
-  var study = Study.new([Column { name: "x", values: training }])
-  for code in codes { study.approve("x", code) }
-  study.fit().apply([Column { name: "x", values }], tolerance).warnings
+  study_of(training, codes).fit().apply([Column { name: "x", values }], tolerance).warnings
 }
 
 fn usual() -> List<F64> { shaped(1, 2000, z => z) }
-fn pile(count: Size, value: F64) -> List<F64> { List.filled(count, value) }
 
 test "more of the same data gives no warning, in a batch of any size" {
   for seed in 2..12 {

@@ -2,38 +2,42 @@
 
 import numprep { Column }
 import random
+import ./helpers/columns { even_piles }
+import ./helpers/one_column { found, study_of_piles }
 import ./same_answers { expect_plain_answers }
-import ./surveys { found, scale, survey }
 
-fn codes(piles: [(Int, F64)]) -> List<F64> { found(survey(piles)).map(((code, _)) => code) }
+fn codes(piles: [(Int, F64)]) -> List<F64> { found(study_of_piles(piles)).map(((code, _)) => code) }
 
 const yes_or_no: List<(Int, F64)> = [(500, 1.0), (450, 2.0)]
 
 test "a few strays don't hide a code" {
   piles = each(
     yes_or_no + [(30, 999.0), (1, 995.0), (1, 996.0)],
-    scale(300, 8, 10) + [(30, 999.0), (1, 995.0)],
+    even_piles(300, 8, 10) + [(30, 999.0), (1, 995.0)],
   )
 
-  expect survey(piles).suspects().map(suspect => (suspect.code, suspect.count, suspect.reason))
+  expect study_of_piles(piles)
+      .suspects()
+      .map(suspect => (suspect.code, suspect.count, suspect.reason))
     == [(999.0, 30, :set_apart)]
 }
 
 test "a run of up to six large values doesn't hide its codes, but one of seven does" {
-  expect codes(yes_or_no + scale(10, 95, 99)) == [97.0, 98.0, 99.0]
-  expect codes(scale(300, 1, 3) + scale(10, 994, 999)) == [997.0, 998.0, 999.0]
-  expect codes(scale(300, 1, 3) + scale(10, 993, 999)) == []
+  expect codes(yes_or_no + even_piles(10, 95, 99)) == [97.0, 98.0, 99.0]
+  expect codes(even_piles(300, 1, 3) + even_piles(10, 994, 999)) == [997.0, 998.0, 999.0]
+  expect codes(even_piles(300, 1, 3) + even_piles(10, 993, 999)) == []
 }
 
 test "codes are suspected in a question that most people skipped" {
   (skipped, first) = (each(4000, 5000), each(97, 997))
-  expect codes(scale(100, 1, 5) + [(skipped, F64(first - 1))] + scale(30, first, first + 2))
-    == [F64(first), F64(first + 1), F64(first + 2)]
+  expect codes(
+    even_piles(100, 1, 5) + [(skipped, F64(first - 1))] + even_piles(30, first, first + 2)
+  ) == [F64(first), F64(first + 1), F64(first + 2)]
 }
 
 test "a code that's nearly half of the rows is suspected, and isn't filled until it's approved" {
-  piles = scale(100, 1, 5) + [(2500, 996.0), (2500, 999.0)]
-  var study = survey(piles), out = [0.0]
+  piles = even_piles(100, 1, 5) + [(2500, 996.0), (2500, 999.0)]
+  var study = study_of_piles(piles), out = [0.0]
   code = Column { name: "x", values: [999.0] }
   expect codes(piles) == [999.0]
   expect study.fit().apply_into(code, edit out).filled.rows() == []
@@ -42,8 +46,8 @@ test "a code that's nearly half of the rows is suspected, and isn't filled until
 }
 
 test "answers that look like codes don't hide a large one" {
-  expect found(survey(scale(100, 8, 9) + [(30, 999.0)])) == [(999.0, :set_apart)]
-  expect found(survey(scale(100, -5, -1) + [(30, -999.0)])) == [(-999.0, :set_apart)]
+  expect found(study_of_piles(even_piles(100, 8, 9) + [(30, 999.0)])) == [(999.0, :set_apart)]
+  expect found(study_of_piles(even_piles(100, -5, -1) + [(30, -999.0)])) == [(-999.0, :set_apart)]
 }
 
 test "one pile of an answer that looks like a code isn't enough to show a large one" {
@@ -51,9 +55,9 @@ test "one pile of an answer that looks like a code isn't enough to show a large 
 }
 
 test "real values near a code still aren't suspected" {
-  expect codes(scale(200, 96, 100) + [(30, 0.0), (2, 1.0)]) == []
-  expect codes(scale(40, 96, 100) + scale(1, 60, 62) + [(1, 70.0)]) == []
-  expect codes(scale(10, 0, 20) + scale(10, 990, 1010)) == []
+  expect codes(even_piles(200, 96, 100) + [(30, 0.0), (2, 1.0)]) == []
+  expect codes(even_piles(40, 96, 100) + even_piles(1, 60, 62) + [(1, 70.0)]) == []
+  expect codes(even_piles(10, 0, 20) + even_piles(10, 990, 1010)) == []
 }
 
 // This knows which values are real, and nothing of how suspects are found.
@@ -63,7 +67,7 @@ test "a large code is suspected beside any answers and five other values, in any
   var rng = random.new(seed)
   code = [999.0, 997.0, -999.0, 888.0, 9999.0, 999.9, 65_535.0][rng.below(7)]
   low = rng.between(-9, 9)
-  var piles = scale(3 + rng.below(100), low, low + 1 + rng.below(1 << rng.below(5)))
+  var piles = even_piles(3 + rng.below(100), low, low + 1 + rng.below(1 << rng.below(5)))
   piles.push((3 + rng.below(1 << rng.below(13)), code))
   for _ in 0..5 {
     other = if rng.chance(0.7) { code + F64(rng.between(-9, 9)) } else { code * 9.0 * rng.normal() }
@@ -81,7 +85,7 @@ test "a small value is at most a tenth of the code in size, and needs three rows
 }
 
 test "a large code that's suspected for another reason keeps it" {
-  expect found(survey(yes_or_no + [(30, -999.0)])) == [(-999.0, :only_negative)]
+  expect found(study_of_piles(yes_or_no + [(30, -999.0)])) == [(-999.0, :only_negative)]
 }
 
 test "columns of small and large piles are learned from as the plain version would" (seed: u32) {

@@ -2,9 +2,9 @@
 
 import numprep { Recipe, Scaling }
 import random
-import ./limits { once_each, pile, study_of }
+import ./helpers/columns { once_each, pile }
+import ./helpers/one_column { clean, fitted, study_of }
 import ./same_answers { expect_plain_answers }
-import ./scaling { clean, fitted }
 
 const no_data = -3.4028234663852886e38
 

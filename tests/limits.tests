@@ -2,14 +2,8 @@
 
 import numprep { Column, Study, Treatment }
 import random
-
-pub fn pile(count: Size, value: F64) -> List<F64> { List.filled(count, value) }
-
-pub fn once_each(low: Int, high: Int) -> List<F64> {
-  List.filled_by(high - low + 1, i => F64(low + i))
-}
-
-pub fn study_of(values: [F64]) -> Study { Study.new([Column { name: "x", values }]) }
+import ./helpers/columns { once_each, pile }
+import ./helpers/one_column { study_of }
 
 // Returns the low limit, the fill value and the high limit.
 fn learned(study: Study) -> (F64, F64, F64) {

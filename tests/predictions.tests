@@ -1,7 +1,8 @@
 import numprep { Recipe, Scaling }
 import random
-import ./same_answers { any_column, shape_count }
-import ./scaling { are_near, clean, extreme_pairs, fitted, squares }
+import ./helpers/columns { any_column, extreme_pairs, shape_count, squares }
+import ./helpers/one_column { clean, fitted }
+import ./scaling { are_near }
 
 test "predictions are unscaled and untransformed, and a code among them means nothing" {
   recipe = fitted(squares, :standard, [-1.0])

@@ -2,11 +2,13 @@
 
 import numprep { Column, Problem, Study }
 import random
+import ./helpers/columns { any_column, draw, shape_count }
+import ./helpers/one_column { study_of }
 import ./plain_learning
 
 // Answers are compared as text, which tells 0.0 from -0.0.
 pub fn expect_plain_answers(values: [F64], codes: [F64], clip_share: F64) {
-  var study = Study.new([Column { name: "x", values }]), approved = List<F64>()
+  var study = study_of(values), approved = List<F64>()
   for code in [F64.nan()] + codes {
     study.approve("x", code)
     if not code.is_nan() { approved.push_unique(code) }
@@ -21,43 +23,6 @@ pub fn expect_plain_answers(values: [F64], codes: [F64], clip_share: F64) {
   } else {
     expect study.fit(clip_share) fails Problem.no_values("x")
   }
-}
-
-pub const shape_count = 14
-
-fn draw(shape: Int, edit rng: random.Rng) -> F64 {
-  z = rng.normal()
-  match shape {
-    0 => 100.0 + 15.0 * z
-    1 => (3.0 + z).exp()
-    2 => F64(rng.between(18, 90))
-    3 => if rng.chance(0.8) { 0.0 } else { (1.0 + z).exp().ceil() }
-    4 => F64(Int(rng.chance(0.3)))
-    5 => (2.0 * z).round()  // This has zeros of both signs.
-    6 => -(z - 0.5).exp().floor()
-    7 => (3.0 + z).exp().round_to(1)
-    8 => -(6.0 * z).exp()
-    9 => z.abs()
-    10 => F64.from_bits(u64(rng.below(1 << 62)) * 4)
-    11 => 1.0 + F64(rng.below(3000)) * F64.epsilon()
-    12 => if rng.chance(0.6) { 0.0 * z } else { z }
-    else => (1000.0 + 20.0 * z).round() + if rng.chance(0.01) { 1e9 * z } else { 0.0 }
-  }
-}
-
-// Returns a column with some NaNs and codes, and a few of its values to approve.
-pub fn any_column(shape: Int, rows: Size, edit rng: random.Rng) -> (List<F64>, List<F64>) {
-  odd = [F64.nan(), -999.0, 999.0, 99.0, 98.0, -1.0, 0.0, F64.infinity(), -F64.infinity()]
-  extras = List.filled_by(rng.below(5), _ => odd[rng.below(odd.size)])
-  unit = [1.0, 1.0, 1.0, 1.0, -1.0, 1e-310, 1e-150, 1e305][rng.below(8)]
-  var values = List.filled_by(rows, _ => {
-    luck = rng.below(30)
-    if luck < extras.size { extras[luck] } else { unit * draw(shape, edit rng) }
-  })
-
-  if rng.chance(0.1) { values.sort() }
-  codes = (extras + values.first_items(1)).filter(_ => rng.chance(0.5))
-  (values, codes)
 }
 
 test "any values are learned from as the plain version would" (

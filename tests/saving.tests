@@ -1,8 +1,9 @@
 import json
 import numprep { Column, Recipe, Scaling, Study }
 import random
+import ./helpers/columns { squares }
+import ./helpers/one_column { clean, fitted }
 import ./matrix { a, b, c, matrix_with_gaps, nan, recipe_with_indicators }
-import ./scaling { clean, fitted, squares }
 
 const saved = `
   {"features": {"price": {

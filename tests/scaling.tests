@@ -1,37 +1,12 @@
 import math
-import numprep { Cleaned, Column, Recipe, Scaling, Study }
+import numprep { Column, Scaling }
 import random
-import ./same_answers { any_column, shape_count }
-
-pub fn fitted(values: [F64], scaling: Scaling, codes: [F64] = []) -> Recipe {
-  var study = Study.new([Column { name: "x", values }])
-  for code in codes { study.approve("x", code) }
-  study.fit(scaling: scaling)
-}
-
-// Cleans a column by both calls, which have to agree.
-pub fn clean(recipe: Recipe, values: [F64]) -> Cleaned {
-  column = Column { name: "x", values }
-  var out = List.filled(values.size, F64.nan())
-  report = recipe.apply_into(column, edit out)
-  batch = recipe.apply([column])
-  expect batch.columns["x"]
-    == Cleaned { values: out, filled: report.filled, clipped: report.clipped }
-  batch.columns["x"]
-}
+import ./helpers/columns { any_column, extreme_pairs, shape_count, squares }
+import ./helpers/one_column { clean, fitted, study_of }
 
 pub fn are_near(found: [F64], wanted: [F64]) -> Bool {
   found.size == wanted.size and every i in 0..found.size { found[i].is_near(wanted[i], 1e-9) }
 }
-
-pub const extreme_pairs: List<[F64; 2]> = [
-  [-1e308, 1e308],
-  [1e-320, 3e-320],
-  [1.0, 1.0000000000000002],
-  [F64.min_value(), F64.max_value()],
-  [0.0, 5e-324],
-  [F64.max_value().nextafter(0.0), F64.max_value()],
-]
 
 test "scaling comes after filling and clipping" {
   (scaling, wanted) = each(
@@ -48,7 +23,7 @@ test "scaling comes after filling and clipping" {
 
 test "there's no scaling unless one is chosen" {
   values = [1.0, 2.0, 3.0, 4.0, 5.0, 6.0, 7.0]
-  expect Study.new([Column { name: "x", values }]).fit() == fitted(values, :unscaled)
+  expect study_of(values).fit() == fitted(values, :unscaled)
 }
 
 test "two values are scaled exactly, however large, small or close together" {
@@ -101,8 +76,6 @@ test "filled rows and infinities count toward the mean and deviation" {
   recipe = fitted(training, :standard, [999.0])
   expect are_near(clean(recipe, [0.0, 10.0, 999.0]).values, [-0.5, 2.0, -0.5])
 }
-
-pub const squares = [0.0, 1.0, 4.0, 9.0, 16.0, 25.0, 36.0]
 
 test "scaling comes after the transform" {
   recipe = fitted(squares, :standard, [-1.0])

@@ -1,6 +1,6 @@
 import numprep { Matrix, MatrixF32, Recipe, Scaling, Study }
+import ./helpers/columns { extreme_pairs }
 import ./matrix { a, b, c, nan, recipe_with_indicators }
-import ./scaling { extreme_pairs }
 
 const largest = F64(F32.max_value())
 

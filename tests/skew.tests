@@ -2,10 +2,10 @@
 
 import numprep { Treatment }
 import random
-import ./limits { once_each, pile, study_of }
+import ./helpers/columns { any_column, once_each, pile, shape_count }
+import ./helpers/one_column { clean, study_of }
 import ./plain_learning { true_skew, usable }
-import ./same_answers { any_column, expect_plain_answers, shape_count }
-import ./scaling { clean }
+import ./same_answers { expect_plain_answers }
 
 // The skews are of every usable row, once it's clipped and once it's cleaned.
 data Outcome { plan: Treatment, before: F64, after: F64 }
