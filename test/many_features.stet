@@ -3,15 +3,10 @@
 import cores
 import numprep { Column, Study }
 import random
-import unix { Process }
+import ./helpers/usage { peak_bytes }
 
 const rows = 100_003
 const feature_count = 1000
-
-fn peak_bytes() -> Int {
-  :ok(_, _, peak) = Process.resource_usage() else panic("no figure for memory")
-  peak
-}
 
 fn main() {
   cores.at_most(4)  // Each core needs some memory to work in.

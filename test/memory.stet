@@ -2,18 +2,13 @@
 
 import numprep { Column, Study }
 import random
-import unix { Process }
+import ./helpers/usage { peak_bytes }
 
 const rows = 200_000
 const copies = 40
 
 // This is for the column, its copy while it's sorted, and what the allocator holds back.
 const working_bytes = 16_000_000
-
-fn peak_bytes() -> Int {
-  :ok(_, _, peak) = Process.resource_usage() else panic("no figure for memory")
-  peak
-}
 
 fn main() {
   // Every study is kept, so the peak grows by what each kind takes.

@@ -4,15 +4,10 @@
 import cores
 import numprep { Column, Study }
 import random
-import unix { Process }
+import ./helpers/usage { peak_bytes }
 
 const rows = 1_000_000
 const feature_count = 100
-
-fn peak_bytes() -> Int {
-  :ok(_, _, peak) = Process.resource_usage() else panic("no figure for memory")
-  peak
-}
 
 fn with_gaps(seed: Int, draw: fn(edit random.Rng) -> F64) -> List<F64> {
   var rng = random.new(seed)

@@ -2,16 +2,11 @@
 
 import numprep { Column, Masks, Study, Warning }
 import random
-import unix { Process }
+import ./helpers/usage { peak_bytes }
 
 const rows = 1_000_003
 const feature_count = 100
 const training_rows = 500
-
-fn peak_bytes() -> Int {
-  :ok(_, _, peak) = Process.resource_usage() else panic("no figure for memory")
-  peak
-}
 
 fn main() {
   // The columns overlap, so that nearly all the memory is the matrix's.

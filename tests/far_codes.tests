@@ -3,8 +3,8 @@
 import numprep { Column }
 import random
 import ./helpers/columns { even_piles }
+import ./helpers/comparisons { expect_plain_answers }
 import ./helpers/one_column { found, study_of_piles }
-import ./same_answers { expect_plain_answers }
 
 fn codes(piles: [(Int, F64)]) -> List<F64> { found(study_of_piles(piles)).map(((code, _)) => code) }
 

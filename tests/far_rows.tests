@@ -3,8 +3,8 @@
 import numprep { Recipe, Scaling }
 import random
 import ./helpers/columns { once_each, pile }
+import ./helpers/comparisons { expect_plain_answers }
 import ./helpers/one_column { clean, fitted, study_of }
-import ./same_answers { expect_plain_answers }
 
 const no_data = -3.4028234663852886e38
 

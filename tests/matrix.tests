@@ -1,14 +1,8 @@
-import numprep { Column, Masks, Matrix, Recipe, Scaling, Study }
+import numprep { Column, Masks, Recipe, Scaling, Study }
 import parallel
 import random
-import ./scaling { are_near }
-import ./single { expect_rounded }
-
-pub fn a(values: [F64]) -> Column { Column { name: "a", values } }
-pub fn b(values: [F64]) -> Column { Column { name: "b", values } }
-pub fn c(values: [F64]) -> Column { Column { name: "c", values } }
-
-pub const nan = F64.nan()
+import ./helpers/comparisons { are_near, expect_rounded }
+import ./helpers/tables { a, b, c, matrix_with_gaps, nan, recipe_with_indicators, study_with_gaps }
 
 test "a matrix has the cleaned values row after row, with the features in training order" {
   recipe = Study.new([a([10.0, 30.0, 20.0]), b([1.0, 3.0, 5.0])]).fit(scaling: :range)
@@ -103,24 +97,6 @@ test "callers that share a recipe at the same time get the matrix that each woul
 
   singles = parallel.map(batches, values => recipe.matrix_f32([a(values)]))
   for i, single in singles { expect_rounded(single, alone[i]) }
-}
-
-pub fn study_with_gaps(second_name: Str = "b") -> Study {
-  Study.new([
-    a([10.0, nan, 30.0, 20.0]),
-    Column { name: second_name, values: [1.0, 2.0, 3.0, 4.0] },
-    c([0.0, 1.0, 999.0, 1.0]),
-  ])
-}
-
-pub fn recipe_with_indicators() -> Recipe {
-  var study = study_with_gaps()
-  study.approve("c", 999.0)
-  study.fit(scaling: :range, indicators: true)
-}
-
-pub fn matrix_with_gaps(recipe: Recipe) -> Matrix {
-  recipe.matrix([c([1.0, 999.0]), b([nan, 4.0]), a([nan, 50.0])])
 }
 
 test "each feature that had a filled training row has an indicator, after all the features" {

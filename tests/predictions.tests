@@ -1,8 +1,8 @@
 import numprep { Recipe, Scaling }
 import random
 import ./helpers/columns { any_column, extreme_pairs, shape_count, squares }
+import ./helpers/comparisons { are_near }
 import ./helpers/one_column { clean, fitted }
-import ./scaling { are_near }
 
 test "predictions are unscaled and untransformed, and a code among them means nothing" {
   recipe = fitted(squares, :standard, [-1.0])

@@ -1,29 +1,10 @@
 // Compares what a Study learns with what the plain version does.
 
-import numprep { Column, Problem, Study }
+import numprep { Column, Study }
 import random
 import ./helpers/columns { any_column, draw, shape_count }
-import ./helpers/one_column { study_of }
+import ./helpers/comparisons { expect_plain_answers }
 import ./plain_learning
-
-// Answers are compared as text, which tells 0.0 from -0.0.
-pub fn expect_plain_answers(values: [F64], codes: [F64], clip_share: F64) {
-  var study = study_of(values), approved = List<F64>()
-  for code in [F64.nan()] + codes {
-    study.approve("x", code)
-    if not code.is_nan() { approved.push_unique(code) }
-    expect "{study.suspects()}"
-      == "{plain_learning.suspects("x", plain_learning.usable(values, approved))}"
-  }
-
-  if plain_learning.fit(values, approved, clip_share) is some(feature) {
-    expect "{study.fit(clip_share).features["x"]}" == "{feature}"
-    expect some(study.fit(clip_share, :standard, indicators: true).features["x"])
-      == plain_learning.fit(values, approved, clip_share, :standard, indicators: true)
-  } else {
-    expect study.fit(clip_share) fails Problem.no_values("x")
-  }
-}
 
 test "any values are learned from as the plain version would" (
   values: List<F64>,

@@ -3,7 +3,7 @@ import numprep { Column, Recipe, Scaling, Study }
 import random
 import ./helpers/columns { squares }
 import ./helpers/one_column { clean, fitted }
-import ./matrix { a, b, c, matrix_with_gaps, nan, recipe_with_indicators }
+import ./helpers/tables { a, b, c, matrix_with_gaps, nan, recipe_with_indicators }
 
 const saved = `
   {"features": {"price": {

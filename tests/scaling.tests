@@ -2,11 +2,8 @@ import math
 import numprep { Column, Scaling }
 import random
 import ./helpers/columns { any_column, extreme_pairs, shape_count, squares }
+import ./helpers/comparisons { are_near }
 import ./helpers/one_column { clean, fitted, study_of }
-
-pub fn are_near(found: [F64], wanted: [F64]) -> Bool {
-  found.size == wanted.size and every i in 0..found.size { found[i].is_near(wanted[i], 1e-9) }
-}
 
 test "scaling comes after filling and clipping" {
   (scaling, wanted) = each(

@@ -1,26 +1,11 @@
-import numprep { Matrix, MatrixF32, Recipe, Scaling, Study }
+import numprep { MatrixF32, Recipe, Scaling, Study }
 import ./helpers/columns { extreme_pairs }
-import ./matrix { a, b, c, nan, recipe_with_indicators }
+import ./helpers/comparisons { expect_rounded }
+import ./helpers/tables { a, b, c, nan, recipe_with_indicators }
 
 const largest = F64(F32.max_value())
 
 fn widened(matrix: MatrixF32) -> List<F64> { matrix.values.map(cell => F64(cell)) }
-
-// Rounds in double precision, to a whole number of single precision's steps at that size.
-fn nearest_single(x: F64) -> F64 {
-  if x.abs() > largest { return largest.copysign(x) }
-  step = max(x.frexp().1 - 24, -149)
-  x.ldexp(-step).round_half_even().ldexp(step)
-}
-
-pub fn expect_rounded(single: MatrixF32, ordinary: Matrix) {
-  expect single.rows == ordinary.rows and single.names == ordinary.names
-  expect single.masks == ordinary.masks and single.masks.keys() == ordinary.masks.keys()
-  expect single.warnings == ordinary.warnings and single.values.size == ordinary.values.size
-  for at, x in ordinary.values {
-    expect F64(single.values[at]).bits() == nearest_single(x).bits()
-  }
-}
 
 test "single precision works with any scaling or none" {
   (scaling, wanted) = each(

@@ -3,9 +3,9 @@
 import numprep { Treatment }
 import random
 import ./helpers/columns { any_column, once_each, pile, shape_count }
+import ./helpers/comparisons { expect_plain_answers }
 import ./helpers/one_column { clean, study_of }
 import ./plain_learning { true_skew, usable }
-import ./same_answers { expect_plain_answers }
 
 // The skews are of every usable row, once it's clipped and once it's cleaned.
 data Outcome { plan: Treatment, before: F64, after: F64 }
