@@ -59,7 +59,14 @@ pub fn clean_in_parts(
     clean(treatment, cuts, values[bounds[i]..bounds[i + 1]], edit part)
   })
 
-  join(parts, size, proof_only(treatment), proof_only(cuts), proof_only(values), proof_only(bounds))
+  Marks.end_to_end(
+    parts,
+    size,
+    proof_only(treatment),
+    proof_only(cuts),
+    proof_only(values),
+    proof_only(bounds),
+  )
 }
 
 // Returns where each part starts, and then where the last one ends.
@@ -83,8 +90,8 @@ pub spec fn Marks.describe(self, treatment: Treatment, cuts: Cuts, values: [F64]
     and plain.is_tally(treatment, cuts, values, @tally)
 }
 
-// Joins the marks of a column's parts, each of which starts on a word.
-pub fn join(
+// Returns a column's marks, from those of its parts. Each part starts on a word.
+pub fn Marks.end_to_end(
   parts: [Marks],
   size: Size,
   treatment: ProofOnly<Treatment>,

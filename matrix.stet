@@ -175,7 +175,7 @@ fn Layout.band_rows(self) -> Int {
 // Writes every cell, and returns each feature's marks.
 fn Recipe.clean_in_parts<C: Cell>(self, layout: Layout, edit out: [C]) -> List<Marks> {
   require out.size == layout.rows * layout.width()
-  proved require @suits(layout)
+  proved require layout.is_for(self)
 
   claim @has_cells(layout, 0, out)
   claim @has_marks(layout, 0, layout.rows, result)
@@ -189,7 +189,7 @@ fn Recipe.clean_in_parts<C: Cell>(self, layout: Layout, edit out: [C]) -> List<M
     @clean_in_bands(layout, bounds[at], bounds[at + 1], edit cells)
   })
 
-  @join_parts(layout, 0, rows, parts, bounds)
+  @join_all_marks(layout, 0, rows, parts, bounds)
 }
 
 // Does the same for the rows from `start` to `end`.
@@ -201,7 +201,7 @@ fn Recipe.clean_in_bands<C: Cell>(
   edit out: [C],
 ) -> List<Marks> {
   require start <= end <= layout.rows, out.size == (end - start) * layout.width()
-  proved require @suits(layout)
+  proved require layout.is_for(self)
 
   claim @has_cells(layout, start * layout.width(), out)
   claim @has_marks(layout, start, end, result)
@@ -215,11 +215,11 @@ fn Recipe.clean_in_bands<C: Cell>(
     @clean_band(layout, start + bounds[at], start + bounds[at + 1], edit cells)
   })
 
-  @join_parts(layout, start, end, bands, bounds)
+  @join_all_marks(layout, start, end, bands, bounds)
 }
 
 // Joins every feature's marks. The parts' bounds count from `start`.
-fn Recipe.join_parts(
+fn Recipe.join_all_marks(
   self,
   layout: Layout,
   start: Size,
@@ -227,7 +227,7 @@ fn Recipe.join_parts(
   parts: [List<Marks>],
   bounds: [Int],
 ) -> List<Marks> {
-  proved require @suits(layout), start <= end <= layout.rows
+  proved require layout.is_for(self), start <= end <= layout.rows
   proved require bounds.size == parts.size + 1, bounds[0] == 0, bounds[parts.size] == end - start
   proved require every at, part in parts {
     bounds[at] % 64 == 0
@@ -239,12 +239,18 @@ fn Recipe.join_parts(
 
   parallel.filled_by(
     layout.positions.size,
-    i => join(parts, i, @features.value_at(i), layout.values(i)[start..end], bounds),
+    i => join_feature_marks(parts, i, @features.value_at(i), layout.values(i)[start..end], bounds),
   )
 }
 
 // Joins the marks that each part has for the feature at `i`.
-fn join(parts: [List<Marks>], i: Size, feature: Feature, values: [F64], bounds: [Int]) -> Marks {
+fn join_feature_marks(
+  parts: [List<Marks>],
+  i: Size,
+  feature: Feature,
+  values: [F64],
+  bounds: [Int],
+) -> Marks {
   proved require bounds.size == parts.size + 1, bounds[0] == 0, bounds[parts.size] == values.size
   proved require every at, part in parts {
     bounds[at] % 64 == 0
@@ -255,7 +261,7 @@ fn join(parts: [List<Marks>], i: Size, feature: Feature, values: [F64], bounds: 
 
   claim feature.has_marks(result, values)
 
-  kernel.join(
+  Marks.end_to_end(
     parts.map(part => part[i]),
     values.size,
     proof_only(feature.treatment),
@@ -273,7 +279,7 @@ fn Recipe.clean_band<C: Cell>(
   edit out: [C],
 ) -> List<Marks> {
   require start <= end <= layout.rows, out.size == (end - start) * layout.width()
-  proved require @suits(layout)
+  proved require layout.is_for(self)
 
   claim @has_cells(layout, start * layout.width(), out)
   claim @has_marks(layout, start, end, result)

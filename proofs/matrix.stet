@@ -2,12 +2,13 @@
 
 part of recipe
 
-spec fn Recipe.suits(self, layout: Layout) -> Bool {
-  @is_matched(layout.columns, layout.positions)
-    and (every column in layout.columns { column.values.size == layout.rows })
-    and (layout.columns.size > 0 or layout.rows == 0)
-    and (every i, at in layout.positions { find_named(layout.columns, @features.key_at(i)) == at })
-    and every i in layout.indicated { 0 <= i < @features.size }
+// Whether it has a column of the right length for each of a recipe's features, and no others.
+spec fn Layout.is_for(self, recipe: Recipe) -> Bool {
+  recipe.is_matched(@columns, @positions)
+    and (every column in @columns { column.values.size == @rows })
+    and (@columns.size > 0 or @rows == 0)
+    and (every i, at in @positions { find_named(@columns, recipe.features.key_at(i)) == at })
+    and every i in @indicated { 0 <= i < recipe.features.size }
 }
 
 spec fn Feature.has_marks(self, marks: Marks, values: [F64]) -> Bool {
@@ -16,7 +17,7 @@ spec fn Feature.has_marks(self, marks: Marks, values: [F64]) -> Bool {
 
 // Whether these are each feature's marks, for the rows from `start` to `end`.
 spec fn Recipe.has_marks(self, layout: Layout, start: Int, end: Int, all_marks: [Marks]) -> Bool {
-  @suits(layout)
+  layout.is_for(self)
     and 0 <= start <= end <= layout.rows
     and all_marks.size == @features.size
     and every i, marks in all_marks {
@@ -95,7 +96,7 @@ proof fn an_indicator_is_a_strand(
   marks: Marks,
   strand: [F64],
 ) {
-  require recipe.suits(layout), 0 <= start <= end <= layout.rows, 0 <= k < layout.indicated.size
+  require layout.is_for(recipe), 0 <= start <= end <= layout.rows, 0 <= k < layout.indicated.size
 
   spec i = layout.indicated[k]
 
