@@ -1,14 +1,17 @@
 // Cleans a table into one flat array. It's done in *bands* of rows, each small enough to stay in
 // the cache while its columns are woven into rows, so no second copy of the table is made.
+//
+// There are three layers: `clean_table` splits the rows into *sections*, `clean_section` splits
+// each of those into bands, and `clean_band` does the cleaning.
 
 part of recipe
 
 // A band has about this many cells, unless that's under one word of a mask for each feature.
 const band_cells = 1 << 16
 
-// The bands are grouped into at most this many parts. A band's marks can take over half as much
-// memory as its cells, so each part joins its own, and they're never all kept at once.
-const max_parts = 64
+// A band's marks can take over half as much memory as its cells. Each section joins its own, so
+// that they're never all kept at once.
+const max_sections = 64
 
 pub data Masks { filled: Mask, clipped: Mask }
 
@@ -131,7 +134,7 @@ fn Recipe.matrix_of<C: Cell>(self, columns: [Column], tolerance: Tolerance) -> M
   }
 
   var values = List.filled(layout.rows * layout.width(), C.from_cleaned(0.0))
-  all_marks = @clean_in_parts(layout, edit values)
+  all_marks = @clean_table(layout, edit values)
   proof cells_by_row(self, layout, values)
 
   var masks = Map<Text, Masks>(), warnings = List<Warning>()
@@ -172,28 +175,30 @@ fn Layout.band_rows(self) -> Int {
   max(1, band_cells / 64 / max(1, @width())) * 64
 }
 
+// A section is a whole number of bands. In a short table, it's just one.
+fn Layout.section_rows(self) -> Int {
+  claim result > 0 and result % 64 == 0
+
+  max(1, @rows.ceil_div(max_sections)).round_up(@band_rows())
+}
+
 // Writes every cell, and returns each feature's marks.
-fn Recipe.clean_in_parts<C: Cell>(self, layout: Layout, edit out: [C]) -> List<Marks> {
+fn Recipe.clean_table<C: Cell>(self, layout: Layout, edit out: [C]) -> List<Marks> {
   require out.size == layout.rows * layout.width()
   proved require layout.is_for(self)
 
   claim @has_cells(layout, 0, out)
   claim @has_marks(layout, 0, layout.rows, result)
 
-  (rows, width, band_rows) = (layout.rows, layout.width(), layout.band_rows())
-  if rows <= max_parts * band_rows { return @clean_in_bands(layout, 0, rows, edit out) }
+  @split_rows(layout, 0, layout.rows, layout.section_rows(), edit out, (from, to, edit cells) => {
+    invariant @has_cells(layout, 0, out[..from * layout.width()])
 
-  bounds = kernel.part_bounds(rows, rows.ceil_div(max_parts).round_up(band_rows))
-  cell_bounds = bounds.map(row => row * width)
-  parts = parallel.map_parts(edit out, cell_bounds, (at, edit cells) => {
-    @clean_in_bands(layout, bounds[at], bounds[at + 1], edit cells)
+    @clean_section(layout, from, to, edit cells)
   })
-
-  @join_all_marks(layout, 0, rows, parts, bounds)
 }
 
 // Does the same for the rows from `start` to `end`.
-fn Recipe.clean_in_bands<C: Cell>(
+fn Recipe.clean_section<C: Cell>(
   self,
   layout: Layout,
   start: Size,
@@ -206,16 +211,86 @@ fn Recipe.clean_in_bands<C: Cell>(
   claim @has_cells(layout, start * layout.width(), out)
   claim @has_marks(layout, start, end, result)
 
-  (rows, width, band_rows) = (end - start, layout.width(), layout.band_rows())
-  if rows <= band_rows { return @clean_band(layout, start, end, edit out) }
+  @split_rows(layout, start, end, layout.band_rows(), edit out, (from, to, edit cells) => {
+    invariant @has_cells(layout, start * layout.width(), out[..(from - start) * layout.width()])
 
-  bounds = kernel.part_bounds(rows, band_rows)
+    @clean_band(layout, from, to, edit cells)
+  })
+}
+
+// Does the same for one band. Each of its columns is cleaned into a *strand*, and those are woven.
+fn Recipe.clean_band<C: Cell>(
+  self,
+  layout: Layout,
+  start: Size,
+  end: Size,
+  edit out: [C],
+) -> List<Marks> {
+  require start <= end <= layout.rows, out.size == (end - start) * layout.width()
+  proved require layout.is_for(self)
+
+  claim @has_cells(layout, start * layout.width(), out)
+  claim @has_marks(layout, start, end, result)
+
+  count = layout.positions.size
+  var strands = List<List<F64>>(), all_marks = List<Marks>()
+  strands.reserve(layout.width())
+  all_marks.reserve(count)
+  for i in 0..count {
+    invariant strands.size == i and @has_strands(layout, start, end, strands)
+    invariant all_marks.size == i and every j in 0..i {
+      @features.value_at(j).has_marks(all_marks[j], layout.values(j)[start..end])
+    }
+
+    feature = @features.value_at(i)
+    next = layout.values(min(i + columns_ahead, count - 1))[start..end]
+    (values, marks) = kernel.clean_to_list(
+      feature.treatment,
+      feature.baseline.cuts,
+      layout.values(i)[start..end],
+      next,
+    )
+    strands.push(values)
+    all_marks.push(marks)
+  }
+
+  for k, i in layout.indicated {
+    invariant strands.size == count + k and @has_strands(layout, start, end, strands)
+
+    indicator = ones_and_zeros(all_marks[i].filled)
+    proof an_indicator_is_a_strand(self, layout, start, end, k, all_marks[i], indicator)
+    strands.push(indicator)
+  }
+
+  weave(strands, end - start, edit out)
+  proof strands_make_cells(self, layout, start, end, strands, out)
+  all_marks
+}
+
+// Splits the rows from `start` to `end` into parts, cleans those side by side, and joins their
+// marks.
+inline fn Recipe.split_rows<C: Cell>(
+  self,
+  layout: Layout,
+  start: Size,
+  end: Size,
+  part_rows: Size,
+  edit out: [C],
+  clean_part: pure fn(Int, Int, edit [C]) -> List<Marks>,
+) -> List<Marks> {
+  require start <= end <= layout.rows, out.size == (end - start) * layout.width()
+  proved require layout.is_for(self), part_rows > 0, part_rows % 64 == 0
+
+  (rows, width) = (end - start, layout.width())
+  if rows <= part_rows { return clean_part(start, end, edit out) }
+
+  bounds = kernel.part_bounds(rows, part_rows)
   cell_bounds = bounds.map(row => row * width)
-  bands = parallel.map_parts(edit out, cell_bounds, (at, edit cells) => {
-    @clean_band(layout, start + bounds[at], start + bounds[at + 1], edit cells)
+  parts = parallel.map_parts(edit out, cell_bounds, (at, edit cells) => {
+    clean_part(start + bounds[at], start + bounds[at + 1], edit cells)
   })
 
-  @join_all_marks(layout, start, end, bands, bounds)
+  @join_all_marks(layout, start, end, parts, bounds)
 }
 
 // Joins every feature's marks. The parts' bounds count from `start`.
@@ -269,54 +344,6 @@ fn join_feature_marks(
     proof_only(values),
     proof_only(bounds),
   )
-}
-
-fn Recipe.clean_band<C: Cell>(
-  self,
-  layout: Layout,
-  start: Size,
-  end: Size,
-  edit out: [C],
-) -> List<Marks> {
-  require start <= end <= layout.rows, out.size == (end - start) * layout.width()
-  proved require layout.is_for(self)
-
-  claim @has_cells(layout, start * layout.width(), out)
-  claim @has_marks(layout, start, end, result)
-
-  count = layout.positions.size
-  var strands = List<List<F64>>(), all_marks = List<Marks>()
-  strands.reserve(layout.width())
-  all_marks.reserve(count)
-  for i in 0..count {
-    invariant strands.size == i and @has_strands(layout, start, end, strands)
-    invariant all_marks.size == i and every j in 0..i {
-      @features.value_at(j).has_marks(all_marks[j], layout.values(j)[start..end])
-    }
-
-    feature = @features.value_at(i)
-    next = layout.values(min(i + columns_ahead, count - 1))[start..end]
-    (values, marks) = kernel.clean_to_list(
-      feature.treatment,
-      feature.baseline.cuts,
-      layout.values(i)[start..end],
-      next,
-    )
-    strands.push(values)
-    all_marks.push(marks)
-  }
-
-  for k, i in layout.indicated {
-    invariant strands.size == count + k and @has_strands(layout, start, end, strands)
-
-    indicator = ones_and_zeros(all_marks[i].filled)
-    proof an_indicator_is_a_strand(self, layout, start, end, k, all_marks[i], indicator)
-    strands.push(indicator)
-  }
-
-  weave(strands, end - start, edit out)
-  proof strands_make_cells(self, layout, start, end, strands, out)
-  all_marks
 }
 
 fn ones_and_zeros(mask: Mask) -> List<F64> {
