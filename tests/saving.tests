@@ -236,6 +236,24 @@ test "a recipe whose order was edited into doubt is refused, alone or inside oth
   expect json.decode<List<Recipe>>("[{text.replace(good, bad)}]") fails json.Error { .. }
 }
 
+test "a refusal names its fault, or inside other JSON the two that it could be" {
+  (good, bad, reason) = each(
+    (`"b"`, `"a_missing"`, "an indicator can't have a feature's name"),
+    (
+      `"position": 1`,
+      `"position": 0`,
+      "the positions must count from 0, with none left out or repeated",
+    ),
+  )
+
+  text = b_then_a().to_json().replace(good, bad)
+  var reasons = List<Text>()
+  _ = Recipe.from_json(text) catch e { reasons.push("{e.reason}") }
+  _ = json.decode<List<Recipe>>("[{text}]") catch e { reasons.push("{e.reason}") }
+  expect reasons
+    == [reason, "must have a clear order of columns, and no indicator with a feature's name"]
+}
+
 fn saved_a_b_c() -> Text { Study.new([a([1.0]), b([2.0]), c([3.0])]).fit().to_json() }
 
 test "swapping two positions by hand swaps those columns" {
