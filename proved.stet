@@ -11,7 +11,6 @@ import ./plain
 import ./predictions
 import ./recipe {
   Feature, Recipe, a_feature_has_its_cells, right_masks_are_equal, single_cells_are_finite,
-  survives_saving,
 }
 import ./scale { Scaling }
 import ./study { Study }
@@ -340,6 +339,13 @@ pub proof fn a_cleaned_value_turns_back_unmarked(recipe: Recipe, request: Reques
   if recipe.features.get(guess.feature) is some(feature) {
     plain.stays_between_the_limits(feature.treatment, request.given())
   }
+}
+
+pub fn survives_saving(recipe: Recipe) -> Recipe fails json.Error {
+  claim succeeds and identical(result, recipe)
+
+  proof maps_go_by_entries()
+  Recipe.from_json(recipe.to_json())
 }
 
 pub data Approval { feature: Text, code: F64 }

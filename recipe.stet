@@ -23,10 +23,7 @@ pub data Feature { treatment: Treatment, baseline: Baseline, has_indicator: Bool
 
 // Nothing edits a recipe once it's made. Its features are in the order of the training columns.
 pub type Recipe { pub readonly features: Map<Text, Feature> }
-  where (every name, _ in features { not is_indicator_name(features, name) }),
-    "an indicator can't have a feature's name"
-
-pub Recipe is Json { is_saved = true }
+  where every name, _ in features { not is_indicator_name(features, name) }
 
 pub data Report { filled: Mask, clipped: Mask, warnings: List<Warning> }
 pub data Cleaned { values: List<F64>, filled: Mask, clipped: Mask }
@@ -34,6 +31,7 @@ pub data Cleaned { values: List<F64>, filled: Mask, clipped: Mask }
 // The columns are in the order of the training columns.
 pub data Batch { columns: Map<Text, Cleaned>, warnings: List<Warning> }
 
+// Every recipe is made here, whether it was fitted or loaded.
 pub fn freeze(take features: Map<Text, Feature>) -> Recipe fails Problem {
   claim fails == any name, _ in old features { is_indicator_name(old features, name) }
   claim if succeeds { identical(result.features, old features) }

@@ -13,12 +13,17 @@ pub data SavedFeature {
 
 pub data SavedRecipe { features: Map<Text, SavedFeature> }
 
+// `to_json` and `from_json` use the saved form directly, so that a refusal can name its own fault.
 pub SavedRecipe is Json { is_saved = true }
 
-// This is for a recipe that's inside a caller's own JSON.
+// A caller can also keep a Recipe inside its own JSON, where the saved form stands in for it. Each
+// of the two routes is marked as saved, so that Stet checks that it still reads old files (saved/).
+pub Recipe is Json { is_saved = true }
+
 pub Recipe is StandIn {
   fn stand_in(self) -> SavedRecipe { @to_saved() }
 
+  // A stand-in has just one message, so this sums up both of `load`'s refusals.
   rejection = "must have a clear order of columns, and no indicator with a feature's name"
 
   fn from_stand_in(take saved: SavedRecipe) -> Recipe? {
@@ -34,14 +39,6 @@ pub fn Recipe.to_json(self) -> Text { json.pretty(json.encode(@to_saved())) }
 // approved.
 pub fn Recipe.from_json(text: [u8]) -> Recipe fails json.Error {
   json.decode_saved<SavedRecipe>(text).load()
-}
-
-// This is only here for its claim.
-pub fn survives_saving(recipe: Recipe) -> Recipe fails json.Error {
-  claim succeeds and identical(result, recipe)
-
-  proof maps_go_by_entries()
-  Recipe.from_json(recipe.to_json())
 }
 
 // Whether it has just these features, each with its position. It may list them in any order.
