@@ -24,8 +24,6 @@ import ./suspects
 import ./transform
 import ./treatment
 
-pub type Shift = transform.Shift
-
 // What goes in.
 pub type Column = column.Column
 pub type Problem = column.Problem
@@ -42,6 +40,7 @@ pub type Recipe = recipe.Recipe
 pub type Feature = recipe.Feature
 pub type Treatment = treatment.Treatment
 pub type Transform = transform.Transform
+pub type Shift = transform.Shift
 pub type Scale = scale.Scale
 pub type Moments = scale.Moments
 

@@ -1,6 +1,10 @@
-// The rules in NOTES.md, as a caller would put them. They're about a caller's own calls, and the
-// public claims don't name the plain version, so a slip that's in both versions would still break
-// them. This file is only here for its proofs.
+// Those of NOTES.md's rules that are about cleaning, approving, saving, single precision and
+// turning back, as a caller would put them. They're about a caller's own calls, and the public
+// claims don't name the plain version, so a slip that's in both versions would still break them.
+// This file is only here for its proofs.
+//
+// The rules for the limits and the matrix's cells are claims of `Study.fit` and `Recipe.matrix`.
+// Those for far rows and skew aren't proved, and README.md says how they're checked.
 
 import json
 import ./cell { Cell }
