@@ -48,14 +48,14 @@ fn Background.of(ranking: Ranking, customary: [Int]) -> Background? {
 inline fn Background.rule_of_contrast(self, pile: Pile) -> Reason? {
   // Any number can be a code, such as a blood pressure of 0, but then it takes more evidence.
   if not pile.is_customary {
-    is_apart = @gap_to(pile) > wide_gap_share * @width
-      and @size() >= fewest_values_for_a_range
+    is_apart = @size() >= fewest_values_for_a_range
+      and @has_gaps_over(wide_gap_share * @width, pile)
       and @is_spike(pile)
     return if is_apart { :set_apart } else { none }
   }
 
   if pile.value < 0.0 and @has_no_real_negatives() { return :only_negative }
-  if @gap_to(pile) > steps_in_a_gap * @step { return :set_apart }
+  if @has_gaps_over(steps_in_a_gap * @step, pile) { return :set_apart }
   if @is_spike(pile) { return :spike }
   if @is_on_island(pile) { :set_apart } else { none }
 }
@@ -69,16 +69,15 @@ fn is_centered_scale(sorted: [F64]) -> Bool {
     and sorted.all(x => x == x.floor())
 }
 
-// Returns the mean step on the way to the background, so 98 is close to 96 if 97 occurs too.
-inline fn Background.gap_to(self, pile: Pile) -> F64 {
-  var gap = F64.infinity()
+// Whether the gap to the background is over `least` on each side that has any. A gap is the mean
+// step on the way, so 98 is close to 96 if 97 occurs too.
+inline fn Background.has_gaps_over(self, least: F64, pile: Pile) -> Bool {
   for side in [-1, 1] {
-    if @beside(pile.index, side) is some(index) {
-      gap = min(gap, (@ranking.values()[index] - pile.value) / F64(index - pile.index))
-    }
+    index = @beside(pile.index, side) else continue
+    if (@ranking.values()[index] - pile.value) / F64(index - pile.index) <= least { return false }
   }
 
-  gap
+  true
 }
 
 fn Background.is_spike(self, pile: Pile) -> Bool {
