@@ -1,7 +1,10 @@
 # numprep
-A Stet package that learns how to fill, clip and reshape numeric features from training data, and then applies the same frozen recipe to new data.
+numprep is a Stet package that gets columns of numbers ready for a model. From your training data it learns a *recipe*, which says how to fill each column's missing values, clip its outliers and reduce its skew. You can save the recipe, and it then cleans all new data in just the same way. It tells you which values it filled or clipped, and warns you when new data has drifted away from the training data.
 
-Add it to your program with `stet add PATH/TO/THIS/FOLDER local/numprep`.
+Start with the example below. Before you rely on the package, read its [limitations](#limitations), and [what's proved and what's only tested](#whats-proved-and-whats-only-tested).
+
+## Learning a recipe and applying it
+If you don't have a Stet project yet, make one with `stet new DIR tool empty`. In its folder, add the package with `stet add PATH/TO/THIS/FOLDER local/numprep`. Then save this as main.stet, and run it with `stet run main.stet`.
 
 ```stet
 import local/numprep { Column, Recipe, Study }
@@ -30,9 +33,13 @@ age: [25, 40, 40, 60]
 filled [1, 2], clipped [3]
 ```
 
-demo/main.stet is a longer example, with skewed features and drift: `stet build demo/main.stet -o tmp/demo && tmp/demo`.
+The study suspects that 999 is a code for "missing", and the program approves it. So the recipe fills the new 999 and the NaN with the median age, which is 40. It clips 130 to 60, and its two *masks* list the rows that it changed, counting from 0.
+
+There's a longer example, with skewed features and drift, which you can run in this folder with `stet run demo/main.stet`.
 
 ## From training columns to predictions
+Most models want one matrix of scaled numbers. This example makes one, and then turns the model's predictions back into prices.
+
 ```stet
 import local/numprep { Column, Recipe, Study }
 import math
@@ -99,24 +106,24 @@ A mask has `has(row)`, `count()` and `rows()`, and its packed bits are in `words
 A column's *usable* values are the finite ones that aren't approved codes. Suspects and recipes both come from those.
 
 ## Which codes are suspected
-A pile of at least three rows is suspected if it stands out from the other values. That takes less evidence for a customary code, such as 999, -1 or 65535, or for one as single precision rounds it, such as 999.9000244140625 for 999.9. A suspect gives the number that's in the column, and an approval matches only that exact number. List the suspects again after you approve some, since one code can hide another.
+A *pile* is a value that's in at least three rows. A *customary code* is a number that often means "missing", such as 999, -1 or 65535, or one of those as single precision rounds it, such as 999.9000244140625 for 999.9. A suspect gives the number that's in the column, and an approval matches only that exact number.
+
+There are three rules. By the *rule of contrast*, a pile is suspected if it stands out from the other values. That takes less evidence for a customary code.
+
+A survey's small codes hardly stand out, so there's a *rule for surveys*. It's for a column whose usable values are all whole numbers from -9 to 9, and whose *answers* are its different values from 0 to 5.
+- A pile of 7, 8 or 9 is suspected if the column has an answer and no 6.
+- A negative pile is suspected if the column has exactly two answers, and under a fifth of its usable values are negative.
 
 Strays and other codes can keep a pile from standing out. So by the *rule of a tenth*, a pile of a customary code is also suspected, as set apart, if both of these are true, ignoring signs:
 - At most six different usable values, itself included, are over a tenth of its size.
 - At least two piles are no more than a tenth of its size.
 
-Rows don't otherwise matter, so that finds 999 in a question that nearly everyone skipped. But it misses a code that has six other large values, as in a run from 993 to 999, or that isn't ten times two of the piles, such as 99 beside answers of 10 to 20. It never lists a code that isn't customary, such as 996. And it lists a real 99 if the only other values are, say, piles of 0 and 1.
-
-A survey's small codes hardly stand out, so there's one more rule, for a column whose usable values are all whole numbers from -9 to 9. Its *answers* are its different values from 0 to 5.
-- A pile of 7, 8 or 9 is suspected if the column has an answer and no 6.
-- A negative pile is suspected if the column has exactly two answers, and under a fifth of its usable values are negative.
-
-A code that's just the next step of a scale can be missed, such as 6 beside answers of 1 to 5, or 8 beside 1 to 7. You have to approve that by hand.
+Rows don't otherwise matter to that rule, so it finds 999 in a question that nearly everyone skipped.
 
 ## What a recipe does
-1. **Fills** each NaN and approved code with the training median.
-2. **Clips** other values to limits that cut off at most `clip_share` of the usable values at each end. If one value is more than half of those, the share is of the others alone, and the limits are widened to take it in. So a mostly zero feature keeps its amounts.
-3. **Transforms** a feature whose skew is still over 0.5, by the gentlest of these curves that does nearly as well as the best. If none helps, the values are left as they are. Skew is estimated from quantiles, which a few far values can escape, so the estimate may miss the best curve.
+1. **Fills** each NaN and approved code with the training median. With an even number of usable values, that's the lower of the middle two.
+2. **Clips** other values to limits that cut off at most `clip_share` of the usable values at each end. If one value is more than half of those, the share is of the others alone, and the limits are widened to take it in. So a mostly zero feature keeps its amounts. In any other column, if a large share would make the limits meet, they're the training minimum and maximum instead.
+3. **Transforms** a feature whose skew is still over 0.5, by the gentlest of these curves that does nearly as well as the best. If none helps, the values are left as they are.
 4. **Scales** every feature, if you chose a scaling.
 
 | Long tail | Gentle | Stronger, as the learned shift gets smaller |
@@ -130,24 +137,17 @@ A code that's just the next step of a scale can be missed, such as 6 beside answ
 | `:standard` | Gives the whole training column, with its filled and clipped rows, mean 0 and deviation 1. The deviation is over n rows, not n - 1. |
 | `:range` | Takes the low limit to exactly 0 and the high limit to exactly 1, in a straight line. |
 
-A curve that the estimate picks is then tried on all the clipped training values. If it doesn't reduce their true skew, or it merges two of them, the choice is made again by the true skew, and a curve with either fault is passed over. That second choice tries no shift over 1,000 times the ordinary values' distance from the curve's limit, since that would leave them barely apart.
-
-So a transform never leaves the clipped training values more skewed than they were, beyond rounding. And a few far rows, at either end or both, never make one merge the ordinary values. *Far rows* can have up to 100 different values, and be up to nine tenths of the rows that aren't the median. Values that only differ by rounding may still be merged: those whose gap is under a trillionth of the ordinary values' spread, or of their own distance from the median.
-
-**A scaling alone can still merge the ordinary values,** with no mark or warning, if a limit is some 1e16 times as far away as they are apart. That happens when no curve pulls the far rows in, as in a short column that gets no transform, one with far rows at both ends, or one whose quantiles show no skew. So look at the limits in `recipe.features`, and approve such a value as a code.
+A transform never leaves the clipped training values more skewed than they were, beyond rounding. And a few far rows, at either end or both, never make one merge the ordinary values. [How a transform is chosen](#how-a-transform-is-chosen) has the details.
 
 With standard or range, a feature whose limits are equal comes out as 0. Codes, fill values, limits, masks and warnings are in the feature's own units under every scaling. A standard scale's saved `mean` and `deviation` aren't: they're of what range would give, so that they're accurate for numbers of any size.
 
-It **warns of drift** in three shares: values that are missing, values that are clipped, and values below each of five training quantiles. A change has to be too large for chance, and larger than `tolerance`, which is Cohen's h. The default is about a move from 50% to 60%, or from 2% to 6%. A change in under 1% of the rows needs a lower `tolerance`.
+## Drift warnings
+A recipe warns of drift in three kinds of share: values that are missing, values that are clipped, and values below each of five training quantiles, which are its *cuts*. A feature gets at most one warning of each kind. A change has to be too large for chance, and larger than `tolerance`, which is Cohen's h. The default is about a move from 50% to 60%, or from 2% to 6%.
 
 ## The matrix
 The features come first, in training order. If you fit with `indicators: true`, each feature that had a filled training row also gets an *indicator*, after all the features and in the same order. It's named like `age_missing`, holds 1 where the row was filled and 0 elsewhere, and is never scaled. Only the matrix has indicators.
 
-`matrix_f32` works with any recipe, and rounds each of those cells to the nearest single-precision number, with a tie going to the even one. That's the last step, so your columns are still in double precision, and the masks and warnings don't change. Two different values may come out equal.
-
-A cell past about ±3.4e38 is too large for single precision. It becomes the largest single-precision number, with its sign, and never an infinity. Its row isn't marked for that, so fit with a scaling if you have such values.
-
-A cleaned limit can round to just past itself. If you give that cell to `turn_back`, you get the limit, marked as clipped.
+`matrix_f32` works with any recipe, and rounds each of those cells to the nearest single-precision number, with a tie going to the even one. That's the last step, so your columns are still in double precision, and the masks and warnings don't change.
 
 ## Turning predictions back
 `turn_back` undoes the scaling and the transform. A prediction past what a limit is cleaned to gives that limit, and is marked as clipped. A NaN gives the fill value, and is marked as filled. Codes mean nothing among predictions.
@@ -155,9 +155,42 @@ A cleaned limit can round to just past itself. If you give that cell to `turn_ba
 ## Saving
 Each feature is saved with its `position`, so a recipe loads with its columns in the same order, however a store orders its JSON keys.
 
-A recipe that was saved without positions loads in its written order. **Load it and save it again before anything sorts its keys,** since nothing can tell afterward that they've moved. One that was saved before there were scalings and indicators loads with neither. Load a recipe with a version of this package that's as new as the one that saved it.
+A recipe that was saved without positions loads in its written order. One that was saved before there were scalings and indicators loads with neither.
 
-Loading refuses a recipe that was edited so that it could reverse two values, or give a NaN or an infinity. It also refuses one whose order is in doubt: the positions have to count from 0, with none left out or repeated. So renumber them if you remove a feature by hand.
+Loading refuses a recipe that was edited so that it could reverse two values, or give a NaN or an infinity, or so that an indicator has a feature's name. It also refuses one whose order is in doubt: the positions have to count from 0, with none left out or repeated. So renumber them if you remove a feature by hand.
+
+## Limitations
+### Suspects are guesses
+- An unapproved code can hide another, and can also make real answers suspects, as 999 does to the negative answers on a scale from -3 to 3. **So approve one code at a time, and list the suspects again.**
+- A centered scale that skips a point, such as -3, -1, 1 and 3, can have its negative answers suspected. And the codes -4 and -5 beside answers of 1 to 5 pass for a centered scale, so neither is suspected.
+- A fourth negative code can hide them all. Beside answers of 0 to 20, the codes -1 to -3 are suspected, but -1 to -4 aren't.
+- A code that's just the next step of a scale can be missed, such as 6 beside answers of 1 to 5, or 8 beside 1 to 7. You have to approve that by hand.
+- The rule of a tenth misses a code that has six other large values, as in a run from 993 to 999, or that isn't ten times two of the piles, such as 99 beside answers of 10 to 20. It never lists a code that isn't customary, such as 996. And it lists a real 99 if the only other values are, say, piles of 0 and 1.
+
+### Clipping, transforms and scaling
+- A `clip_share` such as 0.29 can clip one row fewer than its decimal says, since the float is a little under it. Of 100 different values, it clips 28 at each end.
+- Skew is estimated from quantiles, which a few far values can escape, so the estimate may miss the best curve.
+- Rounding residues among zeros, such as `0.1 + 0.2 - 0.3`, can sharpen a feature's logarithm. They can also make its real amounts pass for far rows, and so cost it its transform, as in a short column of computed balances with a few overpaid. **Round such a column first.**
+- **A scaling alone can still merge the ordinary values,** with no mark or warning, if a limit is some 1e16 times as far away as they are apart. That happens when no curve pulls the far rows in, as in a short column that gets no transform, one with far rows at both ends, or one whose quantiles show no skew. So look at the limits in `recipe.features`, and approve such a value as a code.
+
+### Drift can be missed
+- Drift compares only five cuts. So it can miss a mostly zero feature's amounts changing within its limits, or its zeros becoming another small number, even with a `tolerance` of 0.
+- A change in under 1% of the rows needs a lower `tolerance` than the default.
+
+### Single precision loses detail
+- Two different values may come out equal.
+- A cell past about ±3.4e38 becomes the largest single-precision number, with its sign, and never an infinity. Its row isn't marked for that, so fit with a scaling if you have such values.
+- A cleaned limit can round to just past itself. If you give that cell to `turn_back`, you get the limit, marked as clipped.
+
+### Comparing and loading recipes
+- `==` on two recipes ignores the order of their columns. To check that too, compare their `matrix_names()`.
+- If a recipe was saved without positions, **load it and save it again before anything sorts its keys,** since nothing can tell afterward that they've moved.
+- Load a recipe with a version of this package that's at least as new as the one that saved it.
+
+## How a transform is chosen
+A feature's quantiles propose a curve, which is then tried on all the clipped training values. If it doesn't reduce their true skew, or it merges two of them, the choice is made again by the true skew, and a curve with either fault is passed over. That second choice tries no shift over 1,000 times the ordinary values' distance from the curve's limit, since that would leave them barely apart.
+
+The *ordinary values* are all but the *far rows*, which can have up to 100 different values, and be up to nine tenths of the rows that aren't the median. Values that only differ by rounding may still be merged: those whose gap is under a trillionth of the ordinary values' spread, or of their own distance from the median.
 
 ## Speed
 One pass of vector code cleans a column. Large tables are studied and cleaned on all cores, and the answers are the same on any number of them. `STET_CORES` sets a limit.
@@ -183,62 +216,49 @@ A Study takes about 8 bytes for each value that occurs once in its column, and 2
 
 bench/main.stet times the vector code against the plain version. On one core it takes 1.4 to 2.2 ns a value, against 7 to 12 ns.
 
-## What's proved, and what's tested
+## What's proved and what's only tested
+In short, it's proved that a recipe is applied faithfully. For every recipe and every float, the masks mark just what was filled or clipped, no two valid values are reversed, and every value comes out finite. It's also proved that a code is only used once you approve it, that the fill value and the limits follow the rules above, and that a saved recipe loads as itself.
+
+The package's judgment is only tested: which codes it suspects, which curve it chooses, and when drift is worth a warning. So are the accuracy of its arithmetic, and that different values stay different.
+
+The rest of this section goes through each job. The proofs take the claims of Stet's own libraries as given, such as those of its sort, its Maps and its parallel loops. To check it all yourself, run `stet prove --thorough` and `stet test --thorough --scripts` in this folder.
+
 ### Applying a recipe
-These are proved of `apply` and `apply_into` themselves, vector code and threads included, for every recipe, every scaling and every float. proved.stet states the main ones.
+**These are proved** of `apply` and `apply_into` themselves, vector code and threads included.
 - `apply` accepts a table exactly when it has each of the recipe's features once, in any order, no others, and columns of one length. `apply_into` accepts any column whose name it knows, and otherwise leaves your buffer alone. Neither panics, unless the buffer is the wrong length or memory runs out.
-- Each column is cleaned by the feature that has its name, and the columns come back in training order. The values and masks are, bit for bit, those of the *plain version* (plain.stet), which cleans one value at a time.
-- A row is marked as filled exactly when it's a NaN or one of the feature's codes, and it gets the fill value. It's marked as clipped exactly when it's any other value past a limit, and it gets that limit. So no row is in both masks, and an unmarked row is only transformed and scaled. A mask's `has` and `rows` read just those marks.
-- A value is cleaned the same way in every batch, by either call.
-- Two valid values of a feature never come out in reverse order, even in different batches, though they may come out equal.
-- Every value comes out finite.
-- With standard or range, a feature whose limits are equal comes out as 0. Range takes the limits to exactly 0 and 1, if the transform keeps them apart. That a fitted transform does is only tested.
-- A warning names its own feature and gives the true shares, which differ. A feature gets at most one of each kind, and none if its counts are the training data's. When a change is large enough for a warning is only tested.
+- Each column is cleaned by the feature that has its name, and the columns come back in training order. The values and masks are, bit for bit, those of the *plain version* (plain.stet), which cleans one value at a time. So a value is cleaned the same way in every batch.
+- A row is marked as filled exactly when it's a NaN or one of the feature's codes, and it gets the fill value. It's marked as clipped exactly when it's any other value past a limit, and it gets that limit. So no row is in both masks, and an unmarked row is only transformed and scaled.
+- Every value comes out finite. Two valid values of a feature never come out in reverse order, even in different batches, though they may come out equal.
+- With standard or range, a feature whose limits are equal comes out as 0. Range takes the limits to exactly 0 and 1, if the transform keeps them apart.
+- A warning names its own feature and gives the true shares, which differ. A feature gets at most one of each kind, and none if its counts are the training data's.
 
-That a transform or a scaling follows its formula in the tables above is only tested, since the plain version and the vector code share them.
+The compiler sees to it that applying a recipe can't change it.
 
-Nothing proves that different values stay different. That far rows don't make a transform merge them is only tested (tests/far_rows.tests), and a scaling still can.
+**It's only tested** that a transform or a scaling follows its formula, since the plain version and the vector code share them. An independent model checks that on a million rows of each (test/large.stet), and another checks which changes get a warning (tests/plain_drift.tests). Tests also show that the package's own logarithm is accurate to about 1e-15, and its exponential to 1e-12. Which `Problem` a refused table gets, the wording of messages, and a mask's `count` are only tested too.
 
 ### The matrix and turning back
-These are proved of every call that returns. That the calls never panic is only tested.
-- `matrix` accepts exactly the tables that `apply` does, and gives the same masks and warnings.
-- Its columns are `matrix_names()` for every batch: the features, and then their indicators, in order. Each cell is that row's cleaned value, bit for bit, or 1 or 0 for whether it was filled.
-- `matrix_f32` accepts the same tables, and has the ordinary matrix's row count, columns, masks and warnings. Each cell is the ordinary one, rounded by Stet's own conversion. One that's too large becomes the largest single-precision number, with its sign.
-- Every single-precision cell is finite, and two valid values of a feature never come out in reverse order, even in different batches.
+**These are proved** of every call that returns.
+- `matrix` accepts exactly the tables that `apply` does, and gives the same masks and warnings. Its columns are `matrix_names()` for every batch. Each cell is that row's cleaned value, bit for bit, or 1 or 0 for whether it was filled.
+- `matrix_f32` differs only in its cells, which are rounded by Stet's own conversion, or else are the largest single-precision number, with their sign. They're all finite, and never reverse two valid values.
 - `turn_back` accepts exactly the recipe's features. It never reverses two predictions, and each comes back finite and within the limits.
-- A prediction is marked as filled exactly when it's a NaN, and it gets the fill value. It's marked as clipped exactly when it's past what a limit is cleaned to, and it gets that limit. So a cleaned value turns back unmarked, unless it was rounded to single precision.
-- The limits turn back exactly, unless both are cleaned to one number, which gives the low limit. How close any other value comes is only tested.
+- A prediction is marked as filled exactly when it's a NaN, and it gets the fill value. It's marked as clipped exactly when it's past what a limit is cleaned to, and it gets that limit. The limits turn back exactly, unless both are cleaned to one number, which gives the low limit.
 
-### Learning
-These are proved of every call that returns. That learning never panics is only tested.
-- `Study.new` accepts a table exactly when its columns have different names and one length. `fit` succeeds exactly when each column has a usable value, and no column has an indicator's name. The recipe then has every column's feature, in order.
-- A new study has no approved codes, an approval adds only that code to that feature, and each feature of a fitted recipe has exactly its approved codes. So from training, through saving and loading, to cleaning, a number is filled exactly when it was approved for that feature.
-- The fill value is the lower median of the column's usable values.
-- If one value is more than half of them, the limits cut off `clip_share` of the others at each end, rounded down to a whole row, and are widened to take in that value. With no others, both are that value. 0.0 and -0.0 count as one value.
-- In any other column, the limits cut off `clip_share` of all the usable values at each end, rounded down. If they would meet, they're the minimum and the maximum.
-- Either way, no more than `clip_share` of the usable values are past each limit. Values that equal a limit are kept, so ties can make it fewer.
-- The training counts that drift is judged against are the column's true counts.
-- Each suspect isn't approved yet, and is in as many rows as it says, which is at least three. Which piles are suspected is only tested.
-- The chosen transform can't overflow between the limits. That a curve reduces the true skew and keeps the training values apart is checked on every fit. How those are measured, and which curve is chosen, is only tested.
-- Every feature has the scaling that was chosen. It has an indicator exactly when they were asked for and one of its training rows was filled.
+**It's only tested** that these calls never panic, and that a matrix takes the memory that's given above. So is that single precision rounds to the nearest number, with a tie going to the even one, and that a fitted recipe turns a value back to within a billionth of the distance between the limits.
+
+### Learning and saving
+**These are proved** of every call that returns.
+- `Study.new` accepts a table exactly when its columns have different names and one length. `fit` succeeds exactly when each column has a usable value, and no column has an indicator's name.
+- The recipe has every column's feature, in order, with the scaling that was chosen. A feature has an indicator exactly when they were asked for and one of its training rows was filled.
+- From training, through saving and loading, to cleaning, a number is filled exactly when it was approved for that feature. Each suspect isn't approved yet, and is in as many rows as it says, which is at least three.
+- The fill value and the limits are those of steps 1 and 2 of [What a recipe does](#what-a-recipe-does), with the share rounded down to a whole row, and with 0.0 and -0.0 as one value. No more than `clip_share` of the usable values are past each limit. Values that equal a limit are kept, so ties can make it fewer.
+- The chosen transform can't overflow between the limits, and drift is judged against the column's true counts.
 - A recipe that `to_json` saved always loads, and is identical to the original, with its columns in the same order.
 
-### Checked in other ways
-The compiler sees to it that applying a recipe can't change it. That a recipe's limits, fill value, transform and scale fit together, and that no indicator has a feature's name, is checked at run time, whenever one is made or loaded. The proofs take the claims of Stet's own libraries as given, such as those of its sort, its Maps and its parallel loops.
+**Two things are checked as the code runs.** Every fit checks that its curve reduces the true skew and keeps the training values apart, though how it measures those is only tested. And whenever a recipe is made or loaded, it's checked that its limits, fill value, transform and scale fit together, and that no indicator has a feature's name.
 
-These are only tested:
-- The suspects, transforms, means, deviations and drift cuts, and the sign of a zero fill value or limit, are those of a plain version that sorts every value and works out every skew exactly (tests/plain_learning.tests).
+**These are only tested.**
+- Learning never panics, and a study takes about the memory that's given above.
+- The suspects, transforms, means, deviations and drift cuts, and the sign of a zero fill value or limit, are those of a plain version that sorts every value and tries every curve (tests/plain_learning.tests).
+- A fitted transform adds no skew and keeps the limits apart, and far rows don't make it merge the ordinary values.
 - Standard scaling gives the training column mean 0 and deviation 1, to within 1e-9, and a scaling changes nothing else that's learned.
-- With a fitted recipe, a value turns back to within a billionth of the distance between the limits.
-- A saved recipe loads the same with its keys in any order, or inside your own JSON, and is refused if its order is in doubt.
-- A recipe that an older version saved still loads, in its written order.
-- Each estimate of skew is within its error bound, and no transform adds to the skew that exact sums give (tests/skew.tests).
-- The drift warnings are those of an independent model (tests/plain_drift.tests), and the shortcut that skips a batch with no sign of drift hides none.
-- A customary code that's far from the real values is suspected, even after single precision has rounded it. Strays and other codes can't hide one that fits the rule of a tenth, above.
-- A survey's small codes are suspected by the rule above.
-- A study takes about the memory that's given above (test/memory.stet), and so does a matrix of a million rows of 100 features (test/wide.stet). In single precision, that's tested with 100 features and with 1,000 (test/single.stet, test/many_features.stet).
-- Single precision rounds to the nearest number, and a tie to the even one, as an independent model does (tests/single.tests).
-- Which `Problem` a refused table gets, the wording of messages, and a mask's `count`.
-- The package's own logarithm is accurate to about 1e-15, and its exponential to 1e-12.
-- The built package agrees with an independent model on a million rows of each transform and scaling (test/large.stet).
-- The choices of suspects and transforms, and the drift warnings, are sensible.
+- A saved recipe loads the same with its keys in any order, or inside your own JSON, and is refused if its order is in doubt. One that an older version saved still loads.
