@@ -183,6 +183,8 @@ pub proof fn repaired_values_keep_order(treatment: Treatment, a: F64, b: F64) {
   // The transformed limits are finite, and the two values are in order between them.
   transform.stays_finite(curve, low, low, high)
   transform.stays_finite(curve, high, low, high)
+
+  // The scale needs all four in order once they're transformed: low, a, b and high.
   transform.keeps_order(curve, low, a, low, high)
   transform.keeps_order(curve, a, b, low, high)
   transform.keeps_order(curve, b, high, low, high)

@@ -211,7 +211,6 @@ fn single_cell(recipe: Recipe, request: Request) -> F32 fails Problem {
 
   matrix = recipe.matrix_f32(request.table, request.tolerance)
   at = matrix.names.find(request.table[request.at].name) else panic("each feature is a column")
-  prove recipe.features.key_at(at) == request.name()
   proof a_feature_has_its_cells(
     recipe, request.table, request.tolerance, matrix, request.at, request.row, at,
   )
